@@ -1,0 +1,103 @@
+// The pins behind the curtain, and the record of every ball that has been rolled at them.
+import json { Json }
+
+import ./board { Line, Pins, Side, Square, is_on_board }
+
+// A rack is one setting of the pins, from a reset to the next. The first is number 1.
+pub type RackNumber = Int where it >= 1
+
+pub data Roll {
+  line: Line,
+  rack: RackNumber,
+  // The squares that this ball was the first of its rack to cross. No others could hold a pin.
+  squares: List<Square>,
+  count: Int,
+  is_free: Bool,
+}
+
+pub Roll is Json
+
+pub fn pins_among(squares: [Square], pins: Pins) -> Int { squares.count(square => pins[square]) }
+
+// Whether the ball would have knocked over the same number if the pins had been arranged this way.
+pub fn Roll.fits(self, pins: Pins) -> Bool { pins_among(@squares, pins) == @count }
+
+pub fn fits_all(rolls: [Roll], pins: Pins) -> Bool { rolls.all(roll => roll.fits(pins)) }
+
+pub type Lane {
+  pub readonly side: Side,
+  pub readonly original: Pins,
+  pub readonly standing: Pins,
+  pub readonly rack: RackNumber,
+  pub readonly rolls: List<Roll>,
+}
+  // A pin is standing unless a ball has crossed its square since the last reset.
+  claim every square in 0..board.square_count {
+    @standing[square] == (@original[square] and not was_swept(@rolls, @rack, square))
+  }
+  // No recorded count ever rules out the true arrangement.
+  claim fits_all(@rolls, @original)
+  claim every roll in @rolls {
+    roll.rack <= @rack and every square in roll.squares { is_on_board(square, @side) }
+  }
+
+pub Lane is Json
+
+pub fn was_swept(rolls: [Roll], rack: RackNumber, square: Square) -> Bool {
+  rolls.any(roll => roll.rack == rack and roll.line.crosses(square))
+}
+
+pub fn Lane.new(side: Side, original: Pins) -> Lane {
+  claim result.side == side and result.original == original and result.rolls.is_empty()
+
+  Lane { side, original, standing: original, rack: 1, rolls: [] }
+}
+
+pub fn Lane.is_swept(self, square: Square) -> Bool { was_swept(@rolls, @rack, square) }
+
+// The squares of a line that could still hold a pin, as far as the player knows.
+pub fn Lane.unswept(self, line: Line) -> List<Square> {
+  line.squares(@side).filter(square => not @is_swept(square))
+}
+
+pub fn Lane.is_fresh(self) -> Bool { not @rolls.any(roll => roll.rack == @rack) }
+
+pub fn Lane.roll(edit self, line: Line, is_free: Bool = false) {
+  // The count is exactly the pins that were still standing on the line.
+  spec count = pins_among(line.squares(old @side), old @standing)
+  claim @rolls
+    == old @rolls + [Roll { line, rack: @rack, squares: (old self).unswept(line), count, is_free }]
+
+  // Those pins fall, and no others.
+  claim every square: Square {
+    @standing[square] == (old @standing[square] and not line.crosses(square))
+  }
+
+  claim @side == old @side and @original == old @original and @rack == old @rack
+
+  squares = @unswept(line)
+  fallen = pins_among(line.squares(@side), @standing)
+  proof only_unswept_pins_fall(self, line.squares(@side))
+  for square in 0..board.square_count {
+    if line.crosses(square) { @standing[square] = false }
+  }
+
+  @rolls.push(Roll { line, rack: @rack, squares, count: fallen, is_free })
+}
+
+// This is why a count of standing pins is also a clue to the original arrangement.
+proof fn only_unswept_pins_fall(lane: Lane, squares: [Square]) {
+  claim pins_among(squares, lane.standing)
+    == pins_among(squares.filter(square => not lane.is_swept(square)), lane.original)
+
+  if squares.size > 0 { only_unswept_pins_fall(lane, squares[..squares.size - 1]) }
+}
+
+pub fn Lane.reset(edit self) {
+  claim @standing == @original and @is_fresh()
+  claim @side == old @side and @original == old @original and @rolls == old @rolls
+  claim @rack == old @rack + 1
+
+  @standing = @original
+  @rack += 1
+}
