@@ -1,0 +1,61 @@
+// What's been decided about each square, and how that measures up to a recorded count.
+import json { Json }
+
+import ./board { Pins, Square, square_count }
+import ./lane { Roll }
+
+pub type Mark = blank | pin | gap
+pub Mark is Json
+
+pub type Marks = [Mark; square_count]
+
+pub const no_marks: Marks = [Mark.blank; square_count]
+
+pub fn mark_for(has_pin: Bool) -> Mark {
+  if has_pin { :pin } else { :gap }
+}
+
+pub fn with_mark(marks: Marks, square: Square, mark: Mark) -> Marks {
+  var changed = marks
+  changed[square] = mark
+  changed
+}
+
+// The marks could be completed to give this arrangement.
+pub spec fn allows(marks: Marks, pins: Pins) -> Bool {
+  every square: Square {
+    marks[square] == :blank or marks[square] == mark_for(pins[square])
+  }
+}
+
+// Of a roll's squares, how many are blank, and how many of those still have to become pins.
+pub data Tally { blanks: Int, missing: Int }
+
+pub fn tally(roll: Roll, marks: Marks) -> Tally {
+  Tally {
+    blanks: roll.squares.count(square => marks[square] == :blank),
+    missing: roll.count - roll.squares.count(square => marks[square] == :pin),
+  }
+}
+
+// There are too many pins already, or too little room for the rest.
+pub fn Tally.is_broken(self) -> Bool { @missing < 0 or @missing > @blanks }
+
+pub proof fn broken_cannot_fit(roll: Roll, marks: Marks, pins: Pins) {
+  require tally(roll, marks).is_broken(), allows(marks, pins)
+  claim not roll.fits(pins)
+
+  marks_bound_the_count(roll.squares, marks, pins)
+}
+
+proof fn marks_bound_the_count(squares: [Square], marks: Marks, pins: Pins) {
+  require allows(marks, pins)
+
+  spec marked = squares.count(square => marks[square] == :pin)
+  spec blanks = squares.count(square => marks[square] == :blank)
+  claim marked <= lane.pins_among(squares, pins) <= marked + blanks
+
+  if squares.size > 0 {
+    marks_bound_the_count(squares[..squares.size - 1], marks, pins)
+  }
+}
