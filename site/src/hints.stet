@@ -1,0 +1,79 @@
+// Chooses a forced square to point out, and the rolls that explain it.
+import ./board { Pins, Side, Square }
+import ./deduce { forced_marks, rules_out }
+import ./lane { Roll, fits_all }
+import ./marks { Marks, mark_for, no_marks, tally, with_mark }
+
+// Explaining a square takes a search for each roll, so only this many squares are compared.
+const max_compared = 5
+
+pub data Hint {
+  square: Square,
+  has_pin: Bool,
+  // The positions of the rolls that force it, given the forced squares that are marked already.
+  reasons: List<Int>,
+}
+
+// Finds a forced square that the player hasn't marked correctly. A mistake comes before a blank.
+pub fn find_hint(rolls: [Roll], side: Side, marks: Marks) -> Hint? {
+  claim if result is some(hint) {
+    every pins: Pins {
+      if fits_all(rolls, pins) { pins[hint.square] == hint.has_pin }
+    }
+  }
+
+  claim if result is some(hint) { marks[hint.square] != mark_for(hint.has_pin) }
+
+  forced = forced_marks(rolls, side)
+  news = board.squares(side)
+    .filter(square => forced[square] != :blank and forced[square] != marks[square])
+  if news.is_empty() { return none }
+  settled = in_common(forced, marks)
+  square = news[easiest(news, rolls, forced, marks)]
+  has_pin = forced[square] == :pin
+  some(Hint { square, has_pin, reasons: reasons(rolls, denying(square, forced, settled)) })
+}
+
+// The position of the square that's most worth telling, and then simplest to explain.
+fn easiest(news: [Square], rolls: [Roll], forced: Marks, marks: Marks) -> Int {
+  settled = in_common(forced, marks)
+  is_mistake = news.map(square => marks[square] != :blank)
+  if is_mistake.find(true) is some(mistake) { return mistake }
+  denials = news.map(square => denying(square, forced, settled))
+  if denials.find_where(denial => broken_roll(rolls, denial) is not none) is some(plain) {
+    return plain
+  }
+
+  compared = List.filled_by(min(news.size, max_compared), index => index)
+  compared.min_by(index => reasons(rolls, denials[index]).size) else panic("there is no news")
+}
+
+fn in_common(a: Marks, b: Marks) -> Marks {
+  var common = no_marks
+  for square, mark in a {
+    if mark == b[square] { common[square] = mark }
+  }
+
+  common
+}
+
+// The settled marks, along with the opposite of what's forced on one square.
+fn denying(square: Square, forced: Marks, settled: Marks) -> Marks {
+  with_mark(settled, square, mark_for(forced[square] != :pin))
+}
+
+fn broken_roll(rolls: [Roll], marks: Marks) -> Int? {
+  rolls.find_where(roll => tally(roll, marks).is_broken())
+}
+
+// Drops one roll after another, for as long as those that remain still rule the denial out.
+fn reasons(rolls: [Roll], denial: Marks) -> List<Int> {
+  if broken_roll(rolls, denial) is some(only) { return [only] }
+  var kept = List.filled_by(rolls.size, index => index)
+  for dropped in 0..rolls.size {
+    rest = kept.filter(index => index != dropped)
+    if rules_out(rest.map(index => copy rolls[index]), denial) { kept = rest }
+  }
+
+  kept
+}
