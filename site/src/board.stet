@@ -65,12 +65,19 @@ pub fn Line.squares(self, side: Side) -> List<Square> {
 
 // Every line that crosses the board, including the diagonals that only clip a corner.
 pub fn lines(side: Side) -> List<Line> {
+  claim every square: Square {
+    if is_on_board(square, side) { result.has(Line.through(square, :column)) }
+  }
+
   var found = List<Line>()
-  for direction in Direction.all {
-    for square in squares(side) {
-      line = Line.through(square, direction)
-      if not found.has(line) { found.push(line) }
-    }
+  for offset in 0..side {
+    found.push(Line { direction: :row, offset })
+    found.push(Line { direction: :column, offset })
+  }
+
+  for offset in 0..2 * side - 1 {
+    found.push(Line { direction: :falling, offset: offset - (side - 1) })
+    found.push(Line { direction: :rising, offset })
   }
 
   found

@@ -1,0 +1,77 @@
+// Finds the free roll that tells a wrong guess from the true arrangement.
+import ./board { Line, Pins, Square }
+import ./lane { Lane, fits_all, pins_among }
+
+pub fn is_right(lane: Lane, guess: Pins) -> Bool {
+  claim result == every square: Square {
+    if board.is_on_board(square, lane.side) { guess[square] == lane.original[square] }
+  }
+
+  wrong_squares(lane, guess).is_empty()
+}
+
+fn wrong_squares(lane: Lane, guess: Pins) -> List<Square> {
+  board.squares(lane.side).filter(square => guess[square] != lane.original[square])
+}
+
+// Whether a ball on this line would count something other than what the guess predicts.
+fn tells_apart(lane: Lane, line: Line, guess: Pins) -> Bool {
+  squares = lane.unswept(line)
+  pins_among(squares, guess) != pins_among(squares, lane.original)
+}
+
+// Rolls for free until there's a count that the guess doesn't fit. That nearly always takes one
+// ball, and never more than two.
+pub fn disprove(edit lane: Lane, guess: Pins) {
+  proved require not is_right(lane, guess)
+  claim not fits_all(lane.rolls, guess)
+  claim (old lane).rolls.is_prefix_of(lane.rolls)
+  claim 1 <= lane.rolls.size - old lane.rolls.size <= 2
+  claim every index in old lane.rolls.size..lane.rolls.size { lane.rolls[index].is_free }
+  claim lane.side == old lane.side and lane.original == old lane.original
+
+  // The pins are only stood up again if no ball could reach a square where the guess is wrong.
+  claim (lane.rack != old lane.rack)
+    == wrong_squares(old lane, guess).all(square => (old lane).is_swept(square))
+
+  wrong = wrong_squares(lane, guess)
+  if wrong.all(square => lane.is_swept(square)) { lane.reset() }
+  if shortest_telling_line(lane, guess) is some(line) { return lane.roll(line, is_free: true) }
+
+  // The guess's mistakes cancel out along every line. Sweeping one of them away with its row
+  // leaves that square's column out of balance.
+  square = wrong.first_where(square => not lane.is_swept(square)) else never
+  (row, column) = (Line.through(square, :row), Line.through(square, :column))
+  spec before = lane
+  prove not tells_apart(lane, column, guess)
+  lane.roll(row, is_free: true)
+  proof one_square_fewer(before, lane, column.squares(lane.side), square, guess)
+  proof one_square_fewer(before, lane, column.squares(lane.side), square, lane.original)
+  prove column.squares(lane.side).has(square)
+  prove tells_apart(lane, column, guess)
+  lane.roll(column, is_free: true)
+  prove not lane.rolls[lane.rolls.size - 1].fits(guess)
+}
+
+// Sweeping just one of some squares takes its pin, if it has one, out of their count.
+proof fn one_square_fewer(before: Lane, after: Lane, squares: [Square], swept: Square, pins: Pins) {
+  require not before.is_swept(swept)
+  require every square in squares {
+    after.is_swept(square) == (before.is_swept(square) or square == swept)
+  }
+
+  claim pins_among(squares.filter(square => not before.is_swept(square)), pins)
+    == pins_among(squares.filter(square => not after.is_swept(square)), pins)
+      + if pins[swept] { squares.count_of(swept) } else { 0 }
+
+  if squares.size > 0 {
+    one_square_fewer(before, after, squares[..squares.size - 1], swept, pins)
+  }
+}
+
+// The shortest line says the most about each of its squares, and disturbs the fewest pins.
+fn shortest_telling_line(lane: Lane, guess: Pins) -> Line? {
+  board.lines(lane.side)
+    .filter(line => tells_apart(lane, line, guess))
+    .min_by(line => lane.unswept(line).size)
+}
