@@ -34,7 +34,10 @@ test "a player who never peeks or guesses has enough balls and resets for every 
   var game = Puzzle.frame(each(1..=frame_count)).picture().new_game()
   loop {
     forced = forced_marks(game.lane.rolls, game.lane.side)
+    for square in board.squares(game.lane.side) { game.mark(square, forced[square]) }
     if board.squares(game.lane.side).all(square => forced[square] != :blank) { break }
     if next_line(game, forced) is some(line) { game.roll(line) } else { game.reset() }
   }
+
+  expect game.guess() == :right
 }
