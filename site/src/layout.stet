@@ -2,11 +2,12 @@
 import ./board { Direction, Line, Side, Square, column_of, row_of, square_at }
 
 // The width of the wooden apron round the curtain.
-pub const margin = 1.3
+pub const margin = 1.22
 
 // The two kinds of arrow stand at different distances from the curtain, so that they don't touch.
-const straight_gap = 0.46
-const slanted_gap = 0.92
+const straight_gap = 0.86
+const slanted_gap = 0.32
+const landing_gap = 0.55
 const arrow_reach = 0.5
 
 pub data Point { x: F64, y: F64 }
@@ -91,5 +92,5 @@ pub fn arrow_for(line: Line, side: Side) -> Arrow {
 // Where a ball from this arrow comes to rest, on the far side of the curtain.
 pub fn Arrow.landing(self, side: Side) -> Point {
   gap = if @line.direction is :row | :column { straight_gap } else { slanted_gap }
-  @position.moved(@heading, gap + F64(@line.squares(side).size) + straight_gap)
+  @position.moved(@heading, gap + F64(@line.squares(side).size) + landing_gap)
 }

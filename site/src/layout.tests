@@ -22,6 +22,6 @@ test "the curtain has squares and no arrows, even at its edge" {
   edge = Point { x: 0.01, y: 1.5 }
   expect square_under(edge, 5) == at("A2") and arrow_under(edge, 5) is none
   outside = Point { x: -0.01, y: 1.5 }
-  expect square_under(outside, 5) is none and arrow_under(outside, 5)?.line == line(:row, "A2")
+  expect square_under(outside, 5) is none and arrow_under(outside, 5)?.line == line(:rising, "A1")
   expect square_under(Point { x: 5.0, y: 1.5 }, 5) is none
 }

@@ -1,0 +1,71 @@
+// The chalk tracks that show which squares each ball counted.
+import browser
+
+import ../board { Direction, Line, Side, Square, column_of }
+import ../lane { Roll }
+import ../layout { Arrow, Point, center_of }
+import ./brush { Pen, color_of, disc, ink, segment, write }
+
+const track_width = 0.58
+
+// A thin thread joins all of a ball's squares, and a broad band covers each unbroken run of them.
+pub fn track(pen: Pen, line: Line, squares: [Square], strength: F64) {
+  first = squares.first() else return
+  pen.save()
+  pen.stroke_style = color_of(line.direction)
+  pen.global_alpha = strength
+  pen.line_width = track_width
+  pen.begin_path()
+  for index, square in squares {
+    center = center_of(square)
+    if index == 0 or not are_neighbors(squares[index - 1], square) {
+      pen.move_to(center.x, center.y)
+    }
+
+    // A run of one square needs some length, or it wouldn't be drawn.
+    pen.line_to(center.x + 0.001, center.y)
+  }
+
+  pen.stroke()
+  pen.global_alpha = min(1.0, strength * 2.0)
+  segment(pen, center_of(first), center_of(squares[squares.size - 1]), 0.03)
+  pen.restore()
+}
+
+fn are_neighbors(a: Square, b: Square) -> Bool { center_of(a).distance_to(center_of(b)) < 1.5 }
+
+// Each direction has a side of the square to itself, so that badges never cover each other.
+table badge_offset(direction: Direction) -> Point {
+  :row     => Point { x: -0.31, y: 0.0 }
+  :column  => Point { x: 0.24, y: -0.3 }
+  :falling => Point { x: -0.27, y: -0.29 }
+  :rising  => Point { x: -0.27, y: 0.29 }
+}
+
+pub fn badge(pen: Pen, roll: Roll) {
+  start = roll.squares.min_by(column_of) else return
+  center = center_of(start).moved(badge_offset(roll.line.direction), 1.0)
+  pen.fill_style = ink
+  disc(pen, center, 0.19)
+  pen.fill_style = color_of(roll.line.direction)
+  disc(pen, center, 0.165)
+  pen.fill_style = ink
+  write(pen, "{roll.count}", center, 0.26)
+}
+
+// Shows where a ball would go, and rings the squares that it would count.
+pub fn aim(pen: Pen, arrow: Arrow, unswept: [Square], side: Side) {
+  pen.save()
+  pen.stroke_style = "white"
+  pen.set_line_dash([0.001, 0.16])
+  segment(pen, arrow.position, arrow.landing(side), 0.06)
+  pen.set_line_dash([])
+  pen.line_width = 0.04
+  pen.fill_style = "rgb(255 255 255 / 0.16)"
+  for square in unswept {
+    disc(pen, center_of(square), 0.4)
+    pen.stroke()
+  }
+
+  pen.restore()
+}

@@ -1,0 +1,50 @@
+// The canvas, which is painted again whenever what it shows changes.
+import browser
+
+import ./paint/scene { Scene, paint }
+import ./pointer
+import ./session
+
+// The style sheet never makes the stage wider than this.
+const max_width = 820
+
+var pixels = sharp_size()
+
+live scene = Scene { lane: session.game.lane, aim: pointer.aim }
+
+fn sharp_size() -> Int {
+  (window_width, _) = Window.size()
+  (F64(min(window_width, max_width)) * window.device_pixel_ratio).to_int_clamped(300, 1800)
+}
+
+task follow_window {
+  loop {
+    await Window.wait_for(["resize"])
+    @pixels = sharp_size()
+  }
+}
+
+task repaint {
+  restart on @scene, @pixels
+
+  await next_draw()
+  canvas = document.element("canvas#stage")
+  pen = canvas.get_context("2d") else return
+  paint(pen, @scene, @pixels)
+}
+
+pub view Stage() {
+  <canvas
+    id="stage"
+    width={@pixels}
+    height={@pixels}
+    role="img"
+    aria-label="The curtain"
+    class.pointing={pointer.aim is not none}
+    on.pointerdown={pointer.press(event)}
+    on.pointermove={pointer.move(event)}
+    on.pointerup={pointer.release(event)}
+    on.pointerleave={pointer.leave(event)}
+    on.pointercancel={pointer.cancel()}
+  ></canvas>
+}

@@ -1,0 +1,78 @@
+// The first frame is this heart.
+//
+//       A B C D E
+//     1 . x . x .
+//     2 x x x x x
+//     3 x x x x x
+//     4 . x x x .
+//     5 . . x . .
+import test_tabs { open_blank_tab, open_tab }
+
+import ./player { click, color, notice, point, supplies, touch }
+
+with test_tabs
+
+test "each ball counts the pins that are still standing, until a reset" {
+  tab = open_tab("/")
+  expect tab.is_disabled("Reset pins")
+  click(tab, "2")
+  expect notice(tab) == "Row 2 knocked over 5 pins."
+  click(tab, "A")
+  expect notice(tab) == "Column A knocked over 1 pin."
+  tab.click("Reset pins")
+  click(tab, "A")
+  expect notice(tab) == "Column A knocked over 2 pins."
+  expect supplies(tab) == ["23", "2"]
+}
+
+test "a slanted arrow rolls along its diagonal" {
+  tab = open_tab("/")
+  click(tab, "B1", right: -0.82, down: -0.82)
+  expect notice(tab) == "Diagonal B1–E4 knocked over 3 pins."
+  click(tab, "A4", right: -0.82, down: 0.82)
+  expect notice(tab) == "Diagonal A4–D1 knocked over 2 pins."
+}
+
+test "a track covers only the squares that its ball counted, and a reset wipes it" {
+  tab = open_tab("/")
+  bare = color(tab, "D2", right: 0.2, down: 0.2)
+  click(tab, "2 D")
+  (row, column) = (color(tab, "D2", right: 0.2, down: 0.2), color(tab, "D4", right: 0.2))
+  expect row.g > bare.g + 30 and row.g > row.b
+  expect column.b > bare.b + 30 and column.b > column.g
+  expect color(tab, "C4").g < 40
+  tab.click("Reset pins")
+  expect color(tab, "D2", right: 0.2, down: 0.2) == bare
+}
+
+test "a double click costs one ball" {
+  tab = open_tab("/")
+  click(tab, "3 3")
+  expect supplies(tab) == ["25", "3"] and notice(tab).contains("You get the ball back.")
+}
+
+test "a press that slides off its arrow rolls nothing" {
+  tab = open_tab("/")
+  point(tab, "3")
+  tab.pointer_down()
+  point(tab, "4")
+  tab.pointer_up()
+  expect supplies(tab) == ["26", "3"]
+}
+
+test "a finger aims with one tap and rolls with the next, unless it's interrupted" {
+  tab = open_blank_tab()
+  tab.add_touch_screen()
+  tab.visit("/")
+  touch(tab, "4")
+  tab.finger_up()
+  expect notice(tab) == "Tap again to roll along row 4."
+  touch(tab, "4")
+  tab.cancel_touch()
+  touch(tab, "4")
+  tab.finger_up()
+  expect supplies(tab) == ["26", "3"]
+  touch(tab, "4")
+  tab.finger_up()
+  expect notice(tab) == "Row 4 knocked over 3 pins."
+}
