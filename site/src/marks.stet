@@ -15,6 +15,13 @@ pub fn mark_for(has_pin: Bool) -> Mark {
   if has_pin { :pin } else { :gap }
 }
 
+// What a square's mark becomes when it's clicked.
+pub table next_mark(mark: Mark) -> Mark {
+  :blank => :pin
+  :pin   => :gap
+  :gap   => :blank
+}
+
 pub fn with_mark(marks: Marks, square: Square, mark: Mark) -> Marks {
   var changed = marks
   changed[square] = mark

@@ -43,3 +43,23 @@ pub fn color(tab: BrowserTab, name: Str, right: F64 = 0.0, down: F64 = 0.0) -> T
 pub fn notice(tab: BrowserTab) -> Text { tab.texts(css(".notice")).join("") }
 
 pub fn supplies(tab: BrowserTab) -> List<Text> { tab.texts(css(".supplies dd")) }
+
+// Reads a row of marks off the canvas, with P for a pin, x for a gap and a dot for a blank.
+pub fn marks_in_row(tab: BrowserTab, row: Int) -> Text {
+  var marks = ""
+  for column in ["A", "B", "C", "D", "E"] {
+    (belly, arm) =
+      (color(tab, "{column}{row}", down: 0.22), color(tab, "{column}{row}", 0.07, -0.07))
+    marks.add(
+      if belly.r > 235 and belly.g > 190 {
+        "P"
+      } else if arm.r > 235 and arm.g > 190 {
+        "x"
+      } else {
+        "."
+      }
+    )
+  }
+
+  marks
+}

@@ -1,22 +1,30 @@
-// Turns presses and moves on the stage into rolls.
-import ./layout { Arrow, Point, arrow_under, point_on_stage }
+// Turns presses and moves on the stage into rolls and marks.
+import ./board { Square }
+import ./layout { Arrow, arrow_under, point_on_stage, square_under }
+import ./marks { Mark, next_mark }
 import ./session
 
-// A ball only rolls if the pointer is let go over the arrow that it pressed.
-type Gesture = idle | bowling(Arrow)
+// A ball only rolls if the pointer is let go over the arrow that it pressed. A drag across the
+// curtain repeats its first change, on just the squares that are marked as the first one was.
+type Gesture = idle | bowling(Arrow) | marking(from: Mark, to: Mark)
 
 var gesture = Gesture.idle
 
+// What the pointer is over.
 pub var aim: Arrow? = none
+pub var square: Square? = none
 
-fn point_of(event: PointerEvent) -> Point {
-  point_on_stage(event.x / event.width, event.y / event.height, session.side)
+fn follow(event: PointerEvent) {
+  point = point_on_stage(event.x / event.width, event.y / event.height, session.side)
+  @aim = if @gesture is :marking(_, _) { none } else { arrow_under(point, session.side) }
+  @square = square_under(point, session.side)
 }
 
 pub fn press(event: PointerEvent) {
   was_aimed = @aim
   @gesture = :idle
-  @aim = arrow_under(point_of(event), session.side)
+  follow(event)
+  if @square is some(square) { start_marking(square, is_main_button: event.button == 0) }
   arrow = @aim else return
 
   // A finger can't hover, so its first tap only aims.
@@ -27,10 +35,23 @@ pub fn press(event: PointerEvent) {
   }
 }
 
-pub fn move(event: PointerEvent) { @aim = arrow_under(point_of(event), session.side) }
+fn start_marking(square: Square, is_main_button: Bool) {
+  from = session.game.marks[square]
+  to = if is_main_button { next_mark(from) } else if from == :gap { Mark.blank } else { Mark.gap }
+  if session.game.can_mark(square) { @gesture = :marking(from, to) }
+  session.mark(square, to)
+}
+
+pub fn move(event: PointerEvent) {
+  follow(event)
+  if @gesture is :marking(from, to) and @square is some(square) {
+    if session.game.marks[square] == from { session.mark(square, to) }
+  }
+}
 
 pub fn release(event: PointerEvent) {
-  if @gesture is :bowling(arrow) and arrow_under(point_of(event), session.side) == arrow {
+  follow(event)
+  if @gesture is :bowling(arrow) and @aim == arrow {
     session.roll(arrow)
     @aim = none
   }
@@ -40,10 +61,13 @@ pub fn release(event: PointerEvent) {
 
 // A finger leaves whenever it's lifted, and its aim has to outlast that.
 pub fn leave(event: PointerEvent) {
-  if not event.touch { @aim = none }
+  if event.touch { return }
+  @aim = none
+  @square = none
 }
 
 pub fn cancel() {
   @gesture = :idle
   @aim = none
+  @square = none
 }

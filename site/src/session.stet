@@ -1,5 +1,7 @@
 // The game in hand, and the moves that the page's controls make in it.
+import ./board { Square }
 import ./layout { Arrow }
+import ./marks { Mark }
 import ./pictures { Puzzle }
 import ./words
 
@@ -21,3 +23,5 @@ pub fn reset() {
   @game.reset() catch reason { return say(words.refusal(reason)) }
   say(words.after_reset)
 }
+
+pub fn mark(square: Square, mark: Mark) { @game.mark(square, mark) }

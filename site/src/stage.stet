@@ -10,7 +10,13 @@ const max_width = 820
 
 var pixels = sharp_size()
 
-live scene = Scene { lane: session.game.lane, aim: pointer.aim }
+live scene = Scene {
+  lane: session.game.lane,
+  marks: session.game.marks,
+  hinted: session.game.hinted,
+  aim: pointer.aim,
+  cursor: pointer.square,
+}
 
 fn sharp_size() -> Int {
   (window_width, _) = Window.size()
@@ -40,11 +46,12 @@ pub view Stage() {
     height={@pixels}
     role="img"
     aria-label="The curtain"
-    class.pointing={pointer.aim is not none}
+    class.pointing={pointer.aim is not none or pointer.square is not none}
     on.pointerdown={pointer.press(event)}
     on.pointermove={pointer.move(event)}
     on.pointerup={pointer.release(event)}
     on.pointerleave={pointer.leave(event)}
+    on.contextmenu.prevent={}
     on.pointercancel={pointer.cancel()}
   ></canvas>
 }

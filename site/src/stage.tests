@@ -6,9 +6,9 @@
 //     3 x x x x x
 //     4 . x x x .
 //     5 . . x . .
-import test_tabs { open_blank_tab, open_tab }
+import test_tabs { css, open_blank_tab, open_tab }
 
-import ./player { click, color, notice, point, supplies, touch }
+import ./player { click, color, marks_in_row, notice, point, supplies, touch }
 
 with test_tabs
 
@@ -75,4 +75,29 @@ test "a finger aims with one tap and rolls with the next, unless it's interrupte
   touch(tab, "4")
   tab.finger_up()
   expect notice(tab) == "Row 4 knocked over 3 pins."
+}
+
+test "clicks take a square from blank to pin, to gap and back" {
+  tab = open_tab("/")
+  click(tab, "A2 B2 B2 C2 C2 C2 E2")
+  expect marks_in_row(tab, 2) == "Px..P" and marks_in_row(tab, 1) == "....."
+}
+
+test "a right click marks a gap, or rubs one out" {
+  tab = open_tab("/")
+  tab.right_click(css("#stage"))
+  expect marks_in_row(tab, 3) == "..x.."
+  tab.right_click(css("#stage"))
+  expect marks_in_row(tab, 3) == "....."
+}
+
+test "a drag marks the blanks that it crosses, rolls nothing, and ends when it's let go" {
+  tab = open_tab("/")
+  click(tab, "B3 B3")
+  point(tab, "D3")
+  tab.pointer_down()
+  for name in ["C3", "D3", "C3", "B3", "A3", "3"] { point(tab, name) }
+  tab.pointer_up()
+  point(tab, "E3")
+  expect marks_in_row(tab, 3) == "PxPP." and supplies(tab) == ["26", "3"]
 }

@@ -30,3 +30,30 @@ pub fn ball(pen: Pen, center: Point, heading: Point, turn: F64) {
 
   pen.restore()
 }
+
+// A pin that's one unit tall, with its middle at the origin.
+const pin_outline = "M 0 -.5 C .07 -.5 .105 -.45 .105 -.39 C .105 -.32 .07 -.28 .07 -.21"
+  + " C .07 -.08 .2 0 .2 .19 C .2 .32 .15 .42 .11 .5 H -.11 C -.15 .42 -.2 .32 -.2 .19"
+  + " C -.2 0 -.07 -.08 -.07 -.21 C -.07 -.28 -.105 -.32 -.105 -.39 C -.105 -.45 -.07 -.5 0 -.5 Z"
+
+pub fn pin(pen: Pen, center: Point, height: F64, color: Str) {
+  outline = Path2D(pin_outline)
+  pen.save()
+  pen.translate(center.x, center.y)
+  pen.scale(height, height)
+  pen.stroke_style = "rgb(36 8 16 / 0.7)"
+  pen.line_width = 0.06
+  pen.stroke(outline)
+  pen.fill_style = color
+  pen.fill(outline)
+  pen.clip(outline, :nonzero)
+  pen.fill_style = "#d8233c"
+  pen.fill_rect(-0.2, -0.27, 0.4, 0.05)
+  pen.fill_rect(-0.2, -0.18, 0.4, 0.05)
+  shade = pen.create_linear_gradient(-0.05, 0, 0.2, 0)
+  shade.add_color_stop(0, "rgb(70 30 40 / 0)")
+  shade.add_color_stop(1, "rgb(70 30 40 / 0.35)")
+  pen.fill_style = shade
+  pen.fill_rect(-0.2, -0.5, 0.4, 1)
+  pen.restore()
+}

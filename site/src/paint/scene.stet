@@ -1,14 +1,17 @@
 // Paints the whole stage, from the floor up.
 import browser
 
+import ../board { Square }
 import ../lane { Lane }
 import ../layout { Arrow, arrows, margin, stage_width }
+import ../marks { Marks }
 import ./brush { Pen }
+import ./chalk
 import ./props
 import ./scenery
 import ./tracks
 
-pub data Scene { lane: Lane, aim: Arrow? }
+pub data Scene { lane: Lane, marks: Marks, hinted: List<Square>, aim: Arrow?, cursor: Square? }
 
 pub fn paint(pen: Pen, scene: Scene, pixels: Int) {
   side = scene.lane.side
@@ -22,7 +25,7 @@ pub fn paint(pen: Pen, scene: Scene, pixels: Int) {
   }
 
   scenery.curtain(pen, side)
-  chalk(pen, scene)
+  writing(pen, scene)
   scenery.frame(pen, side)
   if scene.aim is some(arrow) {
     tracks.aim(pen, arrow, scene.lane.unswept(arrow.line), side)
@@ -30,8 +33,13 @@ pub fn paint(pen: Pen, scene: Scene, pixels: Int) {
   }
 }
 
-fn chalk(pen: Pen, scene: Scene) {
+fn writing(pen: Pen, scene: Scene) {
   current = scene.lane.rolls.filter(roll => roll.rack == scene.lane.rack)
   for roll in current { tracks.track(pen, roll.line, roll.squares, 0.34) }
+  for square in board.squares(scene.lane.side) {
+    chalk.mark(pen, square, scene.marks[square], scene.hinted.has(square))
+  }
+
+  if scene.cursor is some(square) { chalk.outline(pen, square, "rgb(255 255 255 / 0.8)") }
   for roll in current { tracks.badge(pen, roll) }
 }
