@@ -12,6 +12,7 @@
 }
 
 body {
+  min-height: 100dvh;
   background: radial-gradient(ellipse 90% 80% at 35% 45%, #3b1522, #150910) fixed;
   color: var(--cream);
 }
@@ -134,6 +135,7 @@ body {
   flex: none;
   align-items: center;
   min-height: 4.1rem;
+  margin: 0;
   padding: 8px 14px;
   border-radius: 10px;
   background: rgb(255 246 227 / 0.08);

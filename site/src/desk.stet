@@ -2,6 +2,7 @@
 import icons { Icon }
 
 import ./session
+import ./sheet { Sheet }
 
 pub view Desk() {
   <div class="desk">
@@ -17,6 +18,7 @@ pub view Desk() {
     </header>
     <p class="notice" role="status">{session.notice}</p>
     <Moves/>
+    <Sheet/>
   </div>
 }
 

@@ -14,6 +14,7 @@ live scene = Scene {
   lane: session.game.lane,
   marks: session.game.marks,
   hinted: session.game.hinted,
+  featured: session.featured,
   aim: pointer.aim,
   cursor: pointer.square,
 }

@@ -11,7 +11,14 @@ import ./props
 import ./scenery
 import ./tracks
 
-pub data Scene { lane: Lane, marks: Marks, hinted: List<Square>, aim: Arrow?, cursor: Square? }
+pub data Scene {
+  lane: Lane,
+  marks: Marks,
+  hinted: List<Square>,
+  featured: List<Int>,
+  aim: Arrow?,
+  cursor: Square?,
+}
 
 pub fn paint(pen: Pen, scene: Scene, pixels: Int) {
   side = scene.lane.side
@@ -35,11 +42,16 @@ pub fn paint(pen: Pen, scene: Scene, pixels: Int) {
 
 fn writing(pen: Pen, scene: Scene) {
   current = scene.lane.rolls.filter(roll => roll.rack == scene.lane.rack)
-  for roll in current { tracks.track(pen, roll.line, roll.squares, 0.34) }
+  featured = scene.featured.filter_map(index => copy scene.lane.rolls.get(index))
+  for roll in current {
+    tracks.track(pen, roll.line, roll.squares, if featured.is_empty() { 0.34 } else { 0.08 })
+  }
+
+  for roll in featured { tracks.track(pen, roll.line, roll.squares, 0.5) }
   for square in board.squares(scene.lane.side) {
     chalk.mark(pen, square, scene.marks[square], scene.hinted.has(square))
   }
 
   if scene.cursor is some(square) { chalk.outline(pen, square, "rgb(255 255 255 / 0.8)") }
-  for roll in current { tracks.badge(pen, roll) }
+  for roll in if featured.is_empty() { current } else { featured } { tracks.badge(pen, roll) }
 }

@@ -1,0 +1,96 @@
+// The score sheet, which has a box for every count and checks each against the marks.
+import ./board { Side, column_of }
+import ./lane { Roll }
+import ./layout { center_of }
+import ./marks { Tally, tally }
+import ./pointer
+import ./session
+import ./words
+
+pub view Sheet() {
+  live lane = session.game.lane
+
+  <section class="sheet" aria-label="Score sheet">
+    for rack in reverse 1..=@lane.rack {
+      <Rack number={rack}/>
+    }
+  </section>
+}
+
+view Rack(number: Int) {
+  live rolls = session.game.lane.rolls
+  live indexes =
+    List.filled_by(@rolls.size, index => index).filter(index => @rolls[index].rack == number)
+
+  <div class="rack">
+    <header>
+      <h3>"Rack {number}"</h3>
+      if not @indexes.is_empty() {
+        <button
+          class="plain"
+          aria-label="Show all of rack {number}"
+          aria-pressed={session.spotlit == @indexes}
+          on.click={session.toggle_spotlight(@indexes)}
+        >
+          "Show all"
+        </button>
+      }
+    </header>
+    if @indexes.is_empty() {
+      <p>"Every pin is standing. Each ball's count will be written here."</p>
+    }
+    <ol>
+      for index in @indexes {
+        roll = @rolls.get(index) else continue
+        <li><CountBox index={index} roll={roll}/></li>
+      }
+    </ol>
+  </div>
+}
+
+table Standing | remark: Str {
+  open         | "not settled"
+  met          | "met by your marks"
+  broken       | "broken by your marks"
+}
+
+fn standing_of(left: Tally) -> Standing {
+  if left.is_broken() { :broken } else if left.blanks == 0 { :met } else { :open }
+}
+
+view CountBox(index: Int, roll: Roll) {
+  live standing = standing_of(tally(roll, session.game.marks))
+  live summary = "Roll {index + 1}: {words.result_of(roll, session.side)}, {@standing.remark}"
+
+  <button
+    class="plain count-box {@standing.name} along-{roll.line.direction.name}"
+    class.free={roll.is_free}
+    class.touched={pointer.square is some(square) and roll.squares.has(square)}
+    aria-label={@summary}
+    aria-pressed={session.spotlit.has(index)}
+    on.click={session.toggle_spotlight([index])}
+    on.pointerenter={if not event.touch { session.preview(index) }}
+    on.pointerleave={session.preview(none)}
+  >
+    <small>
+      if roll.is_free { "{index + 1} free" } else { "{index + 1}" }
+    </small>
+    <b>{roll.count}</b>
+    <Diagram roll={roll} side={session.side}/>
+  </button>
+}
+
+// A small board that shows the ball's line, and the player's mark on each square that it counted.
+view Diagram(roll: Roll, side: Side) {
+  live ends = roll.line.squares(side).sorted_by(column_of).map(center_of)
+  live seams = List.filled_by(side - 1, seam => "M {seam + 1} 0 V {side} M 0 {seam + 1} H {side}")
+
+  <svg viewBox="0 0 {side} {side}" aria-hidden="true">
+    <path class="seams" d={@seams.join(" ")}/>
+    <polyline class="way" points={@ends.map(end => "{end.x},{end.y}").join(" ")}/>
+    for square in roll.squares {
+      center = center_of(square)
+      <circle class="is-{session.game.marks[square].name}" cx={center.x} cy={center.y} r="0.36"/>
+    }
+  </svg>
+}
