@@ -1,3 +1,5 @@
+import widgets/dialog
+
 import ./desk { Desk }
 import ./stage { Stage }
 
@@ -10,5 +12,6 @@ view Page() {
       <Stage/>
       <Desk/>
     </main>
+    <dialog.ConfirmDialog/>
   </div>
 }

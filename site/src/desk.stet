@@ -1,5 +1,6 @@
 // The panel beside the stage, with the player's supplies and buttons.
 import icons { Icon }
+import widgets/dialog
 
 import ./session
 import ./sheet { Sheet }
@@ -17,7 +18,7 @@ pub view Desk() {
       </dl>
     </header>
     <p class="notice" role="status">{session.notice}</p>
-    <Moves/>
+    if not session.game.is_over() { <Moves/> }
     <Sheet/>
   </div>
 }
@@ -30,5 +31,22 @@ view Moves() {
       <Icon name={icons.rotate_ccw}/>
       "Reset pins"
     </button>
+    <button on.click={session.take_hint()}><Icon name={icons.lightbulb}/>"Hint"</button>
+    <button on.click={ask_to_give_up()}><Icon name={icons.flag}/>"Give up"</button>
+    <button class="primary" disabled={not session.game.marks.has(:pin)} on.click={session.guess()}>
+      <Icon name={icons.theater}/>"Guess"
+    </button>
   </div>
+}
+
+action ask_to_give_up() {
+  skip if running
+
+  is_sure = await dialog.confirm(
+    "Give up on this picture?",
+    detail: "The curtain will rise, and the frame will be scored as a miss.",
+    accept: "Raise the curtain",
+    decline: "Keep playing",
+  )
+  if is_sure { session.concede() }
 }

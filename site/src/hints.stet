@@ -10,8 +10,10 @@ const max_compared = 5
 pub data Hint {
   square: Square,
   has_pin: Bool,
-  // The positions of the rolls that force it, given the forced squares that are marked already.
+  // The positions of the rolls that force it.
   reasons: List<Int>,
+  // Whether those rolls also need the forced squares that the player has marked already.
+  builds_on_marks: Bool = false,
 }
 
 // Finds a forced square that the player hasn't marked correctly. A mistake comes before a blank.
@@ -31,7 +33,9 @@ pub fn find_hint(rolls: [Roll], side: Side, marks: Marks) -> Hint? {
   settled = in_common(forced, marks)
   square = news[easiest(news, rolls, forced, marks)]
   has_pin = forced[square] == :pin
-  some(Hint { square, has_pin, reasons: reasons(rolls, denying(square, forced, settled)) })
+  needed = reasons(rolls, denying(square, forced, settled))
+  stands_alone = rules_out(picked(rolls, needed), denying(square, forced, no_marks))
+  some(Hint { square, has_pin, reasons: needed, builds_on_marks: not stands_alone })
 }
 
 // The position of the square that's most worth telling, and then simplest to explain.
@@ -72,8 +76,10 @@ fn reasons(rolls: [Roll], denial: Marks) -> List<Int> {
   var kept = List.filled_by(rolls.size, index => index)
   for dropped in 0..rolls.size {
     rest = kept.filter(index => index != dropped)
-    if rules_out(rest.map(index => copy rolls[index]), denial) { kept = rest }
+    if rules_out(picked(rolls, rest), denial) { kept = rest }
   }
 
   kept
 }
+
+fn picked(rolls: [Roll], positions: [Int]) -> List<Roll> { positions.map(at => copy rolls[at]) }

@@ -45,3 +45,12 @@ test "a square that one roll settles comes before one that takes two" {
   hint = find_hint(lane.rolls, 3, no_marks)
   expect hint == Hint { square: at("C3"), has_pin: false, reasons: [3] }
 }
+
+test "a hint says when it builds on a forced square that's already marked" {
+  var lane = Lane(2, pins_at("A1"))
+  lane.roll(line(:row, "A1"))
+  lane.reset()
+  lane.roll(line(:rising, "A1"))
+  hint = find_hint(lane.rolls, 2, with_mark(no_marks, at("A1"), :pin))
+  expect hint == Hint { square: at("B1"), has_pin: false, reasons: [0], builds_on_marks: true }
+}

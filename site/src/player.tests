@@ -63,3 +63,5 @@ pub fn marks_in_row(tab: BrowserTab, row: Int) -> Text {
 
   marks
 }
+
+pub const heart = "B1 D1 A2 B2 C2 D2 E2 A3 B3 C3 D3 E3 B4 C4 D4 C5"

@@ -15,6 +15,7 @@ pub var aim: Arrow? = none
 pub var square: Square? = none
 
 fn follow(event: PointerEvent) {
+  if session.game.is_over() { return cancel() }
   point = point_on_stage(event.x / event.width, event.y / event.height, session.side)
   @aim = if @gesture is :marking(_, _) { none } else { arrow_under(point, session.side) }
   @square = square_under(point, session.side)

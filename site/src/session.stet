@@ -38,3 +38,36 @@ pub fn reset() {
 }
 
 pub fn mark(square: Square, mark: Mark) { @game.mark(square, mark) }
+
+pub fn take_hint() {
+  hint = @game.take_hint() catch reason { return say(words.refusal(reason)) }
+  @spotlit = hint.reasons
+  say(words.hint(hint))
+}
+
+pub fn guess() {
+  before = copy @game.lane
+  verdict = @game.guess() catch reason { return say(words.refusal(reason)) }
+  match verdict {
+    :right => raise_curtain()
+    :breaks_count(index) => {
+      @spotlit = [index]
+      say(words.broken_count(@game, index))
+    }
+    :fits_but_wrong => {
+      @spotlit = [@game.lane.rolls.size - 1]
+      free_rolls = @game.lane.rolls[before.rolls.size..]
+      say(words.near_miss(free_rolls, @side, was_reset: @game.lane.rack != before.rack))
+    }
+  }
+}
+
+pub fn concede() {
+  @game.concede()
+  raise_curtain()
+}
+
+fn raise_curtain() {
+  @spotlit = []
+  say(words.ending(@game, @picture.title))
+}

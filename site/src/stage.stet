@@ -17,6 +17,7 @@ live scene = Scene {
   featured: session.featured,
   aim: pointer.aim,
   cursor: pointer.square,
+  revealed: if session.game.is_over() { session.picture } else { none },
 }
 
 fn sharp_size() -> Int {

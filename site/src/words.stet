@@ -1,7 +1,8 @@
 // What the page says about each move.
-import ./board { Side }
-import ./game { Game, Refusal }
-import ./lane { Roll }
+import ./board { Side, square_name }
+import ./game { Game, Refusal, guess_of }
+import ./hints { Hint }
+import ./lane { Roll, pins_among }
 
 pub const welcome = "Pick an arrow on the wood to roll a ball under the curtain."
 
@@ -28,4 +29,50 @@ pub table refusal(reason: Refusal) -> Str {
   :no_resets      => "You have no resets left."
   :fresh_rack     => "Every pin is already standing."
   :nothing_forced => "No hint yet. I can't find another square that the counts force."
+}
+
+// As in "1, 2 and 3".
+fn listed(items: [Text]) -> Text {
+  if items.size < 2 { return items.join("") }
+  "{items[..items.size - 1].join(", ")} and {items[items.size - 1]}"
+}
+
+pub fn hint(hint: Hint) -> Text {
+  verdict = "{square_name(hint.square)} must be {if hint.has_pin { "a pin" } else { "empty" }}"
+  numbers = listed(hint.reasons.map(index => "{index + 1}"))
+  rolls = match hint.reasons.size {
+    1 => "roll {numbers}"
+    2..=6 => "rolls {numbers} together"
+    else => "{hint.reasons.size} rolls together"
+  }
+
+  marks = if hint.builds_on_marks { " and the squares that you've settled" } else { "" }
+  "{verdict}, because of {rolls}{marks}."
+}
+
+pub fn broken_count(game: Game, index: Int) -> Text {
+  roll = game.lane.rolls[index]
+  guessed = pins_among(roll.squares, guess_of(game.marks))
+  "That can't be it. Roll {index + 1}, along {roll.line.name(game.lane.side)}, knocked over"
+    + " {roll.count}, but your guess has {guessed} there."
+}
+
+pub fn near_miss(free_rolls: [Roll], side: Side, was_reset: Bool) -> Text {
+  results = free_rolls.map(roll => result_of(roll, side)).join(", and then ")
+  reset = if was_reset { ", after a free reset" } else { "" }
+  "That fits every count, but it's wrong. On the house{reset}: {results}."
+}
+
+pub fn ending(game: Game, title: Str) -> Text {
+  if game.outcome == :conceded {
+    return "It was {title.lower_ascii()}. Any marks that were wrong are ringed."
+  }
+
+  var costs: List<Text> = [game.balls_used().with_noun("ball", "balls")]
+  if not game.hinted.is_empty() { costs.push(game.hinted.size.with_noun("hint", "hints")) }
+  if game.near_misses > 0 {
+    costs.push(game.near_misses.with_noun("near miss", "near misses"))
+  }
+
+  "{if game.outcome == :strike { "Strike" } else { "Spare" }}! {title}, found with {listed(costs)}."
 }

@@ -36,3 +36,9 @@ pub fn outline(pen: Pen, square: Square, color: Str) {
   pen.round_rect(center.x - 0.45, center.y - 0.45, 0.9, 0.9, 0.12)
   pen.stroke()
 }
+
+// A small copy of a mark, in the corner of its square.
+pub fn correction(pen: Pen, square: Square, mark: Mark) {
+  corner = center_of(square).moved(Point { x: 1.0, y: -1.0 }, 0.25)
+  if mark == :pin { props.pin(pen, corner, 0.3, cream) } else { cross(pen, corner, "white", 0.05) }
+}

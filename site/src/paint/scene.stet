@@ -5,8 +5,10 @@ import ../board { Square }
 import ../lane { Lane }
 import ../layout { Arrow, arrows, margin, stage_width }
 import ../marks { Marks }
+import ../pictures { Picture }
 import ./brush { Pen }
 import ./chalk
+import ./deck
 import ./props
 import ./scenery
 import ./tracks
@@ -18,6 +20,8 @@ pub data Scene {
   featured: List<Int>,
   aim: Arrow?,
   cursor: Square?,
+  // The picture is only given once the curtain may rise.
+  revealed: Picture?,
 }
 
 pub fn paint(pen: Pen, scene: Scene, pixels: Int) {
@@ -28,11 +32,20 @@ pub fn paint(pen: Pen, scene: Scene, pixels: Int) {
   pen.line_join = :round
   scenery.apron(pen, side)
   for arrow in arrows(side) {
-    scenery.arrow(pen, arrow, not scene.lane.unswept(arrow.line).is_empty())
+    scenery.arrow(
+      pen,
+      arrow,
+      scene.revealed is none and not scene.lane.unswept(arrow.line).is_empty(),
+    )
   }
 
-  scenery.curtain(pen, side)
-  writing(pen, scene)
+  if scene.revealed is some(picture) {
+    deck.picture(pen, picture, scene.marks)
+  } else {
+    scenery.curtain(pen, side)
+    writing(pen, scene)
+  }
+
   scenery.frame(pen, side)
   if scene.aim is some(arrow) {
     tracks.aim(pen, arrow, scene.lane.unswept(arrow.line), side)
@@ -44,10 +57,10 @@ fn writing(pen: Pen, scene: Scene) {
   current = scene.lane.rolls.filter(roll => roll.rack == scene.lane.rack)
   featured = scene.featured.filter_map(index => copy scene.lane.rolls.get(index))
   for roll in current {
-    tracks.track(pen, roll.line, roll.squares, if featured.is_empty() { 0.34 } else { 0.08 })
+    tracks.track(pen, roll.line, roll.squares, if featured.is_empty() { 1.0 } else { 0.1 })
   }
 
-  for roll in featured { tracks.track(pen, roll.line, roll.squares, 0.5) }
+  for roll in featured { tracks.track(pen, roll.line, roll.squares, 1.0) }
   for square in board.squares(scene.lane.side) {
     chalk.mark(pen, square, scene.marks[square], scene.hinted.has(square))
   }

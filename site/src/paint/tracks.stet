@@ -6,15 +6,22 @@ import ../lane { Roll }
 import ../layout { Arrow, Point, center_of }
 import ./brush { Pen, color_of, disc, ink, segment, write }
 
-const track_width = 0.58
+const track_width = 0.62
+
+table shade_of(direction: Direction) -> Literal {
+  :row     => "#8f5f1c"
+  :column  => "#24598a"
+  :falling => "#2c6b3c"
+  :rising  => "#64419a"
+}
 
 // A thin thread joins all of a ball's squares, and a broad band covers each unbroken run of them.
 pub fn track(pen: Pen, line: Line, squares: [Square], strength: F64) {
   first = squares.first() else return
   pen.save()
-  pen.stroke_style = color_of(line.direction)
   pen.global_alpha = strength
-  pen.line_width = track_width
+  pen.stroke_style = color_of(line.direction)
+  segment(pen, center_of(first), center_of(squares[squares.size - 1]), 0.035)
   pen.begin_path()
   for index, square in squares {
     center = center_of(square)
@@ -26,9 +33,11 @@ pub fn track(pen: Pen, line: Line, squares: [Square], strength: F64) {
     pen.line_to(center.x + 0.001, center.y)
   }
 
+  pen.line_width = track_width
   pen.stroke()
-  pen.global_alpha = min(1.0, strength * 2.0)
-  segment(pen, center_of(first), center_of(squares[squares.size - 1]), 0.03)
+  pen.stroke_style = shade_of(line.direction)
+  pen.line_width = track_width - 0.06
+  pen.stroke()
   pen.restore()
 }
 

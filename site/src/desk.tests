@@ -1,0 +1,79 @@
+// These play the first frame, whose heart is drawn in stage.tests.
+import test_tabs { css, open_tab }
+
+import ./player { click, color, heart, marks_in_row, notice, supplies }
+
+with test_tabs
+
+test "a right first guess is a strike, and the curtain rises on the picture" {
+  tab = open_tab("/")
+  expect tab.is_disabled("Guess")
+  click(tab, "2 {heart}")
+  tab.click("Guess")
+  expect notice(tab) == "Strike! A heart, found with 1 ball."
+  expect color(tab, "B1", right: 0.35).r == 0xf0 and color(tab, "C1", right: 0.35).r == 0x20
+  click(tab, "3 A1")
+  expect supplies(tab) == ["25", "3"] and not tab.is_visible("Guess")
+}
+
+test "a guess that breaks a count is turned back, and can still become a strike" {
+  tab = open_tab("/")
+  click(tab, "5 2 C5 A2 B2")
+  tab.click("Guess")
+  expect notice(tab)
+    == "That can't be it. Roll 2, along row 2, knocked over 5, but your guess has 2 there."
+  expect tab.count(css(".count-box")) == 2
+  expect tab.texts(css(".count-box[aria-pressed=true] b")) == ["5"]
+  click(tab, "C5 C5 A2 A2 B2 B2 {heart}")
+  tab.click("Guess")
+  expect notice(tab).starts_with("Strike!")
+}
+
+test "a guess that fits but is wrong earns one free roll, however often it's made" {
+  tab = open_tab("/")
+  click(tab, "2 {heart} E5")
+  tab.click("Guess")
+  expect notice(tab)
+    == "That fits every count, but it's wrong. On the house: corner E5 knocked over no pins."
+  tab.click("Guess")
+  expect tab.texts(css(".count-box.free.broken b")) == ["0"] and tab.count(css(".count-box")) == 2
+  expect supplies(tab) == ["25", "3"]
+  click(tab, "E5")
+  tab.click("Guess")
+  expect notice(tab) == "Spare! A heart, found with 1 ball and 1 near miss."
+}
+
+test "the house resets the pins at its own cost, if the free roll needs them" {
+  tab = open_tab("/")
+  click(tab, "1 {heart} A1 B1")
+  tab.click("Guess")
+  expect notice(tab).ends_with("after a free reset: corner A1 knocked over no pins.")
+  expect supplies(tab) == ["25", "3"] and tab.texts(css(".rack h3")) == ["Rack 2", "Rack 1"]
+}
+
+test "a hint marks nothing until a count forces it, and then its mark stays" {
+  tab = open_tab("/")
+  click(tab, "1")
+  tab.click("Hint")
+  expect notice(tab).starts_with("No hint yet.") and marks_in_row(tab, 1) == "....."
+  click(tab, "3 D3 D3")
+  tab.click("Hint")
+  expect notice(tab) == "D3 must be a pin, because of roll 2."
+  click(tab, "D3")
+  expect marks_in_row(tab, 3) == "...P."
+  click(tab, heart)
+  tab.click("Guess")
+  expect notice(tab) == "Spare! A heart, found with 2 balls and 1 hint."
+}
+
+test "giving up asks first, and then shows the picture with the wrong marks ringed" {
+  tab = open_tab("/")
+  click(tab, "A1 B1")
+  tab.click("Give up")
+  tab.click("Keep playing")
+  expect color(tab, "C3").r < 200 and tab.is_enabled("Guess")
+  tab.click("Give up")
+  tab.click("Raise the curtain")
+  expect notice(tab) == "It was a heart. Any marks that were wrong are ringed."
+  expect color(tab, "A1", right: 0.45).b > 240 and color(tab, "B1", right: 0.45).b < 100
+}
