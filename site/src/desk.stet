@@ -4,6 +4,7 @@ import widgets/dialog
 
 import ./session
 import ./sheet { Sheet }
+import ./show
 
 pub view Desk() {
   <div class="desk">
@@ -17,7 +18,9 @@ pub view Desk() {
         <div><dt>"Resets"</dt><dd id="resets">{session.game.resets_left}</dd></div>
       </dl>
     </header>
-    <p class="notice" role="status">{session.notice}</p>
+    <p class="notice" role="status">
+      if show.is_in_suspense { "…" } else { {session.notice} }
+    </p>
     if not session.game.is_over() { <Moves/> }
     <Sheet/>
   </div>

@@ -1,12 +1,12 @@
 // These play the first frame, whose heart is drawn in stage.tests.
-import test_tabs { css, open_tab }
+import test_tabs { css }
 
-import ./player { click, color, heart, marks_in_row, notice, supplies }
+import ./player { click, color, heart, marks_in_row, notice, open_still, supplies }
 
 with test_tabs
 
 test "a right first guess is a strike, and the curtain rises on the picture" {
-  tab = open_tab("/")
+  tab = open_still()
   expect tab.is_disabled("Guess")
   click(tab, "2 {heart}")
   tab.click("Guess")
@@ -17,7 +17,7 @@ test "a right first guess is a strike, and the curtain rises on the picture" {
 }
 
 test "a guess that breaks a count is turned back, and can still become a strike" {
-  tab = open_tab("/")
+  tab = open_still()
   click(tab, "5 2 C5 A2 B2")
   tab.click("Guess")
   expect notice(tab)
@@ -30,7 +30,7 @@ test "a guess that breaks a count is turned back, and can still become a strike"
 }
 
 test "a guess that fits but is wrong earns one free roll, however often it's made" {
-  tab = open_tab("/")
+  tab = open_still()
   click(tab, "2 {heart} E5")
   tab.click("Guess")
   expect notice(tab)
@@ -44,7 +44,7 @@ test "a guess that fits but is wrong earns one free roll, however often it's mad
 }
 
 test "the house resets the pins at its own cost, if the free roll needs them" {
-  tab = open_tab("/")
+  tab = open_still()
   click(tab, "1 {heart} A1 B1")
   tab.click("Guess")
   expect notice(tab).ends_with("after a free reset: corner A1 knocked over no pins.")
@@ -52,7 +52,7 @@ test "the house resets the pins at its own cost, if the free roll needs them" {
 }
 
 test "a hint marks nothing until a count forces it, and then its mark stays" {
-  tab = open_tab("/")
+  tab = open_still()
   click(tab, "1")
   tab.click("Hint")
   expect notice(tab).starts_with("No hint yet.") and marks_in_row(tab, 1) == "....."
@@ -67,7 +67,7 @@ test "a hint marks nothing until a count forces it, and then its mark stays" {
 }
 
 test "giving up asks first, and then shows the picture with the wrong marks ringed" {
-  tab = open_tab("/")
+  tab = open_still()
   click(tab, "A1 B1")
   tab.click("Give up")
   tab.click("Keep playing")

@@ -16,6 +16,10 @@ pub fn Point.moved(self, heading: Point, steps: F64) -> Point {
   Point { x: @x + heading.x * steps, y: @y + heading.y * steps }
 }
 
+pub fn Point.toward(self, goal: Point, fraction: F64) -> Point {
+  @moved(Point { x: goal.x - @x, y: goal.y - @y }, fraction)
+}
+
 pub fn Point.distance_to(self, other: Point) -> F64 { (@x - other.x).hypot(@y - other.y) }
 
 pub fn Point.angle(self) -> F64 { @y.atan2(@x) }

@@ -1,5 +1,13 @@
 // Plays the page as a person would. It finds places on the stage by measurements of its own.
-import test_tabs { BrowserTab, TestColor, css, role }
+import test_tabs { BrowserTab, TestColor, css, open_blank_tab }
+
+// Most tests turn the animations off, so that each move shows its result at once.
+pub fn open_still() -> BrowserTab {
+  tab = open_blank_tab()
+  tab.set_reduced_motion(true)
+  tab.visit("/")
+  tab
+}
 
 // The first three frames have five squares to a side, in an apron that's 1.22 squares wide.
 fn pixels(tab: BrowserTab, squares: F64) -> F64 {

@@ -8,17 +8,15 @@ import ./session
 import ./words
 
 pub view Sheet() {
-  live lane = session.game.lane
-
   <section class="sheet" aria-label="Score sheet">
-    for rack in reverse 1..=@lane.rack {
+    for rack in reverse 1..=session.seen_rack {
       <Rack number={rack}/>
     }
   </section>
 }
 
 view Rack(number: Int) {
-  live rolls = session.game.lane.rolls
+  live rolls = session.seen_rolls
   live indexes =
     List.filled_by(@rolls.size, index => index).filter(index => @rolls[index].rack == number)
 

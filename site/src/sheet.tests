@@ -1,14 +1,14 @@
 // These play the first frame, whose heart is drawn in stage.tests.
-import test_tabs { BrowserTab, css, open_tab }
+import test_tabs { BrowserTab, css }
 
-import ./player { click, color, point }
+import ./player { click, color, open_still, point }
 
 with test_tabs
 
 fn counts(tab: BrowserTab, which: Str = "") -> List<Text> { tab.texts(css(".count-box{which} b")) }
 
 test "the sheet keeps every count, with the newest rack on top" {
-  tab = open_tab("/")
+  tab = open_still()
   expect counts(tab).is_empty() and tab.has_text(css(".sheet"), "Every pin is standing.")
   click(tab, "2 C")
   tab.click("Reset pins")
@@ -19,7 +19,7 @@ test "the sheet keeps every count, with the newest rack on top" {
 }
 
 test "a box draws just the squares that its ball counted, as they're marked" {
-  tab = open_tab("/")
+  tab = open_still()
   click(tab, "2 D D1 D2 D5 D5")
   box = ".count-box.along-column"
   expect tab.count(css("{box} circle")) == 4 and tab.count(css("{box} circle[cx='3.5']")) == 4
@@ -28,7 +28,7 @@ test "a box draws just the squares that its ball counted, as they're marked" {
 }
 
 test "a box says when the marks meet its count, and when they break it either way" {
-  tab = open_tab("/")
+  tab = open_still()
   click(tab, "5 A5")
   expect tab.is_visible("Roll 1: row 5 knocked over 1 pin, not settled")
   click(tab, "B5")
@@ -40,14 +40,14 @@ test "a box says when the marks meet its count, and when they break it either wa
 }
 
 test "pointing at a square picks out the boxes that counted it" {
-  tab = open_tab("/")
+  tab = open_still()
   click(tab, "2 C")
   point(tab, "C2")
   expect counts(tab, ".touched") == ["5"]
 }
 
 test "a box from an earlier rack is shown on the curtain while it's pointed at or pressed" {
-  tab = open_tab("/")
+  tab = open_still()
   click(tab, "4")
   tab.click("Reset pins")
   expect color(tab, "C4", down: 0.2).g < 40

@@ -1,9 +1,10 @@
 // The canvas, which is painted again whenever what it shows changes.
 import browser
 
-import ./paint/scene { Scene, paint }
+import ./paint/scene { Ending, Scene, paint }
 import ./pointer
 import ./session
+import ./show
 
 // The style sheet never makes the stage wider than this.
 const max_width = 820
@@ -11,13 +12,17 @@ const max_width = 820
 var pixels = sharp_size()
 
 live scene = Scene {
-  lane: session.game.lane,
+  side: session.side,
+  rack: session.seen_rack,
+  rolls: session.seen_rolls,
+  featured: session.featured.filter_map(index => copy session.seen_rolls.get(index)),
   marks: session.game.marks,
   hinted: session.game.hinted,
-  featured: session.featured,
   aim: pointer.aim,
   cursor: pointer.square,
-  revealed: if session.game.is_over() { session.picture } else { none },
+  cue: show.cue,
+  progress: show.progress,
+  ending: session.game.outcome.map(outcome => Ending { picture: session.picture, outcome }),
 }
 
 fn sharp_size() -> Int {

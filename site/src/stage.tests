@@ -6,14 +6,14 @@
 //     3 x x x x x
 //     4 . x x x .
 //     5 . . x . .
-import test_tabs { css, open_blank_tab, open_tab }
+import test_tabs { css, open_blank_tab }
 
-import ./player { click, color, marks_in_row, notice, point, supplies, touch }
+import ./player { click, color, marks_in_row, notice, open_still, point, supplies, touch }
 
 with test_tabs
 
 test "each ball counts the pins that are still standing, until a reset" {
-  tab = open_tab("/")
+  tab = open_still()
   expect tab.is_disabled("Reset pins")
   click(tab, "2")
   expect notice(tab) == "Row 2 knocked over 5 pins."
@@ -26,7 +26,7 @@ test "each ball counts the pins that are still standing, until a reset" {
 }
 
 test "a slanted arrow rolls along its diagonal" {
-  tab = open_tab("/")
+  tab = open_still()
   click(tab, "B1", right: -0.82, down: -0.82)
   expect notice(tab) == "Diagonal B1–E4 knocked over 3 pins."
   click(tab, "A4", right: -0.82, down: 0.82)
@@ -34,7 +34,7 @@ test "a slanted arrow rolls along its diagonal" {
 }
 
 test "a track covers only the squares that its ball counted, and a reset wipes it" {
-  tab = open_tab("/")
+  tab = open_still()
   bare = color(tab, "D2", right: 0.2, down: 0.2)
   click(tab, "2 D")
   (row, column) = (color(tab, "D2", right: 0.2, down: 0.2), color(tab, "D4", right: 0.2))
@@ -46,13 +46,13 @@ test "a track covers only the squares that its ball counted, and a reset wipes i
 }
 
 test "a double click costs one ball" {
-  tab = open_tab("/")
+  tab = open_still()
   click(tab, "3 3")
   expect supplies(tab) == ["25", "3"] and notice(tab).contains("You get the ball back.")
 }
 
 test "a press that slides off its arrow rolls nothing" {
-  tab = open_tab("/")
+  tab = open_still()
   point(tab, "3")
   tab.pointer_down()
   point(tab, "4")
@@ -63,6 +63,7 @@ test "a press that slides off its arrow rolls nothing" {
 test "a finger aims with one tap and rolls with the next, unless it's interrupted" {
   tab = open_blank_tab()
   tab.add_touch_screen()
+  tab.set_reduced_motion(true)
   tab.visit("/")
   touch(tab, "4")
   tab.finger_up()
@@ -78,13 +79,13 @@ test "a finger aims with one tap and rolls with the next, unless it's interrupte
 }
 
 test "clicks take a square from blank to pin, to gap and back" {
-  tab = open_tab("/")
+  tab = open_still()
   click(tab, "A2 B2 B2 C2 C2 C2 E2")
   expect marks_in_row(tab, 2) == "Px..P" and marks_in_row(tab, 1) == "....."
 }
 
 test "a right click marks a gap, or rubs one out" {
-  tab = open_tab("/")
+  tab = open_still()
   tab.right_click(css("#stage"))
   expect marks_in_row(tab, 3) == "..x.."
   tab.right_click(css("#stage"))
@@ -92,7 +93,7 @@ test "a right click marks a gap, or rubs one out" {
 }
 
 test "a drag marks the blanks that it crosses, rolls nothing, and ends when it's let go" {
-  tab = open_tab("/")
+  tab = open_still()
   click(tab, "B3 B3")
   point(tab, "D3")
   tab.pointer_down()

@@ -2,11 +2,13 @@
 import browser
 
 import ../board { Square }
-import ../layout { Point, center_of }
+import ../game { Outcome }
+import ../layout { Point, center_of, margin, stage_width }
 import ../marks { Mark, Marks }
 import ../pictures { Picture }
-import ./brush { Pen, cream }
+import ./brush { Pen, brass, cream, disc, write }
 import ./chalk
+import ./effects { glow }
 import ./props
 
 pub fn picture(pen: Pen, picture: Picture, marks: Marks) {
@@ -31,4 +33,43 @@ fn tile(pen: Pen, center: Point, color: Str) {
   pen.begin_path()
   pen.round_rect(center.x - 0.48, center.y - 0.48, 0.96, 0.96, 0.1)
   pen.fill()
+}
+
+table headline(outcome: Outcome) -> Str {
+  :strike   => "S T R I K E !"
+  :spare    => "S P A R E !"
+  :conceded => "I T   W A S"
+}
+
+// The apron goes dark, and the picture's name goes up in lights.
+pub fn house_lights(pen: Pen, picture: Picture, outcome: Outcome, strength: F64) {
+  (size, width) = (F64(picture.side()), stage_width(picture.side()))
+  pen.save()
+  pen.global_alpha = strength
+  pen.fill_style = "rgb(26 6 18 / 0.88)"
+  pen.fill_rect(-margin, -margin, width, width)
+  if outcome != :conceded { bulbs(pen, size) }
+  pen.global_alpha = strength * strength * strength
+  pen.fill_style = brass
+  write(pen, headline(outcome), Point { x: size / 2.0, y: -0.78 }, 0.52)
+  pen.fill_style = cream
+  write(pen, picture.title, Point { x: size / 2.0, y: size + 0.76 }, 0.42)
+  pen.restore()
+}
+
+fn bulbs(pen: Pen, size: F64) {
+  (near, far) = (-0.28, size + 0.28)
+  for bulb in 0..12 {
+    along = (far - near) * F64(bulb) / 12.0
+    for (x, y) in [
+      (near + along, near),
+      (far, near + along),
+      (far - along, far),
+      (near, far - along),
+    ] {
+      glow(pen, Point { x, y }, 0.2, "255 190 70", 0.55)
+      pen.fill_style = "#fff4cf"
+      disc(pen, Point { x, y }, 0.06)
+    }
+  }
 }

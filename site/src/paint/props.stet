@@ -4,18 +4,18 @@ import browser
 import ../layout { Point }
 import ./brush { Pen, disc }
 
-pub const ball_radius = 0.3
+const ball_radius = 0.3
 
 // The finger holes go round as `turn` grows, in the direction of the heading.
-pub fn ball(pen: Pen, center: Point, heading: Point, turn: F64) {
+pub fn ball(pen: Pen, center: Point, heading: Point, turn: F64, is_golden: Bool = false) {
   pen.save()
   pen.translate(center.x, center.y)
   pen.fill_style = "rgb(30 8 4 / 0.35)"
   disc(pen, Point { x: 0.04, y: 0.06 }, ball_radius)
   gloss = pen.create_radial_gradient(-0.1, -0.12, 0.01, 0, 0, ball_radius * 1.1)
-  gloss.add_color_stop(0, "#bfe6ff")
-  gloss.add_color_stop(0.3, "#2f78d6")
-  gloss.add_color_stop(1, "#0b1a4a")
+  gloss.add_color_stop(0, if is_golden { "#fffbe0" } else { "#bfe6ff" })
+  gloss.add_color_stop(0.3, if is_golden { "#ffc61f" } else { "#2f78d6" })
+  gloss.add_color_stop(1, if is_golden { "#7a4300" } else { "#0b1a4a" })
   pen.fill_style = gloss
   disc(pen, Point { x: 0.0, y: 0.0 }, ball_radius)
   pen.clip()

@@ -1,70 +1,128 @@
 // Paints the whole stage, from the floor up.
 import browser
 
-import ../board { Square }
-import ../lane { Lane }
+import ../board { Line, Side, Square }
+import ../cues { Cue }
+import ../game { Outcome }
+import ../lane { RackNumber, Roll, was_swept }
 import ../layout { Arrow, arrows, margin, stage_width }
 import ../marks { Marks }
 import ../pictures { Picture }
 import ./brush { Pen }
 import ./chalk
 import ./deck
+import ./effects { ball_position, eased }
 import ./props
 import ./scenery
 import ./tracks
 
+pub data Ending { picture: Picture, outcome: Outcome }
+
+// Until there's an ending, a scene holds only what the player knows, and so can't show a pin.
 pub data Scene {
-  lane: Lane,
+  side: Side,
+  rack: RackNumber,
+  rolls: List<Roll>,
+  featured: List<Roll>,
   marks: Marks,
   hinted: List<Square>,
-  featured: List<Int>,
   aim: Arrow?,
   cursor: Square?,
-  // The picture is only given once the curtain may rise.
-  revealed: Picture?,
+  cue: Cue?,
+  progress: F64,
+  ending: Ending?,
+}
+
+fn Scene.unswept(self, line: Line) -> List<Square> {
+  line.squares(@side).filter(square => not was_swept(@rolls, @rack, square))
+}
+
+// How far the curtain has risen, from 0 to 1.
+fn Scene.rise(self) -> F64 {
+  if @cue is :raising { eased(@progress) } else if @ending is none { 0.0 } else { 1.0 }
 }
 
 pub fn paint(pen: Pen, scene: Scene, pixels: Int) {
-  side = scene.lane.side
+  side = scene.side
   scale = F64(pixels) / stage_width(side)
   pen.set_transform(scale, 0, 0, scale, margin * scale, margin * scale)
   pen.line_cap = :round
   pen.line_join = :round
   scenery.apron(pen, side)
-  for arrow in arrows(side) {
-    scenery.arrow(
-      pen,
-      arrow,
-      scene.revealed is none and not scene.lane.unswept(arrow.line).is_empty(),
-    )
-  }
-
-  if scene.revealed is some(picture) {
-    deck.picture(pen, picture, scene.marks)
+  if scene.ending is some(ending) {
+    deck.house_lights(pen, ending.picture, ending.outcome, scene.rise())
+    deck.picture(pen, ending.picture, scene.marks)
   } else {
-    scenery.curtain(pen, side)
-    writing(pen, scene)
+    for arrow in arrows(side) {
+      scenery.arrow(pen, arrow, not scene.unswept(arrow.line).is_empty())
+    }
   }
 
-  scenery.frame(pen, side)
-  if scene.aim is some(arrow) {
-    tracks.aim(pen, arrow, scene.lane.unswept(arrow.line), side)
-    props.ball(pen, arrow.position, arrow.heading, 0.0)
+  // The ball is painted before the curtain, and so passes under it.
+  if scene.cue is :rolling(arrow, ball) {
+    position = ball_position(arrow, side, scene.progress)
+    props.ball(pen, position, arrow.heading, scene.progress * 16.0, is_golden: ball == :free)
   }
+
+  if scene.rise() < 1.0 { paint_curtain(pen, scene) }
+  scenery.frame(pen, side)
+  paint_foreground(pen, scene)
 }
 
-fn writing(pen: Pen, scene: Scene) {
-  current = scene.lane.rolls.filter(roll => roll.rack == scene.lane.rack)
-  featured = scene.featured.filter_map(index => copy scene.lane.rolls.get(index))
-  for roll in current {
-    tracks.track(pen, roll.line, roll.squares, if featured.is_empty() { 1.0 } else { 0.1 })
+fn paint_curtain(pen: Pen, scene: Scene) {
+  size = F64(scene.side)
+  pen.save()
+  clip_below(pen, 0.0, size)
+  pen.translate(0, -scene.rise() * (size + scenery.hem_depth))
+  scenery.curtain(pen, scene.side)
+  paint_tracks(pen, scene)
+  if scene.cue is :rolling(arrow, _) {
+    effects.bulge(pen, ball_position(arrow, scene.side, scene.progress))
   }
 
-  for roll in featured { tracks.track(pen, roll.line, roll.squares, 1.0) }
-  for square in board.squares(scene.lane.side) {
+  for square in board.squares(scene.side) {
     chalk.mark(pen, square, scene.marks[square], scene.hinted.has(square))
   }
 
   if scene.cursor is some(square) { chalk.outline(pen, square, "rgb(255 255 255 / 0.8)") }
-  for roll in if featured.is_empty() { current } else { featured } { tracks.badge(pen, roll) }
+  if scene.cue is :resetting {
+    effects.sweep_bar(pen, scene.side, scene.progress * size)
+  } else {
+    for roll in if scene.featured.is_empty() { scene.current() } else { scene.featured } {
+      tracks.badge(pen, roll)
+    }
+  }
+
+  pen.restore()
+}
+
+fn Scene.current(self) -> List<Roll> { @rolls.filter(roll => roll.rack == @rack) }
+
+fn paint_tracks(pen: Pen, scene: Scene) {
+  size = F64(scene.side)
+  strength = if scene.featured.is_empty() { 1.0 } else { 0.1 }
+  pen.save()
+  if scene.cue is :resetting { clip_below(pen, scene.progress * size, size) }
+  for roll in scene.current() { tracks.track(pen, roll.line, roll.squares, strength) }
+  for roll in scene.featured { tracks.track(pen, roll.line, roll.squares, 1.0) }
+  pen.restore()
+}
+
+fn clip_below(pen: Pen, top: F64, size: F64) {
+  pen.begin_path()
+  pen.rect(0, top, size, size - top)
+  pen.clip()
+}
+
+fn paint_foreground(pen: Pen, scene: Scene) {
+  if scene.aim is some(arrow) and scene.ending is none {
+    tracks.aim(pen, arrow, scene.unswept(arrow.line), scene.side)
+    props.ball(pen, arrow.position, arrow.heading, 0.0)
+  }
+
+  if scene.cue is :counting(arrow, count) {
+    effects.count(pen, arrow, count, scene.side, scene.progress)
+  }
+
+  if scene.cue is :cheering { effects.confetti(pen, scene.side, scene.progress) }
 }

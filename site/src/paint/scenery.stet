@@ -1,5 +1,6 @@
 // The wooden apron, its arrows and the curtain.
 import browser
+import math { pi }
 
 import ../board { Side, column_name }
 import ../layout { Arrow, Point, margin, stage_width }
@@ -7,6 +8,9 @@ import ./brush { Pen, brass, color_of, ink, noise, segment, write }
 
 const plank_count = 27
 const folds_per_square = 2
+
+// The hem hangs below the board, and is only seen as the curtain rises.
+pub const hem_depth = 0.5
 
 pub fn apron(pen: Pen, side: Side) {
   width = stage_width(side)
@@ -84,6 +88,19 @@ pub fn curtain(pen: Pen, side: Side) {
   pen.fill_style = shade
   pen.fill_rect(0, 0, size, size)
   stitches(pen, side)
+  hem(pen, side)
+}
+
+fn hem(pen: Pen, side: Side) {
+  pen.fill_style = "#5d0b1c"
+  pen.stroke_style = brass
+  pen.line_width = 0.07
+  for scallop in 0..side {
+    pen.begin_path()
+    pen.ellipse(F64(scallop) + 0.5, side, 0.5, hem_depth - 0.15, 0, 0, pi)
+    pen.fill()
+    pen.stroke()
+  }
 }
 
 // The grid is sewn into the curtain in gold thread.

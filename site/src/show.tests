@@ -1,0 +1,51 @@
+// These play the first frame, whose heart is drawn in stage.tests.
+import test_tabs { BrowserTab, css, open_tab, wait }
+
+import ./player { click, color, heart, notice, supplies }
+
+with test_tabs
+
+fn open_moving() -> BrowserTab {
+  tab = open_tab("/")
+  tab.set_frame_rate(10)
+  tab
+}
+
+test "a count is kept back until its ball has come out" {
+  tab = open_moving()
+  click(tab, "4")
+  wait(400ms)
+  expect notice(tab) == "…" and tab.count(css(".count-box")) == 0
+  wait(600ms)
+  expect notice(tab) == "Row 4 knocked over 3 pins." and tab.texts(css(".count-box b")) == ["3"]
+}
+
+test "moves that are made in a hurry are all kept" {
+  tab = open_moving()
+  click(tab, "2 C")
+  tab.click("Reset pins")
+  click(tab, "C C A1")
+  wait(2s)
+  expect tab.texts(css(".count-box b")) == ["4", "5", "3"] and supplies(tab) == ["23", "2"]
+}
+
+test "a free reset is acted out before its free roll" {
+  tab = open_moving()
+  click(tab, "1 {heart} A1 B1")
+  tab.click("Guess")
+  expect tab.count(css(".rack")) == 1
+  wait(1200ms)
+  expect tab.count(css(".rack")) == 2 and tab.count(css(".count-box")) == 1
+  wait(1200ms)
+  expect tab.count(css(".count-box")) == 2
+}
+
+test "the curtain rises from the bottom" {
+  tab = open_moving()
+  click(tab, heart)
+  tab.click("Guess")
+  wait(900ms)
+  expect color(tab, "C5", right: 0.35).r == 0xf0 and color(tab, "B1", right: 0.35).r < 0xc0
+  wait(4s)
+  expect color(tab, "B1", right: 0.35).r == 0xf0 and notice(tab).starts_with("Strike!")
+}
