@@ -1,12 +1,14 @@
 import widgets/dialog
 
 import ./desk { Desk }
+import ./frames { Frames }
 import ./stage { Stage }
 
 view Page() {
   <div class="theater dark">
     <header class="marquee">
       <h1>"Bowling " <span>"Behind the Curtain"</span></h1>
+      <Frames/>
     </header>
     <main>
       <Stage/>

@@ -10,7 +10,9 @@ pub view Desk() {
   <div class="desk">
     <header>
       <hgroup>
-        <h2>"Frame 1"</h2>
+        <h2>
+          if session.puzzle is :frame(number) { "Frame {number}" } else { "Open lane" }
+        </h2>
         <p>{session.picture.teaser}</p>
       </hgroup>
       <dl class="supplies">
@@ -21,7 +23,7 @@ pub view Desk() {
     <p class="notice" role="status">
       if show.is_in_suspense { "…" } else { {session.notice} }
     </p>
-    if not session.game.is_over() { <Moves/> }
+    if session.game.is_over() { <Encore/> } else { <Moves/> }
     <Sheet/>
   </div>
 }
@@ -42,14 +44,30 @@ view Moves() {
   </div>
 }
 
+view Encore() {
+  <div class="moves">
+    <button on.click={session.start_over()}><Icon name={icons.repeat}/>"Play it again"</button>
+    if session.puzzle is :frame(_) and session.progress.next_frame() is some(next) {
+      <button class="primary" on.click={session.open(next)}>
+        "Next frame"<Icon name={icons.arrow_right}/>
+      </button>
+    } else {
+      <button class="primary" on.click={session.open_new_creature()}>
+        <Icon name={icons.ghost}/>"New creature"
+      </button>
+    }
+  </div>
+}
+
 action ask_to_give_up() {
   skip if running
 
+  puzzle = session.puzzle
   is_sure = await dialog.confirm(
     "Give up on this picture?",
     detail: "The curtain will rise, and the frame will be scored as a miss.",
     accept: "Raise the curtain",
     decline: "Keep playing",
   )
-  if is_sure { session.concede() }
+  if is_sure { session.concede(puzzle) }
 }

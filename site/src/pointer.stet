@@ -72,3 +72,10 @@ pub fn cancel() {
   @aim = none
   @square = none
 }
+
+// An aim or a drag on one board means nothing on the next.
+task forget_old_board {
+  restart on session.puzzle
+
+  cancel()
+}

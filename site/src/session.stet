@@ -1,30 +1,42 @@
 // The game in hand, and the moves that the page's controls make in it.
+import storage
+
 import ./board { Square }
 import ./cues { Cue, for_roll }
 import ./lane { Lane, RackNumber, Roll }
 import ./layout { Arrow, arrow_for }
 import ./marks { Mark }
 import ./pictures { Puzzle }
+import ./progress { Progress }
 import ./show
 import ./words
 
-pub var puzzle = Puzzle.frame(1)
-pub var game = Puzzle.frame(1).picture().new_game()
-pub var notice: Text = words.welcome
+live saved =
+  storage.slot("bowling-behind-the-curtain", Progress {}, on.outside_change: clear_stage())
+
+pub live progress = @saved.value
+pub live puzzle = @progress.current
+pub live picture = @puzzle.picture()
+pub live game = @progress.game(@puzzle)
+pub live side = @game.lane.side
+
+// The page shows a roll or a reset only once it's been acted out.
+pub live seen_rolls: List<Roll> =
+  @game.lane.rolls[..max(@game.lane.rolls.size - show.unseen_rolls, 0)]
+
+pub live seen_rack: RackNumber = max(@game.lane.rack - show.unseen_resets, 1)
+
+var remark: Text? = none
+
+pub live notice = @remark else words.standing(@game, @picture.title)
 
 // The positions of the rolls that have been picked out, and of one that's only being pointed at.
 pub var spotlit: List<Int> = []
 var previewed: Int? = none
 
 pub live featured: List<Int> = if @previewed is some(index) { [index] } else { @spotlit }
-pub live picture = @puzzle.picture()
-pub live side = @game.lane.side
 
-// The page shows a roll or a reset only once it's been acted out.
-pub live seen_rolls: List<Roll> = @game.lane.rolls[..@game.lane.rolls.size - show.unseen_rolls]
-pub live seen_rack: RackNumber = @game.lane.rack - show.unseen_resets
-
-pub fn say(text: Str) { @notice = text }
+pub fn say(text: Str) { @remark = text }
 
 pub fn toggle_spotlight(rolls: [Int]) {
   @spotlit = if @spotlit == rolls { [] } else { rolls }
@@ -32,48 +44,72 @@ pub fn toggle_spotlight(rolls: [Int]) {
 
 pub fn preview(roll: Int?) { @previewed = roll }
 
+// Tells the player what a move came to.
+fn present(take remark: Text?, cues: List<Cue> = [], spotlit: List<Int> = []) {
+  show.perform(cues)
+  @remark = remark
+  @spotlit = spotlit
+  @previewed = none
+}
+
+fn clear_stage() { present(none) }
+
+pub fn open(puzzle: Puzzle) {
+  @saved.change(it => it.open(puzzle))
+  clear_stage()
+}
+
+pub fn open_new_creature() { open(:creature(u32(Random.below(1_000_000_000)))) }
+
+pub fn start_over() {
+  @saved.change(it => it.start_over(it.current))
+  clear_stage()
+}
+
 pub fn roll(arrow: Arrow) {
-  @game.roll(arrow.line) catch reason {
-    if reason == :already_swept { show.perform(for_roll(arrow, :returned, 0)) }
-    return say(words.refusal(reason))
+  @saved.change(it => it.play(it.current, game => game.roll(arrow.line))) catch reason {
+    cues = if reason == :already_swept { for_roll(arrow, :returned, 0) } else { [] }
+    return present(words.refusal(reason), cues)
   }
 
-  show.perform(for_roll(arrow, :paid, @game.lane.rolls[@game.lane.rolls.size - 1].count))
-  @spotlit = []
-  say(words.after_roll(@game))
+  count = @game.lane.rolls[@game.lane.rolls.size - 1].count
+  present(words.after_roll(@game), for_roll(arrow, :paid, count))
 }
 
 pub fn reset() {
-  @game.reset() catch reason { return say(words.refusal(reason)) }
-  show.perform([:resetting])
-  @spotlit = []
-  say(words.after_reset)
+  @saved.change(it => it.play(it.current, game => game.reset())) catch reason {
+    return present(words.refusal(reason))
+  }
+
+  present(words.after_reset, [:resetting])
 }
 
-pub fn mark(square: Square, mark: Mark) { @game.mark(square, mark) }
+pub fn mark(square: Square, mark: Mark) {
+  @saved.change(it => it.play(it.current, game => game.mark(square, mark)))
+}
 
 pub fn take_hint() {
-  hint = @game.take_hint() catch reason { return say(words.refusal(reason)) }
-  show.perform([])
-  @spotlit = hint.reasons
-  say(words.hint(hint))
+  hint = @saved.change(it => it.play(it.current, game => game.take_hint())) catch reason {
+    return present(words.refusal(reason))
+  }
+
+  present(words.hint(hint), spotlit: hint.reasons)
 }
 
 pub fn guess() {
   before = copy @game.lane
-  verdict = @game.guess() catch reason { return say(words.refusal(reason)) }
+  verdict = @saved.change(it => it.play(it.current, game => game.guess())) catch reason {
+    return present(words.refusal(reason))
+  }
+
   match verdict {
-    :right => raise_curtain()
-    :breaks_count(index) => {
-      show.perform([])
-      @spotlit = [index]
-      say(words.broken_count(@game, index))
-    }
-    :fits_but_wrong => show_free_rolls(before)
+    :right => present(none, [:raising, :cheering])
+    :breaks_count(index) => present(words.broken_count(@game, index), spotlit: [index])
+    :fits_but_wrong => present_free_rolls(before)
   }
 }
 
-fn show_free_rolls(before: Lane) {
+fn present_free_rolls(before: Lane) {
   free_rolls = @game.lane.rolls[before.rolls.size..]
   was_reset = @game.lane.rack != before.rack
   var cues: List<Cue> = if was_reset { [:resetting] } else { [] }
@@ -81,18 +117,10 @@ fn show_free_rolls(before: Lane) {
     cues.append(for_roll(arrow_for(roll.line, @side), :free, roll.count))
   }
 
-  show.perform(cues)
-  @spotlit = [@game.lane.rolls.size - 1]
-  say(words.near_miss(free_rolls, @side, was_reset))
+  present(words.near_miss(free_rolls, @side, was_reset), cues, [@game.lane.rolls.size - 1])
 }
 
-pub fn concede() {
-  @game.concede()
-  raise_curtain()
-}
-
-fn raise_curtain() {
-  show.perform(if @game.outcome == :conceded { [:raising] } else { [:raising, :cheering] })
-  @spotlit = []
-  say(words.ending(@game, @picture.title))
+pub fn concede(puzzle: Puzzle) {
+  @saved.change(it => it.play(puzzle, game => game.concede()))
+  present(none, if puzzle == @puzzle { [:raising] } else { [] })
 }

@@ -4,9 +4,17 @@ import ./game { Game, Refusal, guess_of }
 import ./hints { Hint }
 import ./lane { Roll, pins_among }
 
-pub const welcome = "Pick an arrow on the wood to roll a ball under the curtain."
+// What's said when there's no move to remark on.
+pub fn standing(game: Game, title: Str) -> Text {
+  if game.is_over() { return ending(game, title) }
+  if game.lane.rolls.is_empty() {
+    return "Pick an arrow on the wood to roll a ball under the curtain."
+  }
 
-pub fn capitalized(text: Str) -> Text { text[..1].upper_ascii() + text[1..] }
+  "Your game is just as you left it."
+}
+
+fn capitalized(text: Str) -> Text { text[..1].upper_ascii() + text[1..] }
 
 // As in "row 2 knocked over 3 pins".
 pub fn result_of(roll: Roll, side: Side) -> Text {
@@ -63,7 +71,7 @@ pub fn near_miss(free_rolls: [Roll], side: Side, was_reset: Bool) -> Text {
   "That fits every count, but it's wrong. On the house{reset}: {results}."
 }
 
-pub fn ending(game: Game, title: Str) -> Text {
+fn ending(game: Game, title: Str) -> Text {
   if game.outcome == :conceded {
     return "It was {title.lower_ascii()}. Any marks that were wrong are ringed."
   }

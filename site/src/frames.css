@@ -1,0 +1,71 @@
+.frames {
+  display: grid;
+  grid-template-columns: repeat(11, minmax(0, 44px));
+  gap: 3px;
+}
+
+.frames button {
+  display: grid;
+  grid-template-columns: 1fr auto;
+  gap: 0;
+  width: 100%;
+  padding: 2px;
+  border-radius: 5px;
+  background: #cdbfa8;
+  color: var(--ink);
+  font-size: 0.78rem;
+  line-height: 1.3;
+}
+
+.frames button:hover {
+  background: var(--cream);
+}
+
+.frames button[aria-current="true"] {
+  background: var(--brass);
+  box-shadow: 0 0 0 1.5px var(--cream), 0 0 14px rgb(231 185 85 / 0.7);
+}
+
+small {
+  padding-left: 2px;
+  color: inherit;
+  font-size: inherit;
+  font-weight: 600;
+  text-align: left;
+}
+
+b {
+  padding-right: 2px;
+  color: var(--velvet);
+  font-weight: 900;
+}
+
+.face {
+  display: grid;
+  grid-column: 1 / -1;
+  place-items: center;
+  width: 100%;
+  height: auto;
+  aspect-ratio: 1;
+  border-radius: 3px;
+  background: #140c1c;
+  color: #9be88c;
+  shape-rendering: crispEdges;
+}
+
+span.face {
+  shape-rendering: auto;
+}
+
+.curtained {
+  background: repeating-linear-gradient(90deg, #6c0d20 0, #9c1730 12.5%, #6c0d20 25%);
+}
+
+@media (max-width: 860px) {
+  .frames {
+    order: 1;
+    grid-template-columns: repeat(11, minmax(0, 1fr));
+    width: 100%;
+    gap: 2px;
+  }
+}

@@ -1,0 +1,74 @@
+// The strip of ten frames, which fills in like a bowler's score as the pictures are found.
+import icons { Icon }
+
+import ./board
+import ./game { Outcome }
+import ./layout { center_of }
+import ./pictures { FrameNumber, Picture, Puzzle, frame_count }
+import ./session
+
+table score_mark(outcome: Outcome) -> Str {
+  :strike   => "X"
+  :spare    => "/"
+  :conceded => "–"
+}
+
+pub view Frames() {
+  <nav class="frames" aria-label="Frames">
+    for number in 1..=frame_count { <Frame number={number}/> }
+    <button
+      class="plain"
+      aria-label="Open lane"
+      title="Open lane: endless creatures"
+      aria-current={session.puzzle is :creature(_)}
+      on.click={open_lane()}
+    >
+      <small>"∞"</small>
+      <span class="face"><Icon name={icons.ghost}/></span>
+    </button>
+  </nav>
+}
+
+fn open_lane() {
+  if session.progress.creature() is some(creature) {
+    session.open(creature)
+  } else {
+    session.open_new_creature()
+  }
+}
+
+view Frame(number: FrameNumber) {
+  live puzzle = Puzzle.frame(number)
+  live outcome = session.progress.game(@puzzle).outcome
+
+  <button
+    class="plain"
+    aria-label={
+      if @outcome is some(outcome) { "Frame {number}, {outcome.name}" } else { "Frame {number}" }
+    }
+    aria-current={session.puzzle == @puzzle}
+    on.click={session.open(@puzzle)}
+  >
+    <small>{number}</small>
+    if @outcome is some(outcome) {
+      <b>{score_mark(outcome)}</b>
+      <Thumbnail picture={@puzzle.picture()}/>
+    } else {
+      <span class="face curtained"></span>
+    }
+  </button>
+}
+
+view Thumbnail(picture: Picture) {
+  <svg
+    class="face"
+    viewBox="-0.5 -0.5 {picture.side() + 1} {picture.side() + 1}"
+    aria-hidden="true"
+  >
+    for square in board.squares(picture.side()) {
+      color = picture.color(square) else continue
+      center = center_of(square)
+      <rect x={center.x - 0.5} y={center.y - 0.5} width="1" height="1" fill={color}/>
+    }
+  </svg>
+}

@@ -1,0 +1,76 @@
+import test_tabs { BrowserTab, css }
+
+import ./player { click, heart, marks_in_row, notice, open_still, supplies }
+
+with test_tabs
+
+const storage_key = "bowling-behind-the-curtain"
+
+fn counts(tab: BrowserTab) -> List<Text> { tab.texts(css(".count-box b")) }
+
+test "each frame keeps its own game, even after a reload" {
+  tab = open_still()
+  click(tab, "1 B1")
+  tab.click("Frame 2")
+  expect counts(tab).is_empty() and marks_in_row(tab, 1) == "....."
+  click(tab, "1")
+  tab.reload()
+  expect tab.texts(css("h2")) == ["Frame 2"] and counts(tab) == ["1"]
+  expect supplies(tab) == ["23", "2"]
+  tab.click("Frame 1")
+  expect counts(tab) == ["2"] and marks_in_row(tab, 1) == ".P..."
+}
+
+test "the strip scores a frame and shows its picture only once it's over" {
+  tab = open_still()
+  expect tab.count(css(".frames svg.face")) == 0
+  click(tab, heart)
+  tab.click("Guess")
+  tab.click("Next frame")
+  tab.click("Give up")
+  tab.click("Raise the curtain")
+  expect tab.texts(css(".frames b")) == ["X", "–"]
+  expect tab.count(css("[aria-label='Frame 1, strike'] rect")) == 16
+  tab.click("Play it again")
+  expect tab.texts(css(".frames b")) == ["X"] and supplies(tab) == ["24", "2"]
+}
+
+test "the open lane keeps its creature until a new one is asked for" {
+  tab = open_still()
+  tab.click("Open lane")
+  click(tab, "C3")
+  tab.click("Frame 1")
+  tab.click("Open lane")
+  expect tab.texts(css("h2")) == ["Open lane"] and tab.is_enabled("Guess")
+  tab.click("Give up")
+  tab.click("Raise the curtain")
+  tab.click("New creature")
+  expect tab.is_disabled("Guess")
+}
+
+test "two tabs spend from the same balls" {
+  (first, second) = (open_still(), open_still())
+  click(first, "2")
+  click(second, "C")
+  click(first, "3")
+  expect counts(first) == ["5", "3", "4"] and counts(second) == ["5", "3", "4"]
+  expect supplies(second) == ["23", "3"]
+}
+
+test "a saved count that the picture doesn't fit is never shown" {
+  tab = open_still()
+  click(tab, "2")
+  saved = tab.stored(:local, storage_key) else panic("nothing was saved")
+  expect saved.contains(`"count":5`)
+  tab.store(:local, storage_key, saved.replace(`"count":5`, `"count":4`))
+  expect counts(tab) == ["5"]
+  tab.reload()
+  expect counts(tab).is_empty() and supplies(tab) == ["26", "3"]
+}
+
+test "the game goes on when nothing can be saved" {
+  tab = open_still()
+  tab.set_storage_full(true)
+  click(tab, "2 C")
+  expect notice(tab) == "Column C knocked over 3 pins."
+}

@@ -1,0 +1,54 @@
+// What's kept in the browser: a game for each puzzle that's been begun, and which one is in hand.
+import json { Json }
+
+import ./game { Game }
+import ./pictures { Puzzle, frame_count }
+
+pub data Progress { current: Puzzle = :frame(1), games: Map<Puzzle, Game> = Map() }
+pub Progress is Json
+
+// A saved game is set aside if it's of a picture that has since been redrawn.
+pub fn Progress.game(self, puzzle: Puzzle) -> Game {
+  fresh = puzzle.picture().new_game()
+  saved = @games.get(puzzle) else return fresh
+  if saved.lane.side == fresh.lane.side and saved.lane.original == fresh.lane.original {
+    saved
+  } else {
+    fresh
+  }
+}
+
+// Makes a move in one puzzle's game.
+pub fn Progress.play<R, E>(edit self, puzzle: Puzzle, move: fn(edit Game) -> R fails E) -> R
+    fails E {
+  var game = @game(puzzle)
+  result = move(edit game)
+  @games[puzzle] = game
+  result
+}
+
+// The creature that was met last, which is the only one that's kept.
+pub fn Progress.creature(self) -> Puzzle? {
+  @games.keys().first_where(puzzle => puzzle is :creature(_))
+}
+
+pub fn Progress.open(edit self, puzzle: Puzzle) {
+  if puzzle is :creature(_) {
+    @games.retain((other, _) => other is :frame(_) or other == puzzle)
+    @games[puzzle] = @game(puzzle)
+  }
+
+  @current = puzzle
+}
+
+pub fn Progress.start_over(edit self, puzzle: Puzzle) {
+  @games[puzzle] = puzzle.picture().new_game()
+}
+
+// The first unfinished frame after the one in hand, going round to the start if need be.
+pub fn Progress.next_frame(self) -> Puzzle? {
+  after = if @current is :frame(number) { Int(number) } else { 0 }
+  List
+    .filled_by(frame_count, step => Puzzle.frame((after + step) % frame_count + 1))
+    .first_where(puzzle => not @game(puzzle).is_over())
+}

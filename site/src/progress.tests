@@ -1,0 +1,25 @@
+import ./helpers { line }
+
+test "the next frame skips those that are finished, and goes round" {
+  var progress = Progress { current: :frame(9) }
+  for number in [9, 10, 1] { progress.play(:frame(number), game => game.concede()) }
+  expect progress.next_frame() == :frame(2)
+  for number in 2..=8 { progress.play(:frame(number), game => game.concede()) }
+  expect progress.next_frame() is none
+}
+
+test "only the latest creature is kept, and opening it again keeps its rolls" {
+  var progress = Progress {}
+  progress.open(:creature(1))
+  progress.open(:creature(2))
+  progress.play(:creature(2), game => game.roll(line(:row, "A1")))
+  progress.open(:frame(1))
+  progress.open(:creature(2))
+  expect progress.games.keys() == [:creature(2)] and progress.game(:creature(2)).balls_used() == 1
+}
+
+test "a saved game of some other picture isn't played" {
+  var progress = Progress {}
+  progress.games[:frame(1)] = Puzzle.frame(2).picture().new_game()
+  expect progress.game(:frame(1)) == Puzzle.frame(1).picture().new_game()
+}
