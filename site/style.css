@@ -154,6 +154,74 @@ body {
   min-height: 42px;
 }
 
+.moves button:not(.primary) {
+  background: #4b2232;
+}
+
+.moves button:not(.primary):enabled:hover {
+  background: #632c42;
+}
+
+.tools {
+  display: flex;
+}
+
+.tools > button {
+  width: 40px;
+  height: 40px;
+  color: var(--cream);
+}
+
+.tools > button svg {
+  width: 22px;
+  height: 22px;
+}
+
+.steps {
+  display: grid;
+  gap: 10px;
+  margin: 14px 0 0;
+  padding-left: 1.5em;
+  font-size: 1rem;
+  line-height: 1.4;
+}
+
+.steps li {
+  margin: 0;
+}
+
+.steps li::marker {
+  font-weight: 700;
+}
+
+.sheet .steps :is(strong, li::marker) {
+  color: var(--velvet);
+}
+
+dialog {
+  background: #2b121d;
+}
+
+dialog.help {
+  width: min(40rem, 100vw - 24px);
+  max-width: none;
+}
+
+.help :is(h2, h3) {
+  margin-bottom: 0;
+  outline: none;
+  color: var(--brass);
+  font-family: var(--font-heading);
+}
+
+.help dl.shortcuts {
+  display: grid;
+  grid-template-columns: repeat(auto-fill, minmax(11.5rem, 1fr));
+  gap: 0 1.2rem;
+  margin-bottom: 1rem;
+  font-size: 0.85rem;
+}
+
 @media (max-width: 860px) {
   .theater {
     gap: 10px;

@@ -2,6 +2,7 @@ import widgets/dialog
 
 import ./desk { Desk }
 import ./frames { Frames }
+import ./help { HelpButton }
 import ./stage { Stage }
 
 view Page() {
@@ -9,6 +10,7 @@ view Page() {
     <header class="marquee">
       <h1>"Bowling " <span>"Behind the Curtain"</span></h1>
       <Frames/>
+      <div class="tools"><HelpButton/></div>
     </header>
     <main>
       <Stage/>

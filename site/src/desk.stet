@@ -38,7 +38,7 @@ view Moves() {
     </button>
     <button on.click={session.take_hint()}><Icon name={icons.lightbulb}/>"Hint"</button>
     <button on.click={ask_to_give_up()}><Icon name={icons.flag}/>"Give up"</button>
-    <button class="primary" disabled={not session.game.marks.has(:pin)} on.click={session.guess()}>
+    <button class="primary" disabled={not session.can_guess} on.click={session.guess()}>
       <Icon name={icons.theater}/>"Guess"
     </button>
   </div>

@@ -19,6 +19,7 @@ pub live puzzle = @progress.current
 pub live picture = @puzzle.picture()
 pub live game = @progress.game(@puzzle)
 pub live side = @game.lane.side
+pub live can_guess = @game.marks.has(:pin)
 
 // The page shows a roll or a reset only once it's been acted out.
 pub live seen_rolls: List<Roll> =

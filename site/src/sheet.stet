@@ -1,10 +1,11 @@
 // The score sheet, which has a box for every count and checks each against the marks.
 import ./board { Side, column_of }
+import ./help { Steps }
 import ./lane { Roll }
 import ./layout { center_of }
 import ./marks { Tally, tally }
-import ./pointer
 import ./session
+import ./stage
 import ./words
 
 pub view Sheet() {
@@ -12,6 +13,7 @@ pub view Sheet() {
     for rack in reverse 1..=session.seen_rack {
       <Rack number={rack}/>
     }
+    if session.seen_rolls.is_empty() and not session.game.is_over() { <Steps/> }
   </section>
 }
 
@@ -63,7 +65,7 @@ view CountBox(index: Int, roll: Roll) {
   <button
     class="plain count-box {@standing.name} along-{roll.line.direction.name}"
     class.free={roll.is_free}
-    class.touched={pointer.square is some(square) and roll.squares.has(square)}
+    class.touched={stage.cursor is some(square) and roll.squares.has(square)}
     aria-label={@summary}
     aria-pressed={session.spotlit.has(index)}
     on.click={session.toggle_spotlight([index])}

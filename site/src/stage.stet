@@ -1,6 +1,7 @@
 // The canvas, which is painted again whenever what it shows changes.
 import browser
 
+import ./keyboard
 import ./paint/scene { Ending, Scene, paint }
 import ./pointer
 import ./session
@@ -11,6 +12,8 @@ const max_width = 820
 
 var pixels = sharp_size()
 
+pub live cursor = if keyboard.cursor is none { pointer.square } else { keyboard.cursor }
+
 live scene = Scene {
   side: session.side,
   rack: session.seen_rack,
@@ -19,7 +22,7 @@ live scene = Scene {
   marks: session.game.marks,
   hinted: session.game.hinted,
   aim: pointer.aim,
-  cursor: pointer.square,
+  cursor: @cursor,
   cue: show.cue,
   progress: show.progress,
   ending: session.game.outcome.map(outcome => Ending { picture: session.picture, outcome }),
@@ -51,14 +54,21 @@ pub view Stage() {
     id="stage"
     width={@pixels}
     height={@pixels}
-    role="img"
-    aria-label="The curtain"
+    role="application"
+    tabindex="0"
+    aria-label="The curtain. The arrow keys move, Space marks, and 1 to 4 roll a ball."
     class.pointing={pointer.aim is not none or pointer.square is not none}
-    on.pointerdown={pointer.press(event)}
+    on.keydown={keyboard.press(event)}
+    on.blur={keyboard.hide_cursor()}
+    on.pointerdown={
+      keyboard.hide_cursor()
+      pointer.press(event)
+    }
     on.pointermove={pointer.move(event)}
     on.pointerup={pointer.release(event)}
     on.pointerleave={pointer.leave(event)}
     on.contextmenu.prevent={}
     on.pointercancel={pointer.cancel()}
   ></canvas>
+  <p id="cursor" class="sr-only" aria-live="polite">{keyboard.description}</p>
 }

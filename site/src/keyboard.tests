@@ -1,0 +1,62 @@
+// These play the first frame, whose heart is drawn in stage.tests.
+import test_tabs { BrowserTab, css }
+
+import ./player { click, marks_in_row, notice, open_still, supplies }
+
+with test_tabs
+
+fn open_focused() -> BrowserTab {
+  tab = open_still()
+  tab.focus(css("#stage"))
+  tab
+}
+
+fn type_keys(tab: BrowserTab, keys: Str) {
+  for key in keys.words() { tab.press(key) }
+}
+
+test "the first key only brings the cursor out, and the rest roll through its square" {
+  tab = open_focused()
+  type_keys(tab, "1")
+  expect supplies(tab) == ["26", "3"] and tab.texts(css("#cursor")) == ["C3, blank"]
+  type_keys(tab, "down 1 2 3 4")
+  expect tab.texts(css(".count-box b")) == ["3", "3", "2", "2"]
+  expect notice(tab) == "Diagonal B5–E2 knocked over 2 pins."
+}
+
+test "the cursor stops at the edge, and Space changes its mark" {
+  tab = open_focused()
+  type_keys(tab, "up up up up up right right right space left space space")
+  expect marks_in_row(tab, 1) == "...xP" and tab.texts(css("#cursor")) == ["D1, empty"]
+}
+
+test "keys take a hint, guess and reset, but holding one does it only once" {
+  tab = open_focused()
+  type_keys(tab, "g up 1")
+  tab.key_down("h")
+  tab.key_repeat("h")
+  tab.key_up("h")
+  expect marks_in_row(tab, 3) == "P...."
+  type_keys(tab, "g")
+  expect notice(tab).starts_with("That can't be it.")
+  type_keys(tab, "r")
+  expect supplies(tab) == ["25", "2"]
+}
+
+test "Space on a button presses that button, and marks nothing" {
+  tab = open_focused()
+  type_keys(tab, "up 1")
+  tab.press_in("Reset pins", "space")
+  expect supplies(tab) == ["25", "2"] and marks_in_row(tab, 3) == "....."
+}
+
+test "the steps make way for the first count, and stay in the help" {
+  tab = open_still()
+  expect tab.count(css(".steps li")) == 4
+  click(tab, "1")
+  expect tab.count(css(".steps li")) == 0
+  tab.click("How to play")
+  expect tab.count(css(".steps li")) == 4 and tab.is_visible("Roll along the column")
+  tab.click("Back to the game")
+  expect tab.count(css("dialog")) == 0
+}
