@@ -3,6 +3,7 @@ import widgets/dialog
 import ./desk { Desk }
 import ./frames { Frames }
 import ./help { HelpButton }
+import ./sound { SoundButton }
 import ./stage { Stage }
 
 view Page() {
@@ -10,7 +11,7 @@ view Page() {
     <header class="marquee">
       <h1>"Bowling " <span>"Behind the Curtain"</span></h1>
       <Frames/>
-      <div class="tools"><HelpButton/></div>
+      <div class="tools"><SoundButton/><HelpButton/></div>
     </header>
     <main>
       <Stage/>

@@ -1,5 +1,6 @@
 // Plays cues, and keeps what they haven't reached yet out of sight.
 import ./cues { Cue, seconds_for }
+import ./sound
 
 // The first cue is the one that's playing, and progress runs from 0 to 1 through it.
 var pending: List<Cue> = []
@@ -14,8 +15,11 @@ pub live is_in_suspense = @pending.any(cue => cue.is_suspenseful())
 pub action perform(cues: List<Cue>) {
   restart if running
 
-  @pending = if Window.matches_media("(prefers-reduced-motion: reduce)") { [] } else { cues }
+  is_still = Window.matches_media("(prefers-reduced-motion: reduce)")
+  if is_still and cues.last() is some(finale) { sound.play(finale) }
+  @pending = if is_still { [] } else { cues }
   while @pending.first() is some(next) {
+    sound.play(next)
     await play(seconds_for(next))
     _ = @pending.remove(0)
   }
