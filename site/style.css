@@ -11,6 +11,10 @@
   --stage-size: clamp(420px, min(100dvh - 124px, 54vw), 820px);
 }
 
+html {
+  background: #150910;
+}
+
 body {
   min-height: 100dvh;
   background: radial-gradient(ellipse 90% 80% at 35% 45%, #3b1522, #150910) fixed;
@@ -134,13 +138,23 @@ body {
   display: flex;
   flex: none;
   align-items: center;
+  justify-content: space-between;
+  gap: 10px;
   min-height: 4.1rem;
-  margin: 0;
   padding: 8px 14px;
   border-radius: 10px;
   background: rgb(255 246 227 / 0.08);
   font-size: 1.02rem;
   line-height: 1.35;
+}
+
+.notice p {
+  margin: 0;
+}
+
+.notice button {
+  flex: none;
+  color: var(--brass);
 }
 
 .moves {
@@ -239,11 +253,31 @@ dialog.help {
   }
 
   .theater > main {
-    grid-template-columns: minmax(0, 1fr);
+    display: flex;
+    flex-direction: column;
     gap: 14px;
   }
 
   .desk {
     height: auto;
+  }
+}
+
+/* On a phone the stage stays in view, so that a box on the score sheet can be seen on the curtain. */
+@media (max-width: 500px) and (min-height: 640px) {
+  #stage {
+    position: sticky;
+    top: 4px;
+    z-index: 1;
+  }
+
+  .moves {
+    gap: 5px;
+  }
+
+  .moves button {
+    gap: 4px;
+    padding-inline: 6px;
+    font-size: 0.85rem;
   }
 }

@@ -1,5 +1,7 @@
 import test_tabs { css, open_tab }
 
+import ./player { click, open_still }
+
 with test_tabs
 
 test "the page opens on a red curtain in a wooden apron" {
@@ -9,4 +11,20 @@ test "the page opens on a red curtain in a wooden apron" {
   apron = tab.color_at(css("#stage"), width / 2.0, 4.0)
   expect curtain.r > 90 and curtain.g < 40
   expect apron.r > apron.g > apron.b > 50
+}
+
+test "the page fits a phone, and is still played by the same places" {
+  tab = open_still()
+  tab.resize(each(320, 390, 880), 800)
+  click(tab, "2 A")
+  expect tab.texts(css(".count-box b")) == ["5", "1"]
+  expect not tab.overflows_horizontally(css("html"))
+}
+
+test "random clicks and reloads never break the page" {
+  set_time_limit(120s)
+  tab = open_still()
+  click(tab, "2 C A1 B2")
+  tab.run_random_steps(80)
+  expect tab.count(css("#stage")) == 1
 }

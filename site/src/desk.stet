@@ -16,17 +16,32 @@ pub view Desk() {
         <p>{session.picture.teaser}</p>
       </hgroup>
       <dl class="supplies">
-        <div><dt>"Balls"</dt><dd id="balls">{session.game.balls_left}</dd></div>
-        <div><dt>"Resets"</dt><dd id="resets">{session.game.resets_left}</dd></div>
+        <div><dt>"Balls"</dt><dd>{session.game.balls_left}</dd></div>
+        <div><dt>"Resets"</dt><dd>{session.game.resets_left}</dd></div>
       </dl>
     </header>
-    <p class="notice" role="status">
-      if show.is_in_suspense { "…" } else { {session.notice} }
-    </p>
+    <Notice/>
     if session.game.is_over() { <Encore/> } else { <Moves/> }
     <Sheet/>
   </div>
 }
+
+view Notice() {
+  <div class="notice">
+    <p role="status">
+      if show.is_in_suspense { "…" } else { {session.notice} }
+    </p>
+    if not session.spotlit.is_empty() and not show.is_in_suspense and not session.game.is_over() {
+      <button class="small ghost" on.click={session.toggle_spotlight([])}>
+        "Back to rack {session.seen_rack}"
+      </button>
+    }
+  </div>
+}
+
+// The second half of a double click would spend another hint, or land on the button that has just
+// taken this one's place.
+fn is_first(click: PointerEvent) -> Bool { click.click_count < 2 }
 
 view Moves() {
   live can_reset = session.game.resets_left > 0 and not session.game.lane.is_fresh()
@@ -36,9 +51,15 @@ view Moves() {
       <Icon name={icons.rotate_ccw}/>
       "Reset pins"
     </button>
-    <button on.click={session.take_hint()}><Icon name={icons.lightbulb}/>"Hint"</button>
+    <button on.click={if is_first(event) { session.take_hint() }}>
+      <Icon name={icons.lightbulb}/>"Hint"
+    </button>
     <button on.click={ask_to_give_up()}><Icon name={icons.flag}/>"Give up"</button>
-    <button class="primary" disabled={not session.can_guess} on.click={session.guess()}>
+    <button
+      class="primary"
+      disabled={not session.can_guess}
+      on.click={if is_first(event) { session.guess() }}
+    >
       <Icon name={icons.theater}/>"Guess"
     </button>
   </div>
@@ -46,13 +67,15 @@ view Moves() {
 
 view Encore() {
   <div class="moves">
-    <button on.click={session.start_over()}><Icon name={icons.repeat}/>"Play it again"</button>
+    <button on.click={if is_first(event) { session.start_over() }}>
+      <Icon name={icons.repeat}/>"Play it again"
+    </button>
     if session.puzzle is :frame(_) and session.progress.next_frame() is some(next) {
-      <button class="primary" on.click={session.open(next)}>
+      <button class="primary" on.click={if is_first(event) { session.open(next) }}>
         "Next frame"<Icon name={icons.arrow_right}/>
       </button>
     } else {
-      <button class="primary" on.click={session.open_new_creature()}>
+      <button class="primary" on.click={if is_first(event) { session.open_new_creature() }}>
         <Icon name={icons.ghost}/>"New creature"
       </button>
     }

@@ -77,3 +77,39 @@ test "giving up asks first, and then shows the picture with the wrong marks ring
   expect notice(tab) == "It was a heart. Any marks that were wrong are ringed."
   expect color(tab, "A1", right: 0.45).b > 240 and color(tab, "B1", right: 0.45).b < 100
 }
+
+test "a double click takes one hint, and doesn't run on past the ending" {
+  tab = open_still()
+  click(tab, "2")
+  tab.double_click("Hint")
+  expect marks_in_row(tab, 2) == "P...."
+  click(tab, heart)
+  tab.double_click("Guess")
+  expect tab.texts(css("h2")) == ["Frame 1"] and notice(tab).starts_with("Spare!")
+}
+
+test "a hint's rolls take over the curtain, until the player goes back to the rack" {
+  tab = open_still()
+  click(tab, "2 4")
+  tab.click("Hint")
+  expect color(tab, "C4", down: 0.2).g < 40 and color(tab, "C2", down: 0.2).g > 80
+  tab.click("Back to rack 1")
+  expect color(tab, "C4", down: 0.2).g > 80
+}
+
+test "when the balls and resets are spent, the page says so and a guess can still win" {
+  tab = open_still()
+  tab.click("Frame 3")
+  for rack in 1..=3 {
+    click(tab, if rack < 3 { "1 2 3 4 A B C D E" } else { "1 2 3 4" })
+    if rack < 3 { tab.click("Reset pins") }
+  }
+
+  expect notice(tab) == "Row 4 knocked over 3 pins. That was your last ball."
+  expect supplies(tab) == ["0", "0"] and tab.is_disabled("Reset pins")
+  click(tab, "5")
+  expect notice(tab).starts_with("You're out of balls.") and tab.count(css(".count-box")) == 22
+  click(tab, "C1 D1 C2 E2 C3 A4 B4 C4 A5 B5 C5")
+  tab.click("Guess")
+  expect notice(tab) == "Strike! A musical note, found with 22 balls."
+}

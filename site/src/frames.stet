@@ -6,6 +6,7 @@ import ./game { Outcome }
 import ./layout { center_of }
 import ./pictures { FrameNumber, Picture, Puzzle, frame_count }
 import ./session
+import ./show
 
 table score_mark(outcome: Outcome) -> Str {
   :strike   => "X"
@@ -39,14 +40,21 @@ fn open_lane() {
 
 view Frame(number: FrameNumber) {
   live puzzle = Puzzle.frame(number)
-  live outcome = session.progress.game(@puzzle).outcome
+  live is_current = session.puzzle == @puzzle
+
+  // The strip mustn't show the picture before the curtain does.
+  live outcome = if @is_current and show.is_in_suspense {
+    none
+  } else {
+    session.progress.game(@puzzle).outcome
+  }
 
   <button
     class="plain"
     aria-label={
       if @outcome is some(outcome) { "Frame {number}, {outcome.name}" } else { "Frame {number}" }
     }
-    aria-current={session.puzzle == @puzzle}
+    aria-current={@is_current}
     on.click={session.open(@puzzle)}
   >
     <small>{number}</small>

@@ -71,8 +71,8 @@ const frames: List<Picture> = [
     . . r . .
     . r r r .
     r r r r r
-    . y . y .
-    . y . y .
+    y y . y y
+    y y . y y
     """),
   drawn("A musical note", "Take one, or hold one.", balls: 22, resets: 2, art: """
     . . v v .
@@ -103,7 +103,7 @@ const frames: List<Picture> = [
     g g g g g g
     g g g g . g
     g g g g g g
-    . g g . . .
+    g g g g . .
     """),
   drawn("An umbrella", "It goes up when the rest comes down.", balls: 44, resets: 2, art: """
     . . v r v . .

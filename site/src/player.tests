@@ -48,7 +48,7 @@ pub fn color(tab: BrowserTab, name: Str, right: F64 = 0.0, down: F64 = 0.0) -> T
   tab.color_at(css("#stage"), pixels(tab, x + right), pixels(tab, y + down))
 }
 
-pub fn notice(tab: BrowserTab) -> Text { tab.texts(css(".notice")).join("") }
+pub fn notice(tab: BrowserTab) -> Text { tab.texts(css(".notice p")).join("") }
 
 pub fn supplies(tab: BrowserTab) -> List<Text> { tab.texts(css(".supplies dd")) }
 

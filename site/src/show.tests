@@ -46,6 +46,17 @@ test "the curtain rises from the bottom" {
   tab.click("Guess")
   wait(900ms)
   expect color(tab, "C5", right: 0.35).r == 0xf0 and color(tab, "B1", right: 0.35).r < 0xc0
+  expect tab.count(css(".frames b")) == 0
   wait(4s)
+  expect tab.count(css(".frames b")) == 1
   expect color(tab, "B1", right: 0.35).r == 0xf0 and notice(tab).starts_with("Strike!")
+}
+
+test "changing frames in the middle of a roll leaves both games whole" {
+  tab = open_moving()
+  click(tab, "2")
+  tab.click("Frame 10")
+  expect tab.count(css(".count-box")) == 0 and supplies(tab) == ["40", "2"]
+  tab.click("Frame 1")
+  expect tab.texts(css(".count-box b")) == ["5"]
 }

@@ -17,9 +17,9 @@ pub fn ball_position(arrow: Arrow, side: Side, progress: F64) -> Point {
 
 // The lump that a ball makes in the curtain.
 pub fn bulge(pen: Pen, center: Point) {
-  glow(pen, center.moved(Point { x: 1.0, y: 1.0 }, 0.14), 0.7, "20 0 8", 0.85)
-  glow(pen, center, 0.52, "200 34 64", 1.0)
-  glow(pen, center.moved(Point { x: 1.0, y: 1.0 }, -0.1), 0.3, "255 140 150", 0.8)
+  glow(pen, center.moved(Point { x: 1.0, y: 1.0 }, 0.14), 0.7, "20 0 8", 0.7)
+  glow(pen, center, 0.55, "214 60 86", 0.7)
+  glow(pen, center.moved(Point { x: 1.0, y: 1.0 }, -0.1), 0.34, "255 170 176", 0.5)
 }
 
 pub fn glow(pen: Pen, center: Point, radius: F64, rgb: Str, strength: F64) {

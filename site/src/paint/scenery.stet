@@ -95,12 +95,15 @@ fn hem(pen: Pen, side: Side) {
   pen.fill_style = "#5d0b1c"
   pen.stroke_style = brass
   pen.line_width = 0.07
+  pen.line_cap = :butt
   for scallop in 0..side {
     pen.begin_path()
     pen.ellipse(F64(scallop) + 0.5, side, 0.5, hem_depth - 0.15, 0, 0, pi)
     pen.fill()
     pen.stroke()
   }
+
+  pen.line_cap = :round
 }
 
 // The grid is sewn into the curtain in gold thread.
