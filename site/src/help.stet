@@ -17,7 +17,7 @@ pub view Steps() {
     </li>
     <li>
       <strong>"Mark. "</strong>
-      "Click a square once for a pin, and twice for a gap. Drag to mark several."
+      "Click a square once for a pin, and twice if it's empty. Drag to mark several."
     </li>
     <li>
       <strong>"Guess. "</strong>

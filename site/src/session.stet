@@ -68,6 +68,8 @@ pub fn start_over() {
 }
 
 pub fn roll(arrow: Arrow) {
+  // The second half of a double click would replace this ball's count with a 0.
+  if show.cue is :rolling(rolling, _) and rolling.line == arrow.line { return }
   @saved.change(it => it.play(it.current, game => game.roll(arrow.line))) catch reason {
     cues = if reason == :already_swept { for_roll(arrow, :returned, 0) } else { [] }
     return present(words.refusal(reason), cues)

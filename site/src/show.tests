@@ -60,3 +60,10 @@ test "changing frames in the middle of a roll leaves both games whole" {
   tab.click("Frame 1")
   expect tab.texts(css(".count-box b")) == ["5"]
 }
+
+test "a double click on an arrow still shows the first ball's count" {
+  tab = open_moving()
+  click(tab, "4 4")
+  wait(1s)
+  expect notice(tab) == "Row 4 knocked over 3 pins."
+}
