@@ -161,5 +161,7 @@ pub fn Game.guess(edit self) -> Verdict {
 }
 
 pub fn Game.concede(edit self) {
+  claim identical(self, Game { ..old self, outcome: old @outcome else :conceded })
+
   if not @is_over() { @outcome = :conceded }
 }

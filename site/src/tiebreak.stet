@@ -24,6 +24,10 @@ fn tells_apart(lane: Lane, line: Line, guess: Pins) -> Bool {
 // ball, and never more than two.
 pub fn disprove(edit lane: Lane, guess: Pins) {
   proved require not is_right(lane, guess)
+
+  // There always is such a roll. A reset could only panic by overflowing the rack's number.
+  claim terminates
+  claim never panics except [Lane.reset]
   claim not fits_all(lane.rolls, guess)
   claim (old lane).rolls.is_prefix_of(lane.rolls)
   claim 1 <= lane.rolls.size - old lane.rolls.size <= 2
