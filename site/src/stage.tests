@@ -6,7 +6,7 @@
 //     3 x x x x x
 //     4 . x x x .
 //     5 . . x . .
-import test_tabs { css, open_blank_tab }
+import test_tabs { BrowserTab, css, open_blank_tab }
 
 import ./player { click, color, marks_in_row, notice, open_still, point, supplies, touch }
 
@@ -101,4 +101,31 @@ test "a drag marks the blanks that it crosses, rolls nothing, and ends when it's
   tab.pointer_up()
   point(tab, "E3")
   expect marks_in_row(tab, 3) == "PxPP." and supplies(tab) == ["26", "3"]
+}
+
+test "aiming rings just the squares that the ball would count" {
+  tab = open_still()
+  click(tab, "2")
+  point(tab, "D")
+  rings = ["D1", "D2", "D3", "C3"].map(square => color(tab, square, right: 0.4).b > 240)
+  expect rings == [true, false, true, false]
+}
+
+// The dark and light spots of the number on row 1's badge.
+fn first_badge(tab: BrowserTab, frame: Str) -> List<Bool> {
+  tab.click(frame)
+  click(tab, "1")
+  var spots = List<Bool>()
+  for down in [-0.08, -0.04, 0.0, 0.04] {
+    for right in [-0.36, -0.31, -0.26] { spots.push(color(tab, "A1", right, down).g < 128) }
+  }
+
+  spots
+}
+
+test "a track's badge follows its count" {
+  // The top rows of the first three frames have 2, 1 and 2 pins.
+  tab = open_still()
+  heart = first_badge(tab, "Frame 1")
+  expect first_badge(tab, "Frame 2") != heart and first_badge(tab, "Frame 3") == heart
 }
