@@ -41,6 +41,7 @@ test "a guess that fits but is wrong earns one free roll, however often it's mad
   click(tab, "E5")
   tab.click("Guess")
   expect notice(tab) == "Spare! A heart, found with 1 ball and 1 near miss."
+  expect tab.texts(css(".frames b")) == ["/"]
 }
 
 test "the house resets the pins at its own cost, if the free roll needs them" {
@@ -112,4 +113,14 @@ test "when the balls and resets are spent, the page says so and a guess can stil
   click(tab, "C1 D1 C2 E2 C3 A4 B4 C4 A5 B5 C5")
   tab.click("Guess")
   expect notice(tab) == "Strike! A musical note, found with 22 balls."
+}
+
+test "a hint is gold, and names all the rolls that it takes" {
+  tab = open_still()
+  click(tab, "1")
+  tab.click("Reset pins")
+  click(tab, "A 1")
+  tab.click("Hint")
+  expect notice(tab) == "A1 must be empty, because of rolls 1 and 3 together."
+  expect color(tab, "A1").b == 0x40
 }

@@ -129,3 +129,11 @@ test "a track's badge follows its count" {
   heart = first_badge(tab, "Frame 1")
   expect first_badge(tab, "Frame 2") != heart and first_badge(tab, "Frame 3") == heart
 }
+
+test "an arrow fades while its whole line is swept" {
+  tab = open_still()
+  click(tab, "B")
+  tab.hover("Hint")
+  expect color(tab, "B", right: 0.13, down: -0.13).b < 150
+  expect color(tab, "C", right: 0.13, down: -0.13).b == 0xff
+}
