@@ -1,4 +1,5 @@
 import widgets/dialog
+import widgets/tooltips
 
 import ./desk { Desk }
 import ./frames { Frames }
@@ -18,5 +19,6 @@ view Page() {
       <Desk/>
     </main>
     <dialog.ConfirmDialog/>
+    <tooltips.Tooltips/>
   </div>
 }

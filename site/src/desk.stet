@@ -47,16 +47,24 @@ view Moves() {
   live can_reset = session.game.resets_left > 0 and not session.game.lane.is_fresh()
 
   <div class="moves">
-    <button disabled={not @can_reset} on.click={session.reset()}>
+    <button
+      data-tip="Stands every pin up again. Your counts and marks are kept."
+      disabled={not @can_reset}
+      on.click={session.reset()}
+    >
       <Icon name={icons.rotate_ccw}/>
       "Reset pins"
     </button>
-    <button on.click={if is_first(event) { session.take_hint() }}>
+    <button
+      data-tip="Marks a square that your counts force. A win is then a spare."
+      on.click={if is_first(event) { session.take_hint() }}
+    >
       <Icon name={icons.lightbulb}/>"Hint"
     </button>
     <button on.click={ask_to_give_up()}><Icon name={icons.flag}/>"Give up"</button>
     <button
       class="primary"
+      data-tip="Offers your marks as the answer. A blank counts as empty."
       disabled={not session.can_guess}
       on.click={if is_first(event) { session.guess() }}
     >

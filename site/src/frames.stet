@@ -20,7 +20,7 @@ pub view Frames() {
     <button
       class="plain"
       aria-label="Open lane"
-      title="Open lane: endless creatures"
+      data-tip="Open lane: endless creatures"
       aria-current={session.puzzle is :creature(_)}
       on.click={open_lane()}
     >

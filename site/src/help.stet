@@ -29,7 +29,12 @@ pub view Steps() {
 pub view HelpButton() {
   var is_open = false
 
-  <button class="icon ghost" aria-label="How to play" on.click={@is_open = true}>
+  <button
+    class="icon ghost"
+    aria-label="How to play"
+    data-tip="How to play"
+    on.click={@is_open = true}
+  >
     <Icon name={icons.circle_question_mark}/>
   </button>
   if @is_open {
