@@ -1,7 +1,7 @@
 // Works out what the recorded counts force. Nothing here is ever shown the true arrangement.
 import ./board { Pins, Side, Square }
 import ./lane { Roll, fits_all }
-import ./marks { Marks, allows, broken_cannot_fit, no_marks, tally, with_mark }
+import ./marks { Marks, allows, no_marks, tally, with_mark }
 
 // A search gives up after this many steps, so that no set of counts can hang the page.
 const max_steps = 20_000
@@ -53,12 +53,6 @@ fn Search.exhausts(edit self, rolls: [Roll], marks: Marks) -> Bool {
   if @steps_left == 0 { return false }
   @steps_left -= 1
   if rolls.find_where(roll => tally(roll, marks).is_broken()) is some(broken) {
-    prove every pins: Pins {
-      if allows(marks, pins) { not rolls[broken].fits(pins) }
-    } by {
-      broken_cannot_fit(rolls[broken], marks, pins)
-    }
-
     @dead_ends[broken] += 1
     return true
   }

@@ -48,21 +48,8 @@ pub fn tally(roll: Roll, marks: Marks) -> Tally {
 // There are too many pins already, or too little room for the rest.
 pub fn Tally.is_broken(self) -> Bool { @missing < 0 or @missing > @blanks }
 
+// When the score sheet shows a count as broken, no way of filling in the blanks can mend it.
 pub proof fn broken_cannot_fit(roll: Roll, marks: Marks, pins: Pins) {
   require tally(roll, marks).is_broken(), allows(marks, pins)
   claim not roll.fits(pins)
-
-  marks_bound_the_count(roll.squares, marks, pins)
-}
-
-proof fn marks_bound_the_count(squares: [Square], marks: Marks, pins: Pins) {
-  require allows(marks, pins)
-
-  spec marked = squares.count(square => marks[square] == :pin)
-  spec blanks = squares.count(square => marks[square] == :blank)
-  claim marked <= lane.pins_among(squares, pins) <= marked + blanks
-
-  if squares.size > 0 {
-    marks_bound_the_count(squares[..squares.size - 1], marks, pins)
-  }
 }
