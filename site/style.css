@@ -236,6 +236,12 @@ dialog.help {
   font-size: 0.85rem;
 }
 
+[role="tooltip"] {
+  border: 1px solid rgb(231 185 85 / 0.5);
+  background: var(--ink);
+  color: var(--cream);
+}
+
 @media (max-width: 860px) {
   .theater {
     gap: 10px;
@@ -269,6 +275,7 @@ dialog.help {
     position: sticky;
     top: 4px;
     z-index: 1;
+    box-shadow: 0 0 0 3px #5b3117, 0 -6px 0 8px #150910;
   }
 
   .moves {

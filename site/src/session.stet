@@ -29,7 +29,7 @@ pub live seen_rack: RackNumber = max(@game.lane.rack - show.unseen_resets, 1)
 
 var remark: Text? = none
 
-pub live notice = @remark else words.standing(@game, @picture.title)
+pub live notice = @remark else words.between_moves(@game, @picture.title)
 
 // The positions of the rolls that have been picked out, and of one that's only being pointed at.
 pub var spotlit: List<Int> = []

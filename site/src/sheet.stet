@@ -48,22 +48,22 @@ view Rack(number: Int) {
   </div>
 }
 
-table Standing | remark: Str {
-  open         | "not settled"
-  met          | "met by your marks"
-  broken       | "broken by your marks"
+table Status | remark: Str {
+  open       | "not settled"
+  met        | "met by your marks"
+  broken     | "broken by your marks"
 }
 
-fn standing_of(left: Tally) -> Standing {
+fn status_of(left: Tally) -> Status {
   if left.is_broken() { :broken } else if left.blanks == 0 { :met } else { :open }
 }
 
 view CountBox(index: Int, roll: Roll) {
-  live standing = standing_of(tally(roll, session.game.marks))
-  live summary = "Roll {index + 1}: {words.result_of(roll, session.side)}, {@standing.remark}"
+  live status = status_of(tally(roll, session.game.marks))
+  live summary = "Roll {index + 1}: {words.result_of(roll, session.side)}, {@status.remark}"
 
   <button
-    class="plain count-box {@standing.name} along-{roll.line.direction.name}"
+    class="plain count-box {@status.name} along-{roll.line.direction.name}"
     class.free={roll.is_free}
     class.touched={stage.cursor is some(square) and roll.squares.has(square)}
     aria-label={@summary}

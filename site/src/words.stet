@@ -5,7 +5,7 @@ import ./hints { Hint }
 import ./lane { Roll, pins_among }
 
 // What's said when there's no move to remark on.
-pub fn standing(game: Game, title: Str) -> Text {
+pub fn between_moves(game: Game, title: Str) -> Text {
   if game.is_over() { return ending(game, title) }
   if game.lane.rolls.is_empty() {
     return "Pick an arrow on the wood to roll a ball under the curtain."
