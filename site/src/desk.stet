@@ -39,8 +39,7 @@ view Notice() {
   </div>
 }
 
-// The second half of a double click would spend another hint, or land on the button that has just
-// taken this one's place.
+// The second half of a double click would spend another hint, or cut a free roll short.
 fn is_first(click: PointerEvent) -> Bool { click.click_count < 2 }
 
 view Moves() {
@@ -75,15 +74,15 @@ view Moves() {
 
 view Encore() {
   <div class="moves">
-    <button on.click={if is_first(event) { session.start_over() }}>
+    <button on.click={session.start_over()}>
       <Icon name={icons.repeat}/>"Play it again"
     </button>
     if session.puzzle is :frame(_) and session.progress.next_frame() is some(next) {
-      <button class="primary" on.click={if is_first(event) { session.open(next) }}>
+      <button class="primary" on.click={session.open(next)}>
         "Next frame"<Icon name={icons.arrow_right}/>
       </button>
     } else {
-      <button class="primary" on.click={if is_first(event) { session.open_new_creature() }}>
+      <button class="primary" on.click={session.open_new_creature()}>
         <Icon name={icons.ghost}/>"New creature"
       </button>
     }
