@@ -19,6 +19,8 @@ pub fn row_of(square: Square) -> Coordinate { square / max_side }
 pub fn column_of(square: Square) -> Coordinate { square % max_side }
 
 pub fn is_on_board(square: Square, side: Side) -> Bool {
+  claim result == (square / max_side < side and square % max_side < side)
+
   row_of(square) < side and column_of(square) < side
 }
 
@@ -59,14 +61,37 @@ pub fn Line.through(square: Square, direction: Direction) -> Line {
 
 pub fn Line.crosses(self, square: Square) -> Bool { Line.through(square, @direction) == self }
 
+// A line holds just the squares that a ball reaches by going straight on from any one of them.
+pub proof fn lines_are_straight(start: Square, direction: Direction, other: Square) {
+  spec down = other / max_side - start / max_side
+  spec right = other % max_side - start % max_side
+  claim Line.through(start, direction).crosses(other) == match direction {
+    :row => down == 0
+    :column => right == 0
+    :falling => down == right
+    :rising => down == -right
+  }
+}
+
+// Each square is listed once, so no pin is counted twice.
 pub fn Line.squares(self, side: Side) -> List<Square> {
+  claim every square: Square {
+    result.has(square) == (is_on_board(square, side) and @crosses(square))
+  }
+
+  claim every i in 0..result.size {
+    every earlier in 0..i { result[earlier] < result[i] }
+  }
+
   squares(side).filter(square => @crosses(square))
 }
 
 // Every line that crosses the board, including the diagonals that only clip a corner.
 pub fn lines(side: Side) -> List<Line> {
   claim every square: Square {
-    if is_on_board(square, side) { result.has(Line.through(square, :column)) }
+    every direction: Direction {
+      if is_on_board(square, side) { result.has(Line.through(square, direction)) }
+    }
   }
 
   var found = List<Line>()

@@ -49,6 +49,7 @@ pub fn was_swept(rolls: [Roll], rack: RackNumber, square: Square) -> Bool {
 
 pub fn Lane.new(side: Side, original: Pins) -> Lane {
   claim result.side == side and result.original == original and result.rolls.is_empty()
+  claim result.standing == original and result.rack == 1
 
   Lane { side, original, standing: original, rack: 1, rolls: [] }
 }
@@ -57,6 +58,11 @@ pub fn Lane.is_swept(self, square: Square) -> Bool { was_swept(@rolls, @rack, sq
 
 // The squares of a line that could still hold a pin, as far as the player knows.
 pub fn Lane.unswept(self, line: Line) -> List<Square> {
+  claim every square: Square {
+    result.has(square)
+      == (is_on_board(square, @side) and line.crosses(square) and not @is_swept(square))
+  }
+
   line.squares(@side).filter(square => not @is_swept(square))
 }
 
@@ -72,6 +78,10 @@ pub fn Lane.roll(edit self, line: Line, is_free: Bool = false) {
   claim every square: Square {
     @standing[square] == (old @standing[square] and not line.crosses(square))
   }
+
+  // However lines are worked out, the player is told just how many pins went down.
+  claim count
+    == board.squares(@side).count(square => (old @standing)[square] and not @standing[square])
 
   claim @side == old @side and @original == old @original and @rack == old @rack
 
