@@ -40,11 +40,24 @@ pub type Lane {
   claim every roll in @rolls {
     roll.rack <= @rack and every square in roll.squares { is_on_board(square, @side) }
   }
+  // Every ball, paid or free, counted just the squares of its line that no earlier ball of its rack
+  // had crossed.
+  // allow(slow-guard): A game has only a few dozen rolls.
+  claim every index in 0..@rolls.size { counted_its_line(@rolls[index], @rolls[..index], @side) }
+  // No move changes the hidden arrangement, or a count that's been recorded.
+  claim every method {
+    @side == old @side and @original == old @original and (old @rolls).is_prefix_of(@rolls)
+  }
 
 pub Lane is Json
 
 pub fn was_swept(rolls: [Roll], rack: RackNumber, square: Square) -> Bool {
   rolls.any(roll => roll.rack == rack and roll.line.crosses(square))
+}
+
+fn counted_its_line(roll: Roll, earlier: [Roll], side: Side) -> Bool {
+  roll.squares
+    == roll.line.squares(side).filter(square => not was_swept(earlier, roll.rack, square))
 }
 
 pub fn Lane.new(side: Side, original: Pins) -> Lane {
@@ -93,6 +106,7 @@ pub fn Lane.roll(edit self, line: Line, is_free: Bool = false) {
   }
 
   @rolls.push(Roll { line, rack: @rack, squares, count: fallen, is_free })
+  prove every index in 0..=old @rolls.size { @rolls[..index] == (old @rolls)[..index] }
 }
 
 // This is why a count of standing pins is also a clue to the original arrangement.

@@ -23,3 +23,18 @@ test "a saved game of some other picture isn't played" {
   progress.games[:frame(1)] = Puzzle.frame(2).picture().new_game()
   expect progress.game(:frame(1)) == Puzzle.frame(1).picture().new_game()
 }
+
+// The page wrote this when it first shipped. A save is dropped if it breaks a claim of Lane or
+// Game.
+const first_save: Str = embed "golden/first-save.json"
+
+test "a game that an earlier version saved is still read" {
+  game = json.decode<Progress>(first_save).game(:frame(1))
+  expect game.lane.rolls.map(roll => roll.count) == [2, 1, 4, 3, 3]
+  expect game.balls_left == 22 and game.near_misses == 1 and game.hinted.size == 1
+}
+
+test "a save is refused if a roll leaves out a square that its ball crossed" {
+  // A1 has no pin, so the count still fits.
+  expect json.try_decode<Progress>(first_save.replace("[0,8,16,24,32]", "[8,16,24,32]")) is none
+}
