@@ -3,9 +3,9 @@ import json { Json }
 
 import ./board { Line, Pins, Square, square_count }
 import ./hints { Hint, find_hint }
-import ./lane { Lane, fits_all }
+import ./lane { Lane, Roll, fits_all }
 import ./marks { Mark, Marks, mark_for, no_marks }
-import ./tiebreak { disprove, is_right }
+import ./tiebreak { disprove, is_right, needs_reset, would_tell }
 
 pub type Count = Int where it >= 0
 
@@ -32,11 +32,34 @@ pub type Game {
   claim every square in @hinted { @marks[square] == mark_for(@lane.original[square]) }
   // Nobody wins without having marked the true arrangement.
   claim if @outcome == :strike or @outcome == :spare { is_right(@lane, guess_of(@marks)) }
+  // A win is a strike just when it had no help, and a free roll on the sheet is always help.
   claim if @outcome == :strike { @hinted.is_empty() and @near_misses == 0 }
+  claim if @outcome == :spare { not @hinted.is_empty() or @near_misses > 0 }
+  claim (@near_misses > 0) == @lane.rolls.any(roll => roll.is_free)
+  // These hold for every move, including one that's added later. Nothing changes once the curtain
+  // is up, the pins are never rearranged, and no count or hint is ever taken back.
+  claim every method {
+    if old @outcome is not none { identical(self, old self) }
+  }
+  claim every method {
+    @lane.side == old @lane.side and @lane.original == old @lane.original
+  }
+  claim every method {
+    (old @lane.rolls).is_prefix_of(@lane.rolls) and (old @hinted).is_prefix_of(@hinted)
+  }
+  // A ball is only ever lost to a roll that the sheet shows as paid, and each of those costs one.
+  claim every method {
+    @balls_left + @balls_used() == old @balls_left + (old self).balls_used()
+  }
 
 pub Game is Json
 
 pub fn Game.new(take lane: Lane, balls: Count, resets: Count) -> Game {
+  require lane.rolls.is_empty()
+  claim result.lane == lane and result.balls_left == balls and result.resets_left == resets
+  claim result.outcome is none and result.hinted.is_empty() and result.near_misses == 0
+  claim every mark in result.marks { mark == :blank }
+
   Game { lane, balls_left: balls, resets_left: resets }
 }
 
@@ -63,10 +86,21 @@ pub fn Game.roll(edit self, line: Line) {
     identical(self, Game { ..before, lane: @lane, balls_left: @balls_left })
       and @balls_left == before.balls_left - 1
       and @lane.rack == before.lane.rack
-      and @lane.original == before.lane.original
-      and @lane.rolls.size == before.lane.rolls.size + 1
-      and @lane.rolls[@lane.rolls.size - 1].count
-        == lane.pins_among(line.squares(@lane.side), before.lane.standing)
+  }
+
+  // One paid roll is recorded, and its count is exactly the pins that were standing on the line.
+  spec squares = before.lane.unswept(line)
+  spec count = lane.pins_among(line.squares(before.lane.side), before.lane.standing)
+  claim if succeeds {
+    @lane.rolls
+      == before.lane.rolls + [Roll { line, rack: before.lane.rack, squares, count, is_free: false }]
+  }
+
+  // Those pins fall, and no others.
+  claim if succeeds {
+    every square: Square {
+      @lane.standing[square] == (before.lane.standing[square] and not line.crosses(square))
+    }
   }
 
   if @is_over() { fail Refusal.game_over }
@@ -84,7 +118,8 @@ pub fn Game.reset(edit self) {
     identical(self, Game { ..before, lane: @lane, resets_left: @resets_left })
       and @resets_left == before.resets_left - 1
       and @lane.standing == before.lane.original
-      and @lane.original == before.lane.original
+      and @lane.rack == before.lane.rack + 1
+      and @lane.is_fresh()
       and @lane.rolls == before.lane.rolls
   }
 
@@ -108,6 +143,21 @@ pub fn Game.take_hint(edit self) -> Hint {
   claim if fails { identical(self, before) }
   claim identical(self, Game { ..before, marks: @marks, hinted: @hinted })
 
+  // It's refused only if there's none to give. Otherwise it marks the one square that it names, and
+  // is recorded.
+  spec found = find_hint(before.lane.rolls, before.lane.side, before.marks)
+  claim succeeds == (not before.is_over() and found is not none)
+  claim if succeeds {
+    found == result and @hinted == before.hinted + [result.square]
+  }
+
+  claim if succeeds {
+    @marks[result.square] == (if result.has_pin { Mark.pin } else { Mark.gap })
+      and every square: Square {
+        (@marks[square] != before.marks[square]) == (square == result.square)
+      }
+  }
+
   // Whatever it marks is so in every arrangement that fits the recorded counts.
   claim every square: Square {
     if @marks[square] != before.marks[square] {
@@ -130,19 +180,53 @@ pub fn Game.guess(edit self) -> Verdict {
   spec guess = guess_of(before.marks)
   claim succeeds == not before.is_over()
   claim @balls_left == before.balls_left and @resets_left == before.resets_left
-  claim @marks == before.marks and @lane.original == before.lane.original
+  claim @marks == before.marks
   claim if succeeds { (result == :right) == is_right(before.lane, guess) }
   claim if succeeds { (result == :right) == @is_over() }
 
-  // A guess that fits all the counts but is wrong gets a count that it doesn't fit.
-  claim if succeeds and fits_all(before.lane.rolls, guess) and not is_right(before.lane, guess) {
-    result == :fits_but_wrong
-      and before.lane.rolls.is_prefix_of(@lane.rolls)
+  // A win changes only the outcome.
+  spec had_help = not before.hinted.is_empty() or before.lane.rolls.any(roll => roll.is_free)
+  claim if succeeds and result == :right {
+    identical(self, Game { ..before, outcome: @outcome })
+      and @outcome == (if had_help { Outcome.spare } else { Outcome.strike })
+  }
+
+  // A guess that fits all the counts but is wrong is recorded as a near miss, and gets a count that
+  // it doesn't fit.
+  spec is_near_miss =
+    not before.is_over() and fits_all(before.lane.rolls, guess) and not is_right(before.lane, guess)
+  claim if succeeds { (result == :fits_but_wrong) == is_near_miss }
+  claim if is_near_miss {
+    identical(self, Game { ..before, lane: @lane, near_misses: @near_misses })
+      and @near_misses == before.near_misses + 1
       and not fits_all(@lane.rolls, guess)
   }
 
-  // Any other wrong guess earns nothing, and costs nothing.
+  // The house stands the pins up just when no ball could reach a wrong square. It then rolls one
+  // free ball, or two if there's no line along which one would do.
+  spec first_free = before.lane.rolls.size
+  claim if is_near_miss {
+    @lane.rack == before.lane.rack + Int(needs_reset(before.lane, guess))
+  }
+
+  claim if is_near_miss {
+    1 <= @lane.rolls.size - first_free <= 2 and every index in first_free..@lane.rolls.size {
+      @lane.rolls[index].is_free and @lane.rolls[index].rack == @lane.rack
+    }
+  }
+
+  claim if @lane.rolls.size == first_free + 2 {
+    every line: Line { not would_tell(before.lane, @lane.rack, line, guess) }
+  }
+
+  // Any other wrong guess earns nothing and costs nothing, and is told the first count that it
+  // breaks.
   claim if fails or not fits_all(before.lane.rolls, guess) { identical(self, before) }
+  claim if succeeds and result is :breaks_count(index) {
+    0 <= index < @lane.rolls.size
+      and not @lane.rolls[index].fits(guess)
+      and fits_all(@lane.rolls[..index], guess)
+  }
 
   if @is_over() { fail Refusal.game_over }
   pins = guess_of(@marks)
