@@ -130,10 +130,19 @@ pub fn Game.reset(edit self) {
   @resets_left -= 1
 }
 
-pub fn Game.can_mark(self, square: Square) -> Bool { not @is_over() and not @hinted.has(square) }
+pub fn Game.can_mark(self, square: Square) -> Bool {
+  claim result == (@outcome is none and not @hinted.has(square))
+
+  not @is_over() and not @hinted.has(square)
+}
 
 pub fn Game.mark(edit self, square: Square, mark: Mark) {
   claim identical(self, Game { ..old self, marks: @marks })
+
+  // Any square takes any mark, unless the game is over or a hint has settled it. No other changes.
+  spec is_open = old @outcome is none and not (old @hinted).has(square)
+  claim @marks[square] == if is_open { mark } else { (old @marks)[square] }
+  claim every other: Square { other == square or @marks[other] == (old @marks)[other] }
 
   if @can_mark(square) { @marks[square] = mark }
 }

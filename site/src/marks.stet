@@ -12,6 +12,8 @@ pub type Marks = [Mark; square_count]
 pub const no_marks: Marks = [Mark.blank; square_count]
 
 pub fn mark_for(has_pin: Bool) -> Mark {
+  claim (result == :pin) == has_pin and (result == :gap) == not has_pin
+
   if has_pin { :pin } else { :gap }
 }
 
@@ -52,4 +54,10 @@ pub fn Tally.is_broken(self) -> Bool { @missing < 0 or @missing > @blanks }
 pub proof fn broken_cannot_fit(roll: Roll, marks: Marks, pins: Pins) {
   require tally(roll, marks).is_broken(), allows(marks, pins)
   claim not roll.fits(pins)
+}
+
+// Once all of a roll's squares are marked, its count is broken just when the marks don't fit it.
+pub proof fn settled_fits_unless_broken(roll: Roll, marks: Marks, pins: Pins) {
+  require tally(roll, marks).blanks == 0, allows(marks, pins)
+  claim tally(roll, marks).is_broken() == not roll.fits(pins)
 }
