@@ -1,7 +1,9 @@
 // These play the first frame, whose heart is drawn in stage.tests.
 import test_tabs { BrowserTab, css }
 
-import ./player { click, marks_in_row, notice, open_still, supplies }
+import ./player {
+  all_squares, click, marks_in_row, notice, open_frame, open_still, side_of, supplies,
+}
 
 with test_tabs
 
@@ -59,4 +61,23 @@ test "the steps make way for the first count, and stay in the help" {
   expect tab.count(css(".steps li")) == 4 and tab.is_visible("Roll along the column")
   tab.click("Back to the game")
   expect tab.count(css("dialog")) == 0
+}
+
+test "the cursor reaches each square of each board, and Space gives it each mark" {
+  set_time_limit(240s)
+  tab = open_frame(each(1, 4, 7))
+  tab.focus(css("#stage"))
+  type_keys(tab, "up up up up left left left")
+  for name in all_squares(tab) {
+    if name.starts_with("A") and name != "A1" {
+      type_keys(tab, "down {"left ".repeat(side_of(tab))}")
+    }
+
+    for mark in ["a pin", "empty", "blank"] {
+      tab.press("space")
+      expect tab.texts(css("#cursor")) == ["{name}, {mark}"]
+    }
+
+    tab.press("right")
+  }
 }

@@ -9,10 +9,28 @@ pub fn open_still() -> BrowserTab {
   tab
 }
 
-// The first three frames have five squares to a side, in an apron that's 1.22 squares wide.
-fn pixels(tab: BrowserTab, squares: F64) -> F64 {
-  (squares + 1.22) / 7.44 * tab.bounding_box(css("#stage")).width
+pub fn open_frame(number: Int) -> BrowserTab {
+  tab = open_still()
+  tab.click("Frame {number}")
+  tab
 }
+
+// How many squares the board in hand has to a side.
+pub fn side_of(tab: BrowserTab) -> Int {
+  match tab.texts(css(".desk h2")).join("")[..] {
+    "Frame 1" | "Frame 2" | "Frame 3" => 5
+    "Frame 4" | "Frame 5" | "Frame 6" => 6
+    else => 7
+  }
+}
+
+// The names of the squares of the board in hand, in reading order.
+pub fn all_squares(tab: BrowserTab) -> List<Text> {
+  side = side_of(tab)
+  List.filled_by(side * side, index => name_at(index % side, index / side))
+}
+
+pub fn name_at(column: Int, row: Int) -> Text { "{"ABCDEFG"[column..column + 1]}{row + 1}" }
 
 // The middle of a square such as "C2", or of a row's or a column's arrow, such as "2" or "C".
 fn place(name: Str) -> (F64, F64) {
@@ -24,9 +42,16 @@ fn place(name: Str) -> (F64, F64) {
   (x, y)
 }
 
-pub fn point(tab: BrowserTab, name: Str, right: F64 = 0.0, down: F64 = 0.0) {
+// The curtain is in an apron that's 1.22 squares wide.
+fn pixels(tab: BrowserTab, name: Str, right: F64 = 0.0, down: F64 = 0.0) -> (F64, F64) {
   (x, y) = place(name)
-  tab.point_at(css("#stage"), pixels(tab, x + right), pixels(tab, y + down))
+  scale = tab.bounding_box(css("#stage")).width / (F64(side_of(tab)) + 2.44)
+  ((x + right + 1.22) * scale, (y + down + 1.22) * scale)
+}
+
+pub fn point(tab: BrowserTab, name: Str, right: F64 = 0.0, down: F64 = 0.0) {
+  (x, y) = pixels(tab, name, right: right, down: down)
+  tab.point_at(css("#stage"), x, y)
 }
 
 // Clicks each of several places, as in "A 3 C2".
@@ -39,36 +64,30 @@ pub fn click(tab: BrowserTab, names: Str, right: F64 = 0.0, down: F64 = 0.0) {
 }
 
 pub fn touch(tab: BrowserTab, name: Str) {
-  (x, y) = place(name)
-  tab.finger_down(css("#stage"), pixels(tab, x), pixels(tab, y))
+  (x, y) = pixels(tab, name)
+  tab.finger_down(css("#stage"), x, y)
 }
 
 pub fn color(tab: BrowserTab, name: Str, right: F64 = 0.0, down: F64 = 0.0) -> TestColor {
-  (x, y) = place(name)
-  tab.color_at(css("#stage"), pixels(tab, x + right), pixels(tab, y + down))
+  (x, y) = pixels(tab, name, right: right, down: down)
+  tab.color_at(css("#stage"), x, y)
 }
 
 pub fn notice(tab: BrowserTab) -> Text { tab.texts(css(".notice p")).join("") }
 
 pub fn supplies(tab: BrowserTab) -> List<Text> { tab.texts(css(".supplies dd")) }
 
-// Reads a row of marks off the canvas, with P for a pin, x for a gap and a dot for a blank.
+// Reads a mark off the canvas, with P for a pin, x for a gap and a dot for a blank.
+pub fn mark_at(tab: BrowserTab, name: Str) -> Str {
+  if is_chalk(color(tab, name, down: 0.22)) { return "P" }
+  if is_chalk(color(tab, name, right: 0.07, down: -0.07)) { "x" } else { "." }
+}
+
+fn is_chalk(spot: TestColor) -> Bool { spot.r > 235 and spot.g > 190 }
+
 pub fn marks_in_row(tab: BrowserTab, row: Int) -> Text {
   var marks = ""
-  for column in ["A", "B", "C", "D", "E"] {
-    (belly, arm) =
-      (color(tab, "{column}{row}", down: 0.22), color(tab, "{column}{row}", 0.07, -0.07))
-    marks.add(
-      if belly.r > 235 and belly.g > 190 {
-        "P"
-      } else if arm.r > 235 and arm.g > 190 {
-        "x"
-      } else {
-        "."
-      }
-    )
-  }
-
+  for column in 0..side_of(tab) { marks.add(mark_at(tab, name_at(column, row - 1))) }
   marks
 }
 

@@ -1,0 +1,94 @@
+// These try every square and every arrow, on a board of each size.
+import test_tabs
+
+import ./pictures { Puzzle }
+import ./player { all_squares, click, mark_at, name_at, notice, open_frame, point, side_of }
+
+with test_tabs
+
+test "clicks take each square from blank to pin, to gap and back" {
+  set_time_limit(240s)
+  tab = open_frame(each(1, 4, 7))
+  squares = all_squares(tab)
+  for (before, after) in [(".", "P"), ("P", "x"), ("x", ".")] {
+    for name in squares {
+      expect (name, mark_at(tab, name)) == (name, before)
+      click(tab, name)
+      expect (name, mark_at(tab, name)) == (name, after)
+    }
+  }
+}
+
+test "a drag marks every square that it crosses, right out to the corners" {
+  set_time_limit(240s)
+  tab = open_frame(each(1, 4, 7))
+  squares = all_squares(tab)
+  for (after, corner) in [("P", 0.45), ("x", -0.45)] {
+    point(tab, "A1")
+    tab.pointer_down()
+    for name in squares { point(tab, name, right: corner, down: corner) }
+    tab.pointer_up()
+    expect squares.filter(name => mark_at(tab, name) != after) == []
+  }
+}
+
+// What the page should say of a ball that enters a fresh rack at a square, and goes on in steps.
+fn walked(rows: [Text], entry: (Int, Int), right: Int, down: Int) -> Text {
+  var path = List<(Int, Int)>(), x = entry.0, y = entry.1
+  while 0 <= x < rows.size and 0 <= y < rows.size {
+    path.push((x, y))
+    x += right
+    y += down
+  }
+
+  count = path.count(((column, row)) => rows[row][column] != '.')
+  ends = path.sorted().map(((column, row)) => name_at(column, row))
+  line = if down == 0 {
+    "Row {ends[0][1..]}"
+  } else if right == 0 {
+    "Column {ends[0][..1]}"
+  } else if ends.size == 1 {
+    "Corner {ends[0]}"
+  } else {
+    "Diagonal {ends[0]}–{ends[ends.size - 1]}"
+  }
+
+  "{line} knocked over {if count == 0 { "no pins" } else { count.with_noun("pin", "pins") }}."
+}
+
+type Edge = top | right | bottom | left
+
+// The steps of an edge's straight arrows, and of its slanted ones.
+table steps_from(edge: Edge) -> [(Int, Int); 2] {
+  :top    => [(0, 1), (1, 1)]
+  :right  => [(-1, 0), (-1, 1)]
+  :bottom => [(0, -1), (-1, -1)]
+  :left   => [(1, 0), (1, -1)]
+}
+
+test "each arrow rolls along the line that it points down" {
+  set_time_limit(240s)
+  number = each(2, 4, 9)
+  (tab, rows) = (open_frame(number), Puzzle.frame(number).picture().rows)
+  last = side_of(tab) - 1
+  for edge in Edge.all {
+    for (right, down) in steps_from(edge) {
+      back = if right == 0 or down == 0 { -1.36 } else { -0.82 }
+      for index in 0..=last {
+        entry = match edge {
+          :top => (index, 0)
+          :right => (last, index)
+          :bottom => (index, last)
+          :left => (0, index)
+        }
+
+        click(tab, name_at(entry.0, entry.1), right: back * F64(right), down: back * F64(down))
+        expect notice(tab) == walked(rows, entry, right, down)
+      }
+
+      tab.click("Give up")
+      tab.click("Raise the curtain")
+      tab.click("Play it again")
+    }
+  }
+}
