@@ -1,7 +1,7 @@
 // Works out what the recorded counts force. Nothing here is ever shown the true arrangement.
 import ./board { Pins, Side, Square }
 import ./lane { Roll, fits_all }
-import ./marks { Marks, allows, no_marks, tally, with_mark }
+import ./marks { Marks, allows, guess_of, no_marks, tally, with_mark }
 
 // A search gives up after this many steps, so that no set of counts can hang the page.
 const max_steps = 20_000
@@ -13,13 +13,32 @@ pub spec fn are_forced(marks: Marks, rolls: [Roll]) -> Bool {
   }
 }
 
+// A square is only left blank if the counts fit it both with a pin and without, or if a search
+// about it ran out of steps.
+pub spec fn is_excused(rolls: [Roll], square: Square) -> Bool {
+  (can_be(rolls, square, true) and can_be(rolls, square, false)) or any known: Marks {
+    are_forced(known, rolls)
+      and (search(rolls, with_mark(known, square, :gap)) == :gave_up
+        or search(rolls, with_mark(known, square, :pin)) == :gave_up)
+  }
+}
+
+spec fn can_be(rolls: [Roll], square: Square, has_pin: Bool) -> Bool {
+  any pins: Pins { fits_all(rolls, pins) and pins[square] == has_pin }
+}
+
 // Marks each square that's the same in every arrangement that fits the counts.
 pub fn forced_marks(rolls: [Roll], side: Side) -> Marks {
   claim are_forced(result, rolls)
+  claim every square in board.squares(side) {
+    result[square] != :blank or is_excused(rolls, square)
+  }
 
   var known = no_marks
-  for square in board.squares(side) {
+  squares = board.squares(side)
+  for done, square in squares {
     invariant are_forced(known, rolls)
+    invariant every other in squares[..done] { known[other] != :blank or is_excused(rolls, other) }
 
     if rules_out(rolls, with_mark(known, square, :gap)) {
       known[square] = :pin
@@ -39,8 +58,17 @@ spec fn cannot_fit(rolls: [Roll], marks: Marks) -> Bool {
 pub fn rules_out(rolls: [Roll], marks: Marks) -> Bool {
   claim if result { cannot_fit(rolls, marks) }
 
-  var search = Search { steps_left: max_steps, dead_ends: List.filled(rolls.size, 0) }
-  search.exhausts(rolls, marks)
+  search(rolls, marks) == :ruled_out
+}
+
+type Finding = ruled_out | possible | gave_up
+
+fn search(rolls: [Roll], marks: Marks) -> Finding {
+  claim if result != :gave_up { (result == :ruled_out) == cannot_fit(rolls, marks) }
+
+  var state = Search { steps_left: max_steps, dead_ends: List.filled(rolls.size, 0) }
+  if state.exhausts(rolls, marks) { return :ruled_out }
+  if state.steps_left == 0 { :gave_up } else { :possible }
 }
 
 // dead_ends says how often each roll has ended a line of search.
@@ -49,6 +77,7 @@ type Search { steps_left: Int, dead_ends: List<Int> }
 // Tries both marks on one blank square after another, and returns true if every way breaks a count.
 fn Search.exhausts(edit self, rolls: [Roll], marks: Marks) -> Bool {
   claim if result { cannot_fit(rolls, marks) }
+  claim if not result and @steps_left != 0 { not cannot_fit(rolls, marks) }
 
   if @steps_left == 0 { return false }
   @steps_left -= 1
@@ -57,14 +86,39 @@ fn Search.exhausts(edit self, rolls: [Roll], marks: Marks) -> Bool {
     return true
   }
 
-  square = @next_square(rolls, marks) else return false
+  square = @next_square(rolls, marks) else {
+    proof settled_marks_fit(rolls, marks)
+    return false
+  }
+
   @exhausts(rolls, with_mark(marks, square, :pin))
     and @exhausts(rolls, with_mark(marks, square, :gap))
+}
+
+// Once the marked pins meet every count, they're an arrangement that fits.
+proof fn settled_marks_fit(rolls: [Roll], marks: Marks) {
+  require every roll in rolls {
+    roll.squares.count(square => marks[square] == :pin) == roll.count
+  }
+
+  claim not cannot_fit(rolls, marks)
+
+  pins = guess_of(marks)
+  prove allows(marks, pins)
+  prove every roll in rolls { roll.fits(pins) } by {
+    count_same(roll.squares, square => pins[square], square => marks[square] == :pin)
+  }
+
+  prove fits_all(rolls, pins)
 }
 
 // Picks a blank square of the roll that leaves the least choice. Rolls that have often been broken
 // go first, which keeps the search in the part of the board where the trouble is.
 fn Search.next_square(self, rolls: [Roll], marks: Marks) -> Square? {
+  claim if result is none {
+    every roll in rolls { tally(roll, marks).blanks == 0 }
+  }
+
   var best: Int? = none, least_choice = 0.0
   for index, roll in rolls {
     left = tally(roll, marks)

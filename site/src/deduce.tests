@@ -1,7 +1,10 @@
+import random
+
 import ./board { Direction, Line, square_at }
 import ./helpers { line, names, pins_at }
 import ./lane { Lane }
 import ./marks { Mark }
+import ./pictures { Puzzle }
 
 fn marked(marks: Marks, mark: Mark) -> Text {
   names(board.squares(7).filter(square => marks[square] == mark))
@@ -58,4 +61,124 @@ test "it finds just the squares on which all the arrangements that fit agree" (
     expect (forced[square] == :pin) == fitting.all(pins => pins[square])
     expect (forced[square] == :gap) == fitting.all(pins => not pins[square])
   }
+}
+
+// The plain model, which has no limit and shares nothing with the search. It says whether the
+// squares that are still none can be filled in so as to meet every count.
+fn can_finish(rolls: [Roll], edit grid: [Bool?; 49]) -> Bool {
+  var next: Square? = none, fewest_open = 8
+  for roll in rolls {
+    open = roll.squares.count(square => grid[square] is none)
+    pins = roll.squares.count(square => grid[square] == true)
+    if pins > roll.count or pins + open < roll.count { return false }
+    freedom = if pins == roll.count or pins + open == roll.count { 0 } else { open }
+    if open > 0 and freedom < fewest_open {
+      next = roll.squares.first_where(square => grid[square] is none)
+      fewest_open = freedom
+    }
+  }
+
+  square = next else return true
+  for has_pin in [true, false] {
+    grid[square] = has_pin
+    if can_finish(rolls, edit grid) { return true }
+  }
+
+  grid[square] = none
+  false
+}
+
+// The blank squares that no arrangement which fits has the other way round from the true one. That
+// each marked square is forced is proved, so this leaves those alone.
+fn missed_squares(lane: Lane) -> Text {
+  forced = forced_marks(lane.rolls, lane.side)
+  var missed = List<Square>()
+  for square in board.squares(lane.side) {
+    if forced[square] != :blank { continue }
+    var grid: [Bool?; 49] = [none; 49]
+    grid[square] = not lane.original[square]
+    if not can_finish(lane.rolls, edit grid) { missed.push(square) }
+  }
+
+  names(missed)
+}
+
+// A game in which some or all of the balls are rolled at random. Long lines leave the most to work
+// out, so some games keep to those.
+fn random_game(puzzle: Puzzle, seed: u32) -> Lane {
+  var rng = random.new(seed), game = puzzle.picture().new_game()
+  (shortest, balls_to_keep) = (1 + rng.below(4), rng.below(20))
+  while game.balls_left > balls_to_keep {
+    choices = board.lines(game.lane.side).filter(line => game.lane.unswept(line).size >= shortest)
+    if not choices.is_empty() {
+      game.roll(choices[rng.below(choices.size)])
+    } else if game.resets_left > 0 {
+      game.reset()
+    } else {
+      break
+    }
+  }
+
+  game.lane
+}
+
+test "no forced square is missed in games of any frame" {
+  set_time_limit(120s)
+  number = each(1..=10)
+  for seed in 0..40 {
+    expect (seed, missed_squares(random_game(:frame(number), u32(100 * number + seed))))
+      == (seed, "")
+  }
+}
+
+test "no forced square is missed in a game of any creature" (creature: u32, seed: u32) {
+  expect missed_squares(random_game(:creature(creature), seed)) == ""
+}
+
+table direction_drawn_as(letter: u8) -> Direction {
+  '-' => :row
+  '|' => :column
+  '/' => :rising
+  _   => :falling
+}
+
+// Of 100,000 random games, these were among the hardest, and took 11,861, 6,351 and 9,581 steps to
+// settle a square. Each text is a rack, and each word in it a direction and a square on the line.
+const hard_games: List<(Puzzle, List<Text>)> = [
+  (
+    :frame(9),
+    [
+      `|F1 /G1 -A5 /G2 -A1 -A2 |G1 -A3`,
+      `-A1 |E1 /E1 \B1 |A1 -A4 -A6 |G1 -A7`,
+      `/G2 |D1 |G1 |A1 |B1 |C1 |E1 |F1`,
+    ],
+  ),
+  (
+    :frame(8),
+    [
+      `/G4 /E1 |B1 |A1 /G1 -A6 /G3 /G2 /F1`,
+      `/G3 -A3 -A5 -A4 -A7 -A6 -A2 -A1`,
+      `\C1 -A3 |E1 /G1 |F1 -A7 |A1 |B1`,
+    ],
+  ),
+  (
+    :creature(63654),
+    [
+      `|G1 \B1 \C1 |F1 -A7 \A3 |B1 \A2 \A1`,
+      `\A2 |B1 -A4 /F1 -A1 /G3 -A3 -A5 -A7 -A2`,
+      `|C1 |D1 |A1 |G1 |B1 |F1 |E1`,
+    ],
+  ),
+]
+
+test "no forced square is missed in the hardest games that have been found" {
+  set_time_limit(120s)
+  (puzzle, racks) = hard_games[each(0..hard_games.size)]
+  var lane = puzzle.picture().new_game().lane
+  for rack in racks {
+    for ball in rack.words() { lane.roll(line(direction_drawn_as(ball[0]), ball[1..])) }
+    lane.reset()
+  }
+
+  expect missed_squares(lane) == ""
 }

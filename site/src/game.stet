@@ -1,10 +1,10 @@
 // One game: the player's balls, resets, marks and guesses, up to the rise of the curtain.
 import json { Json }
 
-import ./board { Line, Pins, Square, square_count }
+import ./board { Line, Pins, Square }
 import ./hints { Hint, find_hint }
 import ./lane { Lane, Roll, fits_all }
-import ./marks { Mark, Marks, mark_for, no_marks }
+import ./marks { Mark, Marks, guess_of, mark_for, no_marks }
 import ./tiebreak { disprove, is_right, needs_reset, would_tell }
 
 pub type Count = Int where it >= 0
@@ -61,15 +61,6 @@ pub fn Game.new(take lane: Lane, balls: Count, resets: Count) -> Game {
   claim every mark in result.marks { mark == :blank }
 
   Game { lane, balls_left: balls, resets_left: resets }
-}
-
-// A square that's left blank is guessed to have no pin.
-pub fn guess_of(marks: Marks) -> Pins {
-  claim every square: Square { result[square] == (marks[square] == :pin) }
-
-  var pins = [false; square_count]
-  for square in 0..square_count { pins[square] = marks[square] == :pin }
-  pins
 }
 
 pub fn Game.is_over(self) -> Bool { @outcome is not none }

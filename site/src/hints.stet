@@ -1,6 +1,6 @@
 // Chooses a forced square to point out, and the rolls that explain it.
 import ./board { Pins, Side, Square }
-import ./deduce { forced_marks, rules_out }
+import ./deduce { forced_marks, is_excused, rules_out }
 import ./lane { Roll, fits_all }
 import ./marks { Marks, mark_for, no_marks, tally, with_mark }
 
@@ -16,6 +16,13 @@ pub data Hint {
   builds_on_marks: Bool = false,
 }
 
+// Every arrangement that fits the counts agrees with the player's mark on this square.
+spec fn is_settled(rolls: [Roll], marks: Marks, square: Square) -> Bool {
+  every pins: Pins {
+    if fits_all(rolls, pins) { marks[square] == mark_for(pins[square]) }
+  }
+}
+
 // Finds a forced square that the player hasn't marked correctly. A mistake comes before a blank.
 pub fn find_hint(rolls: [Roll], side: Side, marks: Marks) -> Hint? {
   claim if result is some(hint) {
@@ -25,6 +32,13 @@ pub fn find_hint(rolls: [Roll], side: Side, marks: Marks) -> Hint? {
   }
 
   claim if result is some(hint) { marks[hint.square] != mark_for(hint.has_pin) }
+
+  // No hint is held back, unless a search runs out of steps.
+  claim if result is none {
+    every square in board.squares(side) {
+      is_settled(rolls, marks, square) or is_excused(rolls, square)
+    }
+  }
 
   forced = forced_marks(rolls, side)
   news = board.squares(side)

@@ -30,6 +30,15 @@ pub fn with_mark(marks: Marks, square: Square, mark: Mark) -> Marks {
   changed
 }
 
+// A square that's left blank is guessed to have no pin.
+pub fn guess_of(marks: Marks) -> Pins {
+  claim every square: Square { result[square] == (marks[square] == :pin) }
+
+  var pins = [false; square_count]
+  for square in 0..square_count { pins[square] = marks[square] == :pin }
+  pins
+}
+
 // The marks could be completed to give this arrangement.
 pub spec fn allows(marks: Marks, pins: Pins) -> Bool {
   every square: Square {

@@ -1,8 +1,9 @@
 // What the page says about each move.
 import ./board { Side, square_name }
-import ./game { Game, Refusal, guess_of }
+import ./game { Game, Refusal }
 import ./hints { Hint }
 import ./lane { Roll, pins_among }
+import ./marks { guess_of }
 
 // What's said when there's no move to remark on.
 pub fn between_moves(game: Game, title: Str) -> Text {
