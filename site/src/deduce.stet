@@ -50,7 +50,7 @@ pub fn forced_marks(rolls: [Roll], side: Side) -> Marks {
   known
 }
 
-spec fn cannot_fit(rolls: [Roll], marks: Marks) -> Bool {
+pub spec fn cannot_fit(rolls: [Roll], marks: Marks) -> Bool {
   every pins: Pins { not (allows(marks, pins) and fits_all(rolls, pins)) }
 }
 
