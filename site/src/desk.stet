@@ -13,7 +13,7 @@ pub view Desk() {
         <h2>
           if session.puzzle is :frame(number) { "Frame {number}" } else { "Open lane" }
         </h2>
-        <p>{session.picture.teaser}</p>
+        <p>{session.puzzle.teaser()}</p>
       </hgroup>
       <dl class="supplies">
         <div><dt>"Balls"</dt><dd>{session.game.balls_left}</dd></div>

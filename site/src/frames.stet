@@ -43,24 +43,28 @@ view Frame(number: FrameNumber) {
   live is_current = session.puzzle == @puzzle
 
   // The strip mustn't show the picture before the curtain does.
-  live outcome = if @is_current and show.is_in_suspense {
+  live ending = if @is_current and show.is_in_suspense {
     none
   } else {
-    session.progress.game(@puzzle).outcome
+    session.progress.ending(@puzzle)
   }
 
   <button
     class="plain"
     aria-label={
-      if @outcome is some(outcome) { "Frame {number}, {outcome.name}" } else { "Frame {number}" }
+      if @ending is some(ending) {
+        "Frame {number}, {ending.outcome.name}"
+      } else {
+        "Frame {number}"
+      }
     }
     aria-current={@is_current}
     on.click={session.open(@puzzle)}
   >
     <small>{number}</small>
-    if @outcome is some(outcome) {
-      <b>{score_mark(outcome)}</b>
-      <Thumbnail picture={@puzzle.picture()}/>
+    if @ending is some(ending) {
+      <b>{score_mark(ending.outcome)}</b>
+      <Thumbnail picture={ending.picture}/>
     } else {
       <span class="face curtained"></span>
     }

@@ -29,7 +29,7 @@ pub type Game {
   pub readonly outcome: Outcome? = none,
 }
   // A hint never misleads, and its mark can't be rubbed out.
-  claim every square in @hinted { @marks[square] == mark_for(@lane.original[square]) }
+  claim every square in @hinted { @marks[square] == mark_for(@lane.original_pins()[square]) }
   // Nobody wins without having marked the true arrangement.
   claim if @outcome == :strike or @outcome == :spare { is_right(@lane, guess_of(@marks)) }
   // A win is a strike just when it had no help, and a free roll on the sheet is always help.
@@ -42,7 +42,7 @@ pub type Game {
     if old @outcome is not none { identical(self, old self) }
   }
   claim every method {
-    @lane.side == old @lane.side and @lane.original == old @lane.original
+    @lane.side == old @lane.side and @lane.original_pins() == old @lane.original_pins()
   }
   claim every method {
     (old @lane.rolls).is_prefix_of(@lane.rolls) and (old @hinted).is_prefix_of(@hinted)
@@ -81,7 +81,7 @@ pub fn Game.roll(edit self, line: Line) {
 
   // One paid roll is recorded, and its count is exactly the pins that were standing on the line.
   spec squares = before.lane.unswept(line)
-  spec count = lane.pins_among(line.squares(before.lane.side), before.lane.standing)
+  spec count = lane.pins_among(line.squares(before.lane.side), before.lane.standing_pins())
   claim if succeeds {
     @lane.rolls
       == before.lane.rolls + [Roll { line, rack: before.lane.rack, squares, count, is_free: false }]
@@ -90,7 +90,8 @@ pub fn Game.roll(edit self, line: Line) {
   // Those pins fall, and no others.
   claim if succeeds {
     every square: Square {
-      @lane.standing[square] == (before.lane.standing[square] and not line.crosses(square))
+      @lane.standing_pins()[square]
+        == (before.lane.standing_pins()[square] and not line.crosses(square))
     }
   }
 
@@ -108,7 +109,7 @@ pub fn Game.reset(edit self) {
   claim if succeeds {
     identical(self, Game { ..before, lane: @lane, resets_left: @resets_left })
       and @resets_left == before.resets_left - 1
-      and @lane.standing == before.lane.original
+      and @lane.standing_pins() == before.lane.original_pins()
       and @lane.rack == before.lane.rack + 1
       and @lane.is_fresh()
       and @lane.rolls == before.lane.rolls

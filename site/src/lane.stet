@@ -26,8 +26,9 @@ pub fn fits_all(rolls: [Roll], pins: Pins) -> Bool { rolls.all(roll => roll.fits
 
 pub type Lane {
   pub readonly side: Side,
-  pub readonly original: Pins,
-  pub readonly standing: Pins,
+  // These two are private, so that the page can't look behind the curtain.
+  original: Pins,
+  standing: Pins,
   pub readonly rack: RackNumber,
   pub readonly rolls: List<Roll>,
 }
@@ -66,6 +67,11 @@ pub fn Lane.new(side: Side, original: Pins) -> Lane {
 
   Lane { side, original, standing: original, rack: 1, rolls: [] }
 }
+
+// package.stet lets only the rules call this.
+pub fn Lane.original_pins(self) -> read Pins { @original }
+
+pub spec fn Lane.standing_pins(self) -> Pins { @standing }
 
 pub fn Lane.is_swept(self, square: Square) -> Bool { was_swept(@rolls, @rack, square) }
 

@@ -48,6 +48,8 @@ pub fn Picture.pins(self) -> Pins {
 
 pub fn Picture.new_game(self) -> Game { Game(Lane(@side(), @pins()), @balls, @resets) }
 
+pub fn Puzzle.teaser(self) -> Text { @picture().teaser }
+
 pub fn Puzzle.picture(self) -> Picture {
   match self {
     :frame(number) => frames[number - 1]

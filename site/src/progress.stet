@@ -1,8 +1,8 @@
 // What's kept in the browser: a game for each puzzle that's been begun, and which one is in hand.
 import json { Json }
 
-import ./game { Game }
-import ./pictures { Puzzle, frame_count }
+import ./game { Game, Outcome }
+import ./pictures { Picture, Puzzle, frame_count }
 
 pub data Progress { current: Puzzle = :frame(1), games: Map<Puzzle, Game> = Map() }
 pub Progress is Json
@@ -11,11 +11,25 @@ pub Progress is Json
 pub fn Progress.game(self, puzzle: Puzzle) -> Game {
   fresh = puzzle.picture().new_game()
   saved = @games.get(puzzle) else return fresh
-  if saved.lane.side == fresh.lane.side and saved.lane.original == fresh.lane.original {
+  if saved.lane.side == fresh.lane.side
+      and saved.lane.original_pins() == fresh.lane.original_pins() {
     saved
   } else {
     fresh
   }
+}
+
+pub data Ending { picture: Picture, outcome: Outcome }
+
+// This is the page's only way to a picture, and it gives none until that puzzle's game is over.
+pub fn Progress.ending(self, puzzle: Puzzle) -> Ending? {
+  claim (result is none) == (@game(puzzle).outcome is none)
+  claim if result is some(ending) {
+    ending.picture == puzzle.picture() and @game(puzzle).outcome == ending.outcome
+  }
+
+  outcome = try @game(puzzle).outcome
+  Ending { picture: puzzle.picture(), outcome }
 }
 
 // Makes a move in one puzzle's game.

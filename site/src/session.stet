@@ -16,8 +16,8 @@ live saved =
 
 pub live progress = @saved.value
 pub live puzzle = @progress.current
-pub live picture = @puzzle.picture()
 pub live game = @progress.game(@puzzle)
+pub live ending = @progress.ending(@puzzle)
 pub live side = @game.lane.side
 pub live can_guess = @game.marks.has(:pin)
 
@@ -29,7 +29,7 @@ pub live seen_rack: RackNumber = max(@game.lane.rack - show.unseen_resets, 1)
 
 var remark: Text? = none
 
-pub live notice = @remark else words.between_moves(@game, @picture.title)
+pub live notice = @remark else words.between_moves(@game, @ending?.picture.title)
 
 // The positions of the rolls that have been picked out, and of one that's only being pointed at.
 pub var spotlit: List<Int> = []

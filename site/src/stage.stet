@@ -2,7 +2,7 @@
 import browser
 
 import ./keyboard
-import ./paint/scene { Ending, Scene, paint }
+import ./paint/scene { Scene, paint }
 import ./pointer
 import ./session
 import ./show
@@ -25,7 +25,7 @@ live scene = Scene {
   cursor: @cursor,
   cue: show.cue,
   progress: show.progress,
-  ending: session.game.outcome.map(outcome => Ending { picture: session.picture, outcome }),
+  ending: session.ending,
 }
 
 fn sharp_size() -> Int {

@@ -4,26 +4,26 @@ import ./lane { Lane, RackNumber, fits_all, pins_among, was_swept }
 
 pub fn is_right(lane: Lane, guess: Pins) -> Bool {
   claim result == every square: Square {
-    if board.is_on_board(square, lane.side) { guess[square] == lane.original[square] }
+    if board.is_on_board(square, lane.side) { guess[square] == lane.original_pins()[square] }
   }
 
   wrong_squares(lane, guess).is_empty()
 }
 
 fn wrong_squares(lane: Lane, guess: Pins) -> List<Square> {
-  board.squares(lane.side).filter(square => guess[square] != lane.original[square])
+  board.squares(lane.side).filter(square => guess[square] != lane.original_pins()[square])
 }
 
 // Whether a ball on this line would count something other than what the guess predicts.
 fn tells_apart(lane: Lane, line: Line, guess: Pins) -> Bool {
   squares = lane.unswept(line)
-  pins_among(squares, guess) != pins_among(squares, lane.original)
+  pins_among(squares, guess) != pins_among(squares, lane.original_pins())
 }
 
 // Every square where the guess is wrong has been swept, so no ball could reach it.
 pub spec fn needs_reset(lane: Lane, guess: Pins) -> Bool {
   every square: Square {
-    if board.is_on_board(square, lane.side) and guess[square] != lane.original[square] {
+    if board.is_on_board(square, lane.side) and guess[square] != lane.original_pins()[square] {
       lane.is_swept(square)
     }
   }
@@ -33,7 +33,7 @@ pub spec fn needs_reset(lane: Lane, guess: Pins) -> Bool {
 // standing in its way than there really are.
 pub spec fn would_tell(lane: Lane, rack: RackNumber, line: Line, guess: Pins) -> Bool {
   standing = line.squares(lane.side).filter(square => not was_swept(lane.rolls, rack, square))
-  pins_among(standing, guess) != pins_among(standing, lane.original)
+  pins_among(standing, guess) != pins_among(standing, lane.original_pins())
 }
 
 // Rolls for free until there's a count that the guess doesn't fit. That nearly always takes one
@@ -51,7 +51,7 @@ pub fn disprove(edit lane: Lane, guess: Pins) {
     lane.rolls[index].is_free and lane.rolls[index].rack == lane.rack
   }
 
-  claim lane.side == old lane.side and lane.original == old lane.original
+  claim lane.side == old lane.side and lane.original_pins() == old lane.original_pins()
 
   // The pins are stood up again just when no ball could reach a square where the guess is wrong.
   claim lane.rack == old lane.rack + Int(needs_reset(old lane, guess))
@@ -82,8 +82,8 @@ proof fn column_tips_over(before: Lane, after: Lane, wrong: Square, guess: Pins)
   spec column = Line.through(wrong, :column)
 
   require board.is_on_board(wrong, before.side), not before.is_swept(wrong)
-  require guess[wrong] != before.original[wrong], not tells_apart(before, column, guess)
-  require after.side == before.side, after.original == before.original
+  require guess[wrong] != before.original_pins()[wrong], not tells_apart(before, column, guess)
+  require after.side == before.side, after.original_pins() == before.original_pins()
   require every square: Square {
     after.is_swept(square) == (before.is_swept(square) or row.crosses(square))
   }
@@ -93,7 +93,7 @@ proof fn column_tips_over(before: Lane, after: Lane, wrong: Square, guess: Pins)
   squares = column.squares(before.side)
   prove squares.has(wrong)
   one_square_fewer(before, after, squares, wrong, guess)
-  one_square_fewer(before, after, squares, wrong, before.original)
+  one_square_fewer(before, after, squares, wrong, before.original_pins())
 }
 
 // Sweeping just one of some squares takes its pin, if it has one, out of their count.

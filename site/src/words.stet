@@ -5,9 +5,9 @@ import ./hints { Hint }
 import ./lane { Roll, pins_among }
 import ./marks { guess_of }
 
-// What's said when there's no move to remark on.
-pub fn between_moves(game: Game, title: Str) -> Text {
-  if game.is_over() { return ending(game, title) }
+// What's said when there's no move to remark on. The title is known once the game is over.
+pub fn between_moves(game: Game, title: Str?) -> Text {
+  if title is some(known) { return ending(game, known) }
   if game.lane.rolls.is_empty() {
     return "Pick an arrow on the wood to roll a ball under the curtain."
   }

@@ -3,11 +3,10 @@ import browser
 
 import ../board { Line, Side, Square }
 import ../cues { Cue }
-import ../game { Outcome }
 import ../lane { RackNumber, Roll, was_swept }
 import ../layout { Arrow, arrows, margin, stage_width }
 import ../marks { Marks }
-import ../pictures { Picture }
+import ../progress { Ending }
 import ./brush { Pen }
 import ./chalk
 import ./deck
@@ -15,8 +14,6 @@ import ./effects { ball_position, eased }
 import ./props
 import ./scenery
 import ./tracks
-
-pub data Ending { picture: Picture, outcome: Outcome }
 
 // Until there's an ending, a scene holds only what the player knows, and so can't show a pin.
 pub data Scene {
