@@ -7,6 +7,8 @@ import ./lane { Lane, Roll, fits_all }
 import ./marks { Mark, Marks, guess_of, mark_for, no_marks }
 import ./tiebreak { disprove, is_right, needs_reset, would_tell }
 
+part secrecy
+
 pub type Count = Int where it >= 0
 
 // A strike is a right first guess with no hints, and a spare is any other right guess.
