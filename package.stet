@@ -6,7 +6,7 @@ limits site
 
   // The player sees only the counts. So the page can't read the pins or an unfinished picture, and
   // only the session can make the moves that tell something about them.
-  only site/src/game, site/src/tiebreak, site/src/progress may use site/src/lane.Lane.original_pins
+  only site/src/game, site/src/tiebreak, site/src/pictures, site/src/progress may use site/src/lane.Lane.original_pins
   only site/src/game, site/src/tiebreak may use site/src/lane.Lane.roll
   only site/src/game may use site/src/tiebreak.stet
   only site/src/progress may use site/src/pictures.Puzzle.picture

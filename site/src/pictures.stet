@@ -41,12 +41,21 @@ pub fn Picture.color(self, square: Square) -> Literal? {
 }
 
 pub fn Picture.pins(self) -> Pins {
+  // The picture that the curtain rises on is the arrangement that was played.
+  claim every square: Square { result[square] == (@color(square) is not none) }
+
   var pins = [false; square_count]
   for square in 0..square_count { pins[square] = @color(square) is not none }
   pins
 }
 
-pub fn Picture.new_game(self) -> Game { Game(Lane(@side(), @pins()), @balls, @resets) }
+pub fn Picture.new_game(self) -> Game {
+  claim result.lane.side == @side() and result.lane.original_pins() == @pins()
+  claim result.balls_left == @balls and result.resets_left == @resets
+  claim result.lane.rolls.is_empty() and result.outcome is none
+
+  Game(Lane(@side(), @pins()), @balls, @resets)
+}
 
 pub fn Puzzle.teaser(self) -> Text { @picture().teaser }
 

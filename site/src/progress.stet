@@ -2,13 +2,23 @@
 import json { Json }
 
 import ./game { Game, Outcome }
-import ./pictures { Picture, Puzzle, frame_count }
+import ./pictures { FrameNumber, Picture, Puzzle, frame_count }
 
 pub data Progress { current: Puzzle = :frame(1), games: Map<Puzzle, Game> = Map() }
 pub Progress is Json
 
 // A saved game is set aside if it's of a picture that has since been redrawn.
 pub fn Progress.game(self, puzzle: Puzzle) -> Game {
+  spec picture = puzzle.picture()
+  claim result.lane.side == picture.side() and result.lane.original_pins() == picture.pins()
+  claim if @games.get(puzzle) is some(kept)
+      and kept.lane.side == picture.side()
+      and kept.lane.original_pins() == picture.pins() {
+    result == kept
+  } else {
+    result == picture.new_game()
+  }
+
   fresh = puzzle.picture().new_game()
   saved = @games.get(puzzle) else return fresh
   if saved.lane.side == fresh.lane.side
@@ -35,6 +45,13 @@ pub fn Progress.ending(self, puzzle: Puzzle) -> Ending? {
 // Makes a move in one puzzle's game.
 pub fn Progress.play<R, E>(edit self, puzzle: Puzzle, move: fn(edit Game) -> R fails E) -> R
     fails E {
+  claim @current == old @current
+  claim every other: Puzzle {
+    other == puzzle or @games.get(other) == (old @games).get(other)
+  }
+
+  claim if fails { identical(self, old self) }
+
   var game = @game(puzzle)
   result = move(edit game)
   @games[puzzle] = game
@@ -47,6 +64,12 @@ pub fn Progress.creature(self) -> Puzzle? {
 }
 
 pub fn Progress.open(edit self, puzzle: Puzzle) {
+  // Opening a puzzle loses neither its game nor any frame's.
+  claim @current == puzzle and @game(puzzle) == (old self).game(puzzle)
+  claim every number: FrameNumber {
+    @games.get(:frame(number)) == (old @games).get(:frame(number))
+  }
+
   if puzzle is :creature(_) {
     @games.retain((other, _) => other is :frame(_) or other == puzzle)
     @games[puzzle] = @game(puzzle)
@@ -56,6 +79,11 @@ pub fn Progress.open(edit self, puzzle: Puzzle) {
 }
 
 pub fn Progress.start_over(edit self, puzzle: Puzzle) {
+  claim @current == old @current and @game(puzzle) == puzzle.picture().new_game()
+  claim every other: Puzzle {
+    other == puzzle or @games.get(other) == (old @games).get(other)
+  }
+
   @games[puzzle] = puzzle.picture().new_game()
 }
 
