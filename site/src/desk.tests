@@ -1,7 +1,9 @@
-// These play the first frame, whose heart is drawn in stage.tests.
+// Most of these play the first frame, whose heart is drawn in stage.tests.
 import test_tabs { css }
 
-import ./player { click, color, heart, marks_in_row, notice, open_still, supplies }
+import ./player {
+  all_squares, click, color, heart, marks_in_row, notice, open_frame, open_still, supplies,
+}
 
 with test_tabs
 
@@ -123,4 +125,23 @@ test "a hint is gold, and names all the rolls that it takes" {
   tab.click("Hint")
   expect notice(tab) == "A1 must be empty, because of rolls 1 and 3 together."
   expect color(tab, "A1").b == 0x40
+}
+
+// The rubber duck and the cat, copied by hand.
+table pins_in_frame(number: Int) -> Str {
+  4 => "B1 C1 A2 B2 C2 C3 F3 B4 C4 D4 E4 F4 B5 C5 D5 E5 F5 C6 D6 E6"
+  _ => "A1 C1 A2 B2 C2 F2 G2 A3 B3 C3 G3 B4 C4 D4 G4 B5 C5 D5 E5 G5 B6 C6 D6 E6 G6 B7 D7 E7 F7"
+}
+
+test "a larger frame is won only once its far corner is right, and then shows just its pins" {
+  set_time_limit(120s)
+  (number, corner) = each((4, "F6"), (9, "G7"))
+  (tab, pins) = (open_frame(number), pins_in_frame(number))
+  click(tab, "{pins} {corner}")
+  tab.click("Guess")
+  expect notice(tab).ends_with("On the house: corner {corner} knocked over no pins.")
+  click(tab, corner)
+  tab.click("Guess")
+  expect notice(tab).starts_with("Spare!")
+  expect all_squares(tab).filter(name => color(tab, name, right: 0.35).r != 0x20).join(" ") == pins
 }
