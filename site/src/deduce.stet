@@ -104,12 +104,7 @@ proof fn settled_marks_fit(rolls: [Roll], marks: Marks) {
   claim not cannot_fit(rolls, marks)
 
   pins = guess_of(marks)
-  prove allows(marks, pins)
-  prove every roll in rolls { roll.fits(pins) } by {
-    count_same(roll.squares, square => pins[square], square => marks[square] == :pin)
-  }
-
-  prove fits_all(rolls, pins)
+  prove every roll in rolls { roll.fits(pins) }
 }
 
 // Picks a blank square of the roll that leaves the least choice. Rolls that have often been broken

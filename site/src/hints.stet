@@ -72,13 +72,10 @@ pub fn find_hint(rolls: [Roll], side: Side, marks: Marks) -> Hint? {
   settled = in_common(forced, marks)
   square = news[easiest(news, rolls, forced, marks)]
   has_pin = forced[square] == :pin
-  prove cannot_fit(rolls, denying(square, forced, settled))
   needed = reasons(rolls, denying(square, forced, settled))
   stands_alone = rules_out(picked(rolls, needed), denying(square, forced, no_marks))
-  prove every pins: Pins {
-    if keeps_settled(rolls, marks, pins) { allows(settled, pins) }
-  }
 
+  // An arrangement that has the square the other way round is one that the reasons rule out.
   prove every pins: Pins {
     if allows(settled, pins) and pins[square] != has_pin {
       allows(denying(square, forced, settled), pins)
@@ -143,6 +140,8 @@ fn reasons(rolls: [Roll], denial: Marks) -> List<Int> {
   var kept = List.filled_by(rolls.size, index => index)
   for dropped in 0..rolls.size {
     invariant every index in kept { 0 <= index < rolls.size }
+
+    // A roll is only dropped once the rest are known to be enough.
     invariant if cannot_fit(rolls, denial) { those_rule_out(rolls, kept, denial) }
 
     rest = kept.filter(index => index != dropped)

@@ -112,7 +112,6 @@ pub fn Lane.roll(edit self, line: Line, is_free: Bool = false) {
   }
 
   @rolls.push(Roll { line, rack: @rack, squares, count: fallen, is_free })
-  prove every index in 0..=old @rolls.size { @rolls[..index] == (old @rolls)[..index] }
 }
 
 // This is why a count of standing pins is also a clue to the original arrangement.

@@ -119,12 +119,12 @@ fn shortest_telling_line(lane: Lane, guess: Pins) -> Line? {
     every line: Line { not tells_apart(lane, line, guess) }
   }
 
+  // A line that tells them apart has a square on the board, and so is one of those that are tried.
   prove every line: Line {
     if tells_apart(lane, line, guess) { board.lines(lane.side).has(line) }
   } by {
     square = lane.unswept(line)[0]
     prove lane.unswept(line).has(square)
-    prove Line.through(square, line.direction) == line
   }
 
   board.lines(lane.side)
