@@ -9,6 +9,11 @@ It's a web page that draws on a 2D canvas, written in Stet. Stet's pages are exp
     stet prove
     stet release        # writes the site to site/dist
 
+## Open questions for the owner
+
+- **May the house reset the pins for a free roll?** The brief says that fallen pins stay down until a reset is spent, and also that every near miss earns a roll that tells it from the truth. When every wrong square has been swept, both can't hold, and the free roll wins.
+- **May a near miss tell more than its count?** The house picks the shortest line that shows the mistake, and resets only when it has to. A player who knows that can learn more from its choice than from the count. Hints don't use that.
+
 ## How to play
 
 - **Roll** by clicking an arrow on the wood. With a finger, tap once to aim and again to roll. Fallen pins stay down, so a ball counts only the squares that no ball has crossed since the last reset.
@@ -21,40 +26,67 @@ The ? button lists the keys. Games are kept in the browser.
 ## Where the brief was silent
 
 - **A free roll may come with a free reset.** If every wrong square has already been swept, no ball could tell the guess from the truth, so the house stands the pins up first. That's the only time that pins rise without one of the player's resets.
-- **A free roll may take two balls.** Some pairs of arrangements give the same count along every line. Then the house sweeps a row, which lets a column tell them apart.
+- **A free roll may take two balls.** Some pairs of arrangements give the same count along every line, with the pins as they stand. Then the house sweeps a row, which lets a column tell them apart.
 - Balls are limited as well as resets. A line that's swept from end to end counts 0 and doesn't cost a ball, and a reset can't be spent on a fresh rack.
 - A guess that breaks a recorded count is turned back, and costs nothing.
 - A hint's mark is gold, and can't be changed. Hints go by the counts alone, and never by a teaser or a creature's symmetry.
 
 ## The rules that it keeps
 
-These are proved, for every arrangement and every order of moves.
+### Proved
+
+These hold for every arrangement, every size of board and every order of moves.
 
 | Rule | Claims in site/src |
 |-|-|
-| Each count is exactly the pins still standing on that line. Those pins fall, and no others do. | lane.stet |
-| A pin stands unless a ball has crossed it since the last reset, and a reset restores the original arrangement. | lane.stet |
-| The true arrangement fits every recorded count. | lane.stet |
-| A roll costs one ball and a reset costs one reset. Each is refused just when the game is over, none is left, or it would change nothing. | game.stet |
-| Whatever a hint marks is so in every arrangement that fits the recorded counts, and that mark stays right. | deduce.stet, hints.stet, game.stet |
-| A wrong guess that fits every count always gets one or two free balls, after which it no longer fits. It costs no ball and no reset. | tiebreak.stet, game.stet |
-| The house resets the pins just when every wrong square has been swept. | tiebreak.stet |
-| A guess wins just when it's the true arrangement, and one that breaks a count changes nothing. | game.stet |
-| When marks break a count, no way of filling in the blanks can fit it. | marks.stet |
+| A line crosses just the squares that a ball reaches by going straight along it, each once. | board.stet |
+| Each count, paid or free, is exactly the pins still standing on that line. Those pins fall, and no others do. | lane.stet, game.stet |
+| A pin stands unless a ball has crossed it since the last reset, and a reset restores the original arrangement. | lane.stet, game.stet |
+| The true arrangement fits every recorded count. No move rearranges the pins or changes a recorded count, and none changes a game that's over. | lane.stet, game.stet |
+| The player sees only the number knocked over. Two games that differ only in their hidden pins answer alike to a reset, a mark, a hint or a guess that breaks a count, and to a roll but for its count. | secrecy.stet |
+| The page is given a picture just when that puzzle's game is over. | progress.stet |
+| A roll costs one ball and is recorded as paid, and a reset costs one reset. Each is refused just when the game is over, none is left, or it would change nothing. | game.stet |
+| Marking a square gives it that mark and changes nothing else. It does nothing if the game is over or a hint has marked that square. | game.stet |
+| A hint marks one square, and is recorded. Its mark is so in every arrangement that fits the recorded counts, and stays. | deduce.stet, hints.stet, game.stet |
+| The rolls that a hint names are enough to force its square, along with the forced squares that are already marked if it says that it builds on those. | hints.stet |
+| While a game is on and a forced square isn't marked rightly, there's a hint, unless a search about that square runs out of steps. | deduce.stet, hints.stet, game.stet |
+| A wrong guess that fits every count is recorded as a near miss, and gets free balls, after which it no longer fits. It costs no ball and no reset. | tiebreak.stet, game.stet |
+| For a near miss, the house resets the pins just when every wrong square has been swept. It then rolls one ball, or two only if no single ball along any line would tell the guess from the truth. | tiebreak.stet, game.stet |
+| A guess wins just when it's the true arrangement. The win is a strike just when there was no hint and no free roll. | game.stet |
+| A guess that breaks a count changes nothing, and is told the first count that it breaks. | game.stet |
+| When marks break a count, no way of filling in the blanks can fit it. Once all of its squares are marked, it's broken just when they don't fit it. | marks.stet |
+| Each puzzle is played with its own picture's pins. Playing or restarting one leaves the others alone, and opening one loses no frame's game. | pictures.stet, progress.stet |
 
-These are only tested.
+### Where the proofs stop
 
-- Which squares a row, a column or a diagonal crosses. Counts are compared with a ball that's walked across a plain grid.
-- That a hint is found whenever a square is forced. The search is compared with trying every arrangement of a 3×3 board. It gives up on a square after 20,000 steps, so it could miss a hint, but can't give a wrong one.
-- The rolls that a hint names as its reasons.
+- They're about the rules, and not the page. That a click makes the right move, and that the page shows its result, is only tested.
+- They say nothing of a call that panics or never ends. Only the free roll is proved to end without a panic, short of the rack's number overflowing.
+- They allow any limit on a hint's search, even 0. That the limit is high enough is only tested.
+- A guess that fits every count is meant to tell the player something, so the proof of secrecy leaves it out.
+- The pins are hidden from a player, but not from someone who reads the page's code or the browser's storage.
+
+### Checked by the compiler
+
+The page's code can't read the hidden pins or an unfinished picture. The lane's pins are private, and package.stet lists the few modules that may ask for them, or for a picture. That stops a slip, but not code that sets out to peek, as by reading the saved game's JSON.
+
+### Checked as it runs
+
+A saved game is checked against the claims on Lane and Game whenever it's read. If one fails, the page starts afresh.
+
+### Only tested
+
+- **That the page gives no pin away.** It's pointed at on every square of five 7×7 pictures, and two creatures that give the same counts are played side by side. The tests compare the page's text, the stage's attributes and some of the canvas's pixels, but not sounds or timing.
+- **That a hint's search doesn't run out of steps.** It gives up on a square after 20,000, so it could miss a hint, but can't give a wrong one. No forced square is missed in 40 random games of each frame, in random games of creatures, or in three of the hardest of 100,000 games, of which the worst takes 11,861 steps. Those are compared with a plain search that has no limit.
+- Which forced square a hint picks, that it names no roll that it doesn't need, and that a free ball takes the shortest line.
 - That each of the ten frames has enough balls and resets for a player who only deduces and never guesses. That isn't checked for creatures.
-- All that the page draws and says, its pointer, touch and keys, and its saving. Sounds are played in the tests, but nothing checks how they sound.
+- **The pointer and the keys.** On a board of each size, every square is given every mark by clicks and by keys, and is dragged across, and every arrow is rolled. Touch and right clicks are tried on the 5×5 board alone.
+- All else that the page draws and says, which reason it gives for a refusal, and its saving. Sounds are played in the tests, but nothing checks how they sound.
 
 ## The code
 
 All of it is in site/src.
 
-- **The rules,** which know nothing of the page: board, lane, marks, deduce, hints, tiebreak, game, pictures and progress.
+- **The rules,** which know nothing of the page: board, lane, marks, deduce, hints, tiebreak, game with its part secrecy, pictures and progress.
 - **The page's state:** session makes the moves, show and cues act them out, and pointer and keyboard take the input.
 - **What's shown:** layout and paint/ draw the canvas in stage. desk, sheet, frames, help, words and sound are the rest.
 
