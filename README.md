@@ -75,7 +75,7 @@ A saved game is checked against the claims on Lane and Game whenever it's read. 
 
 ### Only tested
 
-- **That the page gives no pin away.** It's pointed at on every square of five 7×7 pictures, and two creatures that give the same counts are played side by side. The tests compare the page's text, the stage's attributes and some of the canvas's pixels, but not sounds or timing.
+- **That the page gives no pin away.** The pointer is put on every square of five 7×7 pictures, and two creatures that give the same counts are played side by side. The tests compare the page's text, the stage's attributes and some of the canvas's pixels, but not sounds or timing.
 - **That a hint's search doesn't run out of steps.** It gives up on a square after 20,000, so it could miss a hint, but can't give a wrong one. No forced square is missed in 40 random games of each frame, in random games of creatures, or in three of the hardest of 100,000 games, of which the worst takes 11,861 steps. Those are compared with a plain search that has no limit.
 - Which forced square a hint picks, that it names no roll that it doesn't need, and that a free ball takes the shortest line.
 - That each of the ten frames has enough balls and resets for a player who only deduces and never guesses. That isn't checked for creatures.
