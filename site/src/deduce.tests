@@ -1,6 +1,7 @@
 import random
 
 import ./board { Direction, Line, square_at }
+import ./game { Game }
 import ./helpers { line, names, pins_at }
 import ./lane { Lane }
 import ./marks { Mark }
@@ -142,8 +143,8 @@ table direction_drawn_as(letter: u8) -> Direction {
   _   => :falling
 }
 
-// Of 100,000 random games, these were among the hardest, and took 11,861, 6,351 and 9,581 steps to
-// settle a square. Each text is a rack, and each word in it a direction and a square on the line.
+// The first three were among the hardest of 100,000 random games, and the rest were made harder a
+// ball at a time. Each text is a rack, and each word in it a direction and a square on the line.
 const hard_games: List<(Puzzle, List<Text>)> = [
   (
     :frame(9),
@@ -169,16 +170,36 @@ const hard_games: List<(Puzzle, List<Text>)> = [
       `|C1 |D1 |A1 |G1 |B1 |F1 |E1`,
     ],
   ),
+  (
+    :frame(9),
+    [
+      `|F1 /G1 -A5 /G2 |C1 |G1`,
+      `-A5 -A1 |E1 \B1 /E1 -A4 -A6 -A7`,
+      `/G2 |D1 |B1 |G1 |A1 |C1 |E1 |F1`,
+    ],
+  ),
+  (
+    :creature(63654),
+    [
+      `|G1 \B1 \A2 -A7 \A3 |B1 \A1`,
+      `\A2 |B1 -A4 -A1 /G3 -A3 -A5 -A7 /D1 -A2`,
+      `|C1 |D1 |A1 |E1 |B1 |F1 |G1`,
+    ],
+  ),
 ]
+
+fn played(puzzle: Puzzle, racks: [Text]) -> Game {
+  var game = puzzle.picture().new_game()
+  for index, rack in racks {
+    if index > 0 { game.reset() }
+    for ball in rack.words() { game.roll(line(direction_drawn_as(ball[0]), ball[1..])) }
+  }
+
+  game
+}
 
 test "no forced square is missed in the hardest games that have been found" {
   set_time_limit(120s)
   (puzzle, racks) = hard_games[each(0..hard_games.size)]
-  var lane = puzzle.picture().new_game().lane
-  for rack in racks {
-    for ball in rack.words() { lane.roll(line(direction_drawn_as(ball[0]), ball[1..])) }
-    lane.reset()
-  }
-
-  expect missed_squares(lane) == ""
+  expect missed_squares(played(puzzle, racks).lane) == ""
 }
