@@ -13,14 +13,9 @@ pub spec fn are_forced(marks: Marks, rolls: [Roll]) -> Bool {
   }
 }
 
-// A square is only left blank if the counts fit it both with a pin and without, or if a search
-// about it ran out of steps.
-pub spec fn is_excused(rolls: [Roll], square: Square) -> Bool {
-  (can_be(rolls, square, true) and can_be(rolls, square, false)) or any known: Marks {
-    are_forced(known, rolls)
-      and (search(rolls, with_mark(known, square, :gap)) == :gave_up
-        or search(rolls, with_mark(known, square, :pin)) == :gave_up)
-  }
+// The counts fit this square both with a pin and without.
+pub spec fn is_undecided(rolls: [Roll], square: Square) -> Bool {
+  can_be(rolls, square, true) and can_be(rolls, square, false)
 }
 
 spec fn can_be(rolls: [Roll], square: Square, has_pin: Bool) -> Bool {
@@ -31,14 +26,16 @@ spec fn can_be(rolls: [Roll], square: Square, has_pin: Bool) -> Bool {
 pub fn forced_marks(rolls: [Roll], side: Side) -> Marks {
   claim are_forced(result, rolls)
   claim every square in board.squares(side) {
-    result[square] != :blank or is_excused(rolls, square)
+    result[square] != :blank or is_undecided(rolls, square)
   }
 
   var known = no_marks
   squares = board.squares(side)
   for done, square in squares {
     invariant are_forced(known, rolls)
-    invariant every other in squares[..done] { known[other] != :blank or is_excused(rolls, other) }
+    invariant every other in squares[..done] {
+      known[other] != :blank or is_undecided(rolls, other)
+    }
 
     if rules_out(rolls, with_mark(known, square, :gap)) {
       known[square] = :pin

@@ -1,6 +1,6 @@
 // Chooses a forced square to point out, and the rolls that explain it.
 import ./board { Pins, Side, Square }
-import ./deduce { cannot_fit, forced_marks, is_excused, rules_out }
+import ./deduce { cannot_fit, forced_marks, is_undecided, rules_out }
 import ./lane { Roll, fits_all }
 import ./marks { Mark, Marks, allows, mark_for, no_marks, tally, with_mark }
 
@@ -58,10 +58,10 @@ pub fn find_hint(rolls: [Roll], side: Side, marks: Marks) -> Hint? {
     }
   }
 
-  // No hint is held back, unless a search runs out of steps.
+  // No hint is held back.
   claim if result is none {
     every square in board.squares(side) {
-      is_settled(rolls, marks, square) or is_excused(rolls, square)
+      is_settled(rolls, marks, square) or is_undecided(rolls, square)
     }
   }
 
