@@ -49,7 +49,7 @@ These hold for every arrangement, every size of board and every order of moves.
 | Marking a square gives it that mark and changes nothing else. It does nothing if the game is over or a hint has marked that square. | game.stet |
 | A hint marks one square, and is recorded. Its mark is so in every arrangement that fits the recorded counts, and stays. | deduce.stet, hints.stet, game.stet |
 | The rolls that a hint names are enough to force its square, along with the forced squares that are already marked if it says that it builds on those. | hints.stet |
-| While a game is on and a forced square isn't marked rightly, there's a hint, unless a search about that square runs out of steps. | deduce.stet, hints.stet, game.stet |
+| While a game is on and a forced square isn't marked rightly, there's a hint. | deduce.stet, hints.stet, game.stet |
 | A wrong guess that fits every count is recorded as a near miss, and gets free balls, after which it no longer fits. It costs no ball and no reset. | tiebreak.stet, game.stet |
 | For a near miss, the house resets the pins just when every wrong square has been swept. It then rolls one ball, or two only if no single ball along any line would tell the guess from the truth. | tiebreak.stet, game.stet |
 | A guess wins just when it's the true arrangement. The win is a strike just when there was no hint and no free roll. | game.stet |
@@ -61,7 +61,7 @@ These hold for every arrangement, every size of board and every order of moves.
 
 - They're about the rules, and not the page. That a click makes the right move, and that the page shows its result, is only tested.
 - They say nothing of a call that panics or never ends. Only the free roll is proved to end without a panic, short of the rack's number overflowing.
-- They allow any limit on a hint's search, even 0. That the limit is high enough is only tested.
+- They don't say how long a hint takes, and its search has no limit.
 - A guess that fits every count is meant to tell the player something, so the proof of secrecy leaves it out.
 - The pins are hidden from a player, but not from someone who reads the page's code or the browser's storage.
 
@@ -76,8 +76,9 @@ A saved game is checked against the claims on Lane and Game whenever it's read. 
 ### Only tested
 
 - **That the page gives no pin away.** The pointer is put on every square of five 7×7 pictures, and two creatures that give the same counts are played side by side. The tests compare the page's text, the stage's attributes and some of the canvas's pixels, but not sounds or timing.
-- **That a hint's search doesn't run out of steps.** It gives up on a square after 20,000, so it could miss a hint, but can't give a wrong one. No forced square is missed in 40 random games of each frame, in random games of creatures, or in three of the hardest of 100,000 games, of which the worst takes 11,861 steps. Those are compared with a plain search that has no limit.
-- Which forced square a hint picks, that it names no roll that it doesn't need, and that a free ball takes the shortest line.
+- **That a hint's search ends soon.** It's run on 40 random games of each frame, on random games of creatures and on five games that were picked for being hard, and compared with a plain search.
+- Which forced square a hint picks, and that a free ball takes the shortest line.
+- That a hint names no roll that it doesn't need, in 40 random games. In a hard game it may name more, since that search gives up after 2,000 steps.
 - That each of the ten frames has enough balls and resets for a player who only deduces and never guesses. That isn't checked for creatures.
 - **The pointer and the keys.** On a board of each size, every square is given every mark by clicks and by keys, and is dragged across, and every arrow is rolled. Touch and right clicks are tried on the 5×5 board alone.
 - All else that the page draws and says, which reason it gives for a refusal, and its saving. Sounds are played in the tests, but nothing checks how they sound.

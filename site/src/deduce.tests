@@ -106,7 +106,7 @@ fn missed_squares(lane: Lane) -> Text {
 
 // A game in which some or all of the balls are rolled at random. Long lines leave the most to work
 // out, so some games keep to those.
-fn random_game(puzzle: Puzzle, seed: u32) -> Lane {
+fn random_game(puzzle: Puzzle, seed: u32) -> Game {
   var rng = random.new(seed), game = puzzle.picture().new_game()
   (shortest, balls_to_keep) = (1 + rng.below(4), rng.below(20))
   while game.balls_left > balls_to_keep {
@@ -120,20 +120,39 @@ fn random_game(puzzle: Puzzle, seed: u32) -> Lane {
     }
   }
 
-  game.lane
+  game
 }
 
 test "no forced square is missed in games of any frame" {
   set_time_limit(120s)
   number = each(1..=10)
   for seed in 0..40 {
-    expect (seed, missed_squares(random_game(:frame(number), u32(100 * number + seed))))
+    expect (seed, missed_squares(random_game(:frame(number), u32(100 * number + seed)).lane))
       == (seed, "")
   }
 }
 
 test "no forced square is missed in a game of any creature" (creature: u32, seed: u32) {
-  expect missed_squares(random_game(:creature(creature), seed)) == ""
+  expect missed_squares(random_game(:creature(creature), seed).lane) == ""
+}
+
+test "a short search is enough to leave out every roll that a hint doesn't need" {
+  set_time_limit(120s)
+  number = each(7..=10)
+  for seed in 0..10 {
+    var game = random_game(:frame(number), u32(100 * number + seed))
+    loop {
+      hint = game.take_hint() catch _ { break }
+      for dropped in hint.reasons {
+        var grid: [Bool?; 49] = [none; 49]
+        for square in game.hinted { grid[square] = game.marks[square] == :pin }
+        grid[hint.square] = not hint.has_pin
+        rest =
+          hint.reasons.filter(index => index != dropped).map(index => copy game.lane.rolls[index])
+        expect can_finish(rest, edit grid)
+      }
+    }
+  }
 }
 
 table direction_drawn_as(letter: u8) -> Direction {

@@ -1,6 +1,6 @@
 // Chooses a forced square to point out, and the rolls that explain it.
 import ./board { Pins, Side, Square }
-import ./deduce { cannot_fit, forced_marks, is_undecided, rules_out }
+import ./deduce { cannot_fit, forced_marks, is_undecided, quickly_rules_out }
 import ./lane { Roll, fits_all }
 import ./marks { Mark, Marks, allows, mark_for, no_marks, tally, with_mark }
 
@@ -73,7 +73,7 @@ pub fn find_hint(rolls: [Roll], side: Side, marks: Marks) -> Hint? {
   square = news[easiest(news, rolls, forced, marks)]
   has_pin = forced[square] == :pin
   needed = reasons(rolls, denying(square, forced, settled))
-  stands_alone = rules_out(picked(rolls, needed), denying(square, forced, no_marks))
+  stands_alone = quickly_rules_out(picked(rolls, needed), denying(square, forced, no_marks))
 
   // An arrangement that has the square the other way round is one that the reasons rule out.
   prove every pins: Pins {
@@ -145,7 +145,7 @@ fn reasons(rolls: [Roll], denial: Marks) -> List<Int> {
     invariant if cannot_fit(rolls, denial) { those_rule_out(rolls, kept, denial) }
 
     rest = kept.filter(index => index != dropped)
-    if rules_out(picked(rolls, rest), denial) { kept = rest }
+    if quickly_rules_out(picked(rolls, rest), denial) { kept = rest }
   }
 
   kept
