@@ -1,12 +1,19 @@
+import json
 import test_tabs { BrowserTab, css }
 
+import ./helpers { line }
 import ./player { click, heart, marks_in_row, notice, open_still, supplies }
+import ./progress { Progress }
 
 with test_tabs
 
 const storage_key = "bowling-behind-the-curtain"
 
 fn counts(tab: BrowserTab) -> List<Text> { tab.texts(css(".count-box b")) }
+
+fn saved_progress(tab: BrowserTab) -> Progress {
+  json.decode<Progress>(tab.stored(:local, storage_key) else panic("nothing was saved"))
+}
 
 test "each frame keeps its own game, even after a reload" {
   tab = open_still()
@@ -46,6 +53,31 @@ test "the open lane keeps its creature until a new one is asked for" {
   tab.click("Raise the curtain")
   tab.click("New creature")
   expect tab.is_disabled("Guess")
+}
+
+test "once every frame is over, a frame leads on to the creature that's half played" {
+  var progress = Progress {}
+  for number in 1..=10 { progress.play(:frame(number), game => game.concede()) }
+  tab = open_still()
+  tab.store(:local, storage_key, json.encode(progress))
+  tab.click("Open lane")
+  click(tab, "1 2 3")
+  tab.click("Frame 3, conceded")
+  tab.click(css(".moves .primary"))
+  expect tab.texts(css("h2")) == ["Open lane"] and supplies(tab) == ["29", "2"]
+}
+
+test "a tab that missed another's moves can't wipe that game by playing its own again" {
+  tab = open_still()
+  click(tab, heart)
+  tab.click("Guess")
+  var progress = saved_progress(tab)
+  progress.open(:frame(2))
+  progress.play(:frame(2), game => game.roll(line(:row, "A1")))
+  tab.store(:local, storage_key, json.encode(progress), is_heard: false)
+  tab.click("Play it again")
+  tab.click("Frame 2")
+  expect counts(tab) == ["1"]
 }
 
 test "two tabs spend from the same balls" {
