@@ -10,12 +10,13 @@ import ./progress { Progress }
 with test_tabs
 
 fn open_puzzle(puzzle: Puzzle, is_still: Bool = true) -> BrowserTab {
-  saved = json.encode(Progress { current: puzzle })
+  var progress = Progress()
+  progress.open(puzzle)
   tab = open_blank_tab(browser: json.encode(puzzle))
   tab.set_reduced_motion(is_still)
   tab.set_frame_rate(10)
   tab.visit("/")
-  tab.store(:local, "bowling-behind-the-curtain", saved)
+  tab.store(:local, "bowling-behind-the-curtain", json.encode(progress))
   tab.reload()
   tab
 }

@@ -56,7 +56,7 @@ test "the open lane keeps its creature until a new one is asked for" {
 }
 
 test "once every frame is over, a frame leads on to the creature that's half played" {
-  var progress = Progress {}
+  var progress = Progress()
   for number in 1..=10 { progress.play(:frame(number), game => game.concede()) }
   tab = open_still()
   tab.store(:local, storage_key, json.encode(progress))

@@ -4,8 +4,17 @@ import json { Json }
 import ./game { Game, Outcome }
 import ./pictures { FrameNumber, Picture, Puzzle, frame_count }
 
-pub data Progress { current: Puzzle = :frame(1), games: Map<Puzzle, Game> = Map() }
+pub type Progress { pub readonly current: Puzzle = :frame(1), games: Map<Puzzle, Game> = Map() }
+  // A game that's still on is never thrown away. Only a move in it can change it.
+  claim every method except [play] {
+    every puzzle: Puzzle {
+      (old self).game(puzzle).is_over() or @game(puzzle) == (old self).game(puzzle)
+    }
+  }
+
 pub Progress is Json
+
+pub fn Progress.new() -> Progress { Progress {} }
 
 // A saved game is set aside if it's of a picture that has since been redrawn.
 pub fn Progress.game(self, puzzle: Puzzle) -> Game {

@@ -12,7 +12,7 @@ import ./show
 import ./words
 
 live saved =
-  storage.slot("bowling-behind-the-curtain", Progress {}, on.outside_change: clear_stage())
+  storage.slot("bowling-behind-the-curtain", Progress(), on.outside_change: clear_stage())
 
 pub live progress = @saved.value
 pub live puzzle = @progress.current
