@@ -29,6 +29,7 @@ The ? button lists the keys. Games are kept in the browser.
 - **A free roll may take two balls.** Some pairs of arrangements give the same count along every line, with the pins as they stand. Then the house sweeps a row, which lets a column tell them apart.
 - Balls are limited as well as resets. A line that's swept from end to end counts 0 and doesn't cost a ball, and a reset can't be spent on a fresh rack.
 - A guess that breaks a recorded count is turned back, and costs nothing.
+- The open lane keeps one creature, and there's no new one until that game is over.
 - A hint's mark is gold, and can't be changed. Hints go by the counts alone, and never by a teaser or a creature's symmetry.
 
 ## The rules that it keeps
@@ -56,6 +57,7 @@ These hold for every arrangement, every size of board and every order of moves.
 | A guess that breaks a count changes nothing, and is told the first count that it breaks. | game.stet |
 | When marks break a count, no way of filling in the blanks can fit it. Once all of its squares are marked, it's broken just when they don't fit it. | marks.stet |
 | Each puzzle is played with its own picture's pins. Playing or restarting one leaves the others alone, and opening one loses no frame's game. | pictures.stet, progress.stet |
+| Opening a puzzle or playing one again never throws away a game that's still on. | progress.stet |
 
 ### Where the proofs stop
 

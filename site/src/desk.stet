@@ -81,6 +81,10 @@ view Encore() {
       <button class="primary" on.click={session.open(next)}>
         "Next frame"<Icon name={icons.arrow_right}/>
       </button>
+    } else if session.progress.unfinished_creature() is some(creature) {
+      <button class="primary" on.click={session.open(creature)}>
+        <Icon name={icons.ghost}/>"Back to your creature"
+      </button>
     } else {
       <button class="primary" on.click={session.open_new_creature()}>
         <Icon name={icons.ghost}/>"New creature"

@@ -72,14 +72,35 @@ pub fn Progress.creature(self) -> Puzzle? {
   @games.keys().first_where(puzzle => puzzle is :creature(_))
 }
 
+pub fn Progress.unfinished_creature(self) -> Puzzle? {
+  claim if result is none {
+    every puzzle, _ in @games { puzzle is :frame(_) or @game(puzzle).is_over() }
+  }
+
+  for puzzle, _ in @games {
+    if puzzle is :creature(_) and not @game(puzzle).is_over() { return puzzle }
+  }
+
+  none
+}
+
+// While a creature's game is on, asking for another goes back to that one.
 pub fn Progress.open(edit self, puzzle: Puzzle) {
+  spec kept = if puzzle is :creature(_) { (old self).unfinished_creature() } else { none }
+  claim @current == (kept else puzzle)
+
   // Opening a puzzle loses neither its game nor any frame's.
-  claim @current == puzzle and @game(puzzle) == (old self).game(puzzle)
+  claim @game(puzzle) == (old self).game(puzzle)
   claim every number: FrameNumber {
     @games.get(:frame(number)) == (old @games).get(:frame(number))
   }
 
   if puzzle is :creature(_) {
+    if @unfinished_creature() is some(unfinished) {
+      @current = unfinished
+      return
+    }
+
     @games.retain((other, _) => other is :frame(_) or other == puzzle)
     @games[puzzle] = @game(puzzle)
   }
@@ -88,12 +109,13 @@ pub fn Progress.open(edit self, puzzle: Puzzle) {
 }
 
 pub fn Progress.start_over(edit self, puzzle: Puzzle) {
-  claim @current == old @current and @game(puzzle) == puzzle.picture().new_game()
+  claim @current == old @current
+  claim if (old self).game(puzzle).is_over() { @game(puzzle) == puzzle.picture().new_game() }
   claim every other: Puzzle {
     other == puzzle or @games.get(other) == (old @games).get(other)
   }
 
-  @games[puzzle] = puzzle.picture().new_game()
+  if @game(puzzle).is_over() { @games[puzzle] = puzzle.picture().new_game() }
 }
 
 // The first unfinished frame after the one in hand, going round to the start if need be.

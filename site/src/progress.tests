@@ -8,9 +8,12 @@ test "the next frame skips those that are finished, and goes round" {
   expect progress.next_frame() is none
 }
 
-test "only the latest creature is kept, and opening it again keeps its rolls" {
+test "a creature is replaced only once it's over, and opening it again keeps its rolls" {
   var progress = Progress {}
   progress.open(:creature(1))
+  progress.open(:creature(2))
+  expect progress.current == :creature(1)
+  progress.play(:creature(1), game => game.concede())
   progress.open(:creature(2))
   progress.play(:creature(2), game => game.roll(line(:row, "A1")))
   progress.open(:frame(1))
