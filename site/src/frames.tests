@@ -80,6 +80,16 @@ test "a tab that missed another's moves can't wipe that game by playing its own 
   expect counts(tab) == ["1"]
 }
 
+test "a tab that missed another's change of frame spends no ball in that frame" {
+  tab = open_still()
+  var progress = Progress()
+  progress.open(:frame(2))
+  tab.store(:local, storage_key, json.encode(progress), is_heard: false)
+  click(tab, "3")
+  tab.click("Frame 2")
+  expect supplies(tab) == ["24", "2"]
+}
+
 test "two tabs spend from the same balls" {
   (first, second) = (open_still(), open_still())
   click(first, "2")
