@@ -1,7 +1,7 @@
 import json
 import test_tabs { BrowserTab, css }
 
-import ./helpers { line }
+import ./helpers { at, line }
 import ./player { click, heart, marks_in_row, notice, open_still, supplies }
 import ./progress { Progress }
 
@@ -88,6 +88,45 @@ test "a tab that missed another's change of frame spends no ball in that frame" 
   click(tab, "3")
   tab.click("Frame 2")
   expect supplies(tab) == ["24", "2"]
+}
+
+type Missed = another_frame | a_roll | a_mark | the_ending
+
+fn miss(edit progress: Progress, missed: Missed) {
+  match missed {
+    :another_frame => {
+      progress.open(:frame(2))
+      progress.play(:frame(2), game => game.roll(line(:row, "A3")))
+    }
+    :a_roll => progress.play(:frame(1), game => game.roll(line(:row, "A3")))
+    :a_mark => progress.play(:frame(1), game => game.mark(at("A1"), :pin))
+    :the_ending => progress.play(:frame(1), game => game.concede())
+  }
+}
+
+// What the page shows of the game in hand.
+fn game_shown(tab: BrowserTab) -> List<Text> {
+  tab.texts(css("h2, .supplies dd, .count-box b, .frames b")) + [marks_in_row(tab, 1)]
+}
+
+test "any move in a tab that's behind changes nothing, and brings the tab up to date" {
+  set_time_limit(240s)
+  missed = Missed.all[each(0..Missed.all.size)]
+  tab = open_still()
+  click(tab, "2 A2 B2 C2 D2 E2 E2")
+  before = saved_progress(tab)
+  var after = copy before
+  miss(edit after, missed)
+  tab.store(:local, storage_key, json.encode(after))
+  expected = game_shown(tab)
+  for move in ["4", "C1", "Reset pins", "Hint", "Guess", "Give up"] {
+    tab.store(:local, storage_key, json.encode(before))
+    tab.store(:local, storage_key, json.encode(after), is_heard: false)
+    if move.size <= 2 { click(tab, move) } else { tab.click(move) }
+    if move == "Give up" { tab.click("Raise the curtain") }
+    expect (move, saved_progress(tab) == after) == (move, true)
+    expect (move, game_shown(tab)) == (move, expected)
+  }
 }
 
 test "two tabs spend from the same balls" {
