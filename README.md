@@ -30,6 +30,7 @@ The ? button lists the keys. Games are kept in the browser.
 - Balls are limited as well as resets. A line that's swept from end to end counts 0 and doesn't cost a ball, and a reset can't be spent on a fresh rack.
 - A guess that breaks a recorded count is turned back, and costs nothing.
 - The open lane keeps one creature, and there's no new one until that game is over.
+- All of a browser's tabs show the same game. In a tab that has missed another's moves, the next move isn't made, and brings the tab up to date.
 - A hint's mark is gold, and can't be changed. Hints go by the counts alone, and never by a teaser or a creature's symmetry.
 
 ## The rules that it keeps

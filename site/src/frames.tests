@@ -86,6 +86,7 @@ test "a tab that missed another's change of frame spends no ball in that frame" 
   progress.open(:frame(2))
   tab.store(:local, storage_key, json.encode(progress), is_heard: false)
   click(tab, "3")
+  expect notice(tab).starts_with("Another tab has played since")
   tab.click("Frame 2")
   expect supplies(tab) == ["24", "2"]
 }
@@ -154,4 +155,23 @@ test "the game goes on when nothing can be saved" {
   tab.set_storage_full(true)
   click(tab, "2 C")
   expect notice(tab) == "Column C knocked over 3 pins."
+}
+
+test "no move is lost while the storage is full for a time" {
+  tab = open_still()
+  click(tab, "2")
+  tab.set_storage_full(true)
+  click(tab, "C 3")
+  tab.set_storage_full(false)
+  click(tab, "4")
+  tab.reload()
+  expect counts(tab) == ["5", "3", "4", "2"]
+}
+
+test "the game goes on after something unreadable is saved over it" {
+  tab = open_still()
+  click(tab, "2")
+  tab.store(:local, storage_key, "nonsense", is_heard: each(true, false))
+  click(tab, "C")
+  expect counts(tab) == ["5", "3"]
 }

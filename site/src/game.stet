@@ -15,7 +15,14 @@ pub type Count = Int where it >= 0
 pub type Outcome = strike | spare | conceded
 pub Outcome is Json
 
-pub type Refusal = game_over | no_balls | already_swept | no_resets | fresh_rack | nothing_forced
+pub type Refusal =
+  | game_over
+  | no_balls
+  | already_swept
+  | no_resets
+  | fresh_rack
+  | nothing_forced
+  | out_of_date
 
 // breaks_count holds the position of the first roll that the guess doesn't fit.
 pub type Verdict = right | breaks_count(Int) | fits_but_wrong

@@ -3,6 +3,7 @@ import storage
 
 import ./board { Square }
 import ./cues { Cue, for_roll }
+import ./game { Game, Refusal }
 import ./lane { Lane, RackNumber, Roll }
 import ./layout { Arrow, arrow_for }
 import ./marks { Mark }
@@ -63,14 +64,24 @@ pub fn open(puzzle: Puzzle) {
 pub fn open_new_creature() { open(:creature(u32(Random.below(1_000_000_000)))) }
 
 pub fn start_over() {
-  @saved.change(it => it.start_over(it.current))
+  shown = @puzzle
+  @saved.change(it => it.start_over(shown))
   clear_stage()
+}
+
+// A tab that was frozen may have missed another's saves. Its next move then only brings it up to
+// date, so that nothing is spent on a game that the player hasn't seen.
+fn play<R: Owned>(puzzle: Puzzle, move: pure fn(edit Game) -> R fails Refusal) -> R fails Refusal {
+  shown = copy @progress
+  @saved.read_again()
+  if @progress != shown { fail Refusal.out_of_date }
+  @saved.change(it => it.play(puzzle, move))
 }
 
 pub fn roll(arrow: Arrow) {
   // The second half of a double click would replace this ball's count with a 0.
   if show.cue is :rolling(rolling, _) and rolling.line == arrow.line { return }
-  @saved.change(it => it.play(it.current, game => game.roll(arrow.line))) catch reason {
+  play(@puzzle, game => game.roll(arrow.line)) catch reason {
     cues = if reason == :already_swept { for_roll(arrow, :returned, 0) } else { [] }
     return present(words.refusal(reason), cues)
   }
@@ -80,19 +91,17 @@ pub fn roll(arrow: Arrow) {
 }
 
 pub fn reset() {
-  @saved.change(it => it.play(it.current, game => game.reset())) catch reason {
-    return present(words.refusal(reason))
-  }
+  play(@puzzle, game => game.reset()) catch reason { return present(words.refusal(reason)) }
 
   present(words.after_reset, [:resetting])
 }
 
 pub fn mark(square: Square, mark: Mark) {
-  @saved.change(it => it.play(it.current, game => game.mark(square, mark)))
+  play(@puzzle, game => game.mark(square, mark)) catch reason { present(words.refusal(reason)) }
 }
 
 pub fn take_hint() {
-  hint = @saved.change(it => it.play(it.current, game => game.take_hint())) catch reason {
+  hint = play(@puzzle, game => game.take_hint()) catch reason {
     return present(words.refusal(reason))
   }
 
@@ -101,7 +110,7 @@ pub fn take_hint() {
 
 pub fn guess() {
   before = copy @game.lane
-  verdict = @saved.change(it => it.play(it.current, game => game.guess())) catch reason {
+  verdict = play(@puzzle, game => game.guess()) catch reason {
     return present(words.refusal(reason))
   }
 
@@ -124,6 +133,6 @@ fn present_free_rolls(before: Lane) {
 }
 
 pub fn concede(puzzle: Puzzle) {
-  @saved.change(it => it.play(puzzle, game => game.concede()))
+  play(puzzle, game => game.concede()) catch reason { return present(words.refusal(reason)) }
   present(none, if puzzle == @puzzle { [:raising] } else { [] })
 }

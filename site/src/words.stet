@@ -38,6 +38,7 @@ pub table refusal(reason: Refusal) -> Str {
   :no_resets      => "You have no resets left."
   :fresh_rack     => "Every pin is already standing."
   :nothing_forced => "No hint yet. I can't find another square that the counts force."
+  :out_of_date    => "Another tab has played since, so that move wasn't made. This is how things stand."
 }
 
 // As in "1, 2 and 3".
