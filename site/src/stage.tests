@@ -137,3 +137,27 @@ test "an arrow fades while its whole line is swept" {
   expect color(tab, "B", right: 0.13, down: -0.13).b < 150
   expect color(tab, "C", right: 0.13, down: -0.13).b == 0xff
 }
+
+// The dark and light spots on A1, while a hint shows row 1 as it was rolled in two racks.
+fn badges_for_hint(tab: BrowserTab, frame: Str) -> List<Bool> {
+  tab.click(frame)
+  click(tab, "1")
+  tab.click("Reset pins")
+  click(tab, "B 1")
+  tab.click("Hint")
+  expect notice(tab).ends_with("because of rolls 1 and 3 together.")
+  var spots = List<Bool>()
+  for step in -6..=6 {
+    for right in [-0.35, -0.27] {
+      spots.push(color(tab, "A1", right, 0.04 * F64(step)).g < 128)
+    }
+  }
+
+  spots
+}
+
+test "a hint that names two rolls along one line shows the earlier one's count too" {
+  // Row 1 counts 2 and then 1 in the first frame, and 1 both times in the second.
+  tab = open_still()
+  expect badges_for_hint(tab, "Frame 1") != badges_for_hint(tab, "Frame 2")
+}
