@@ -1,8 +1,6 @@
-import random
-
 import ./board { Direction, Line, square_at }
 import ./game { Game }
-import ./helpers { line, names, pins_at }
+import ./helpers { line, names, pins_at, random_game }
 import ./lane { Lane }
 import ./marks { Mark }
 import ./pictures { Puzzle }
@@ -102,25 +100,6 @@ fn missed_squares(lane: Lane) -> Text {
   }
 
   names(missed)
-}
-
-// A game in which some or all of the balls are rolled at random. Long lines leave the most to work
-// out, so some games keep to those.
-fn random_game(puzzle: Puzzle, seed: u32) -> Game {
-  var rng = random.new(seed), game = puzzle.picture().new_game()
-  (shortest, balls_to_keep) = (1 + rng.below(4), rng.below(20))
-  while game.balls_left > balls_to_keep {
-    choices = board.lines(game.lane.side).filter(line => game.lane.unswept(line).size >= shortest)
-    if not choices.is_empty() {
-      game.roll(choices[rng.below(choices.size)])
-    } else if game.resets_left > 0 {
-      game.reset()
-    } else {
-      break
-    }
-  }
-
-  game
 }
 
 test "no forced square is missed in games of any frame" {

@@ -6,6 +6,7 @@ import ../cues { Cue }
 import ../lane { RackNumber, Roll, was_swept }
 import ../layout { Arrow, arrows, margin, stage_width }
 import ../marks { Marks }
+import ../placing { placed }
 import ../progress { Ending }
 import ./brush { Pen }
 import ./chalk
@@ -85,7 +86,7 @@ fn paint_curtain(pen: Pen, scene: Scene) {
   if scene.cue is :resetting {
     effects.sweep_bar(pen, scene.side, scene.progress * size)
   } else {
-    for roll in if scene.featured.is_empty() { scene.current() } else { scene.featured } {
+    for roll in placed(if scene.featured.is_empty() { scene.current() } else { scene.featured }) {
       tracks.badge(pen, roll)
     }
   }

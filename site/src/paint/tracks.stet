@@ -1,9 +1,9 @@
 // The chalk tracks that show which squares each ball counted.
 import browser
 
-import ../board { Direction, Line, Side, Square, column_of }
-import ../lane { Roll }
-import ../layout { Arrow, Point, center_of }
+import ../board { Direction, Line, Side, Square }
+import ../layout { Arrow, center_of }
+import ../placing { Placed }
 import ./brush { Pen, color_of, disc, ink, segment, write }
 
 const track_width = 0.62
@@ -43,17 +43,8 @@ pub fn track(pen: Pen, line: Line, squares: [Square], strength: F64) {
 
 fn are_neighbors(a: Square, b: Square) -> Bool { center_of(a).distance_to(center_of(b)) < 1.5 }
 
-// Each direction has a side of the square to itself, so that badges never cover each other.
-table badge_offset(direction: Direction) -> Point {
-  :row     => Point { x: -0.31, y: 0.0 }
-  :column  => Point { x: 0.24, y: -0.3 }
-  :falling => Point { x: -0.27, y: -0.29 }
-  :rising  => Point { x: -0.27, y: 0.29 }
-}
-
-pub fn badge(pen: Pen, roll: Roll) {
-  start = roll.squares.min_by(column_of) else return
-  center = center_of(start).moved(badge_offset(roll.line.direction), 1.0)
+pub fn badge(pen: Pen, placed: Placed) {
+  (roll, center) = (placed.roll, placed.badge)
   pen.fill_style = ink
   disc(pen, center, 0.19)
   pen.fill_style = color_of(roll.line.direction)
