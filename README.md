@@ -83,6 +83,7 @@ A saved game is checked against the claims on Lane and Game whenever it's read. 
 - Which forced square a hint picks, and that a free ball takes the shortest line.
 - That a hint names no roll that it doesn't need, in 40 random games. In a hard game it may name more, since that search gives up after 2,000 steps.
 - That each of the ten frames has enough balls and resets for a player who only deduces and never guesses. That isn't checked for creatures.
+- That every count of a rack or a hint can be read on the curtain, in random games.
 - **The pointer and the keys.** On a board of each size, every square is given every mark by clicks and by keys, and is dragged across, and every arrow is rolled. Touch and right clicks are tried on the 5×5 board alone.
 - All else that the page draws and says, which reason it gives for a refusal, and its saving. Sounds are played in the tests, but nothing checks how they sound.
 
@@ -92,6 +93,6 @@ All of it is in site/src.
 
 - **The rules,** which know nothing of the page: board, lane, marks, deduce, hints, tiebreak, game with its part secrecy, pictures and progress.
 - **The page's state:** session makes the moves, show and cues act them out, and pointer and keyboard take the input.
-- **What's shown:** layout and paint/ draw the canvas in stage. desk, sheet, frames, help, words and sound are the rest.
+- **What's shown:** layout, placing and paint/ draw the canvas in stage. desk, sheet, frames, help, words and sound are the rest.
 
 It uses Stet's look, icons, dialogs, shortcuts and tooltips. It leaves out toasts, since a count has to stay on screen until the next move; extra/data_table, since the score sheet is a set of diagrams with no columns to sort; and tabs, whose arrow keys would change the game in hand as the focus passed along the frames.

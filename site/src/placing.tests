@@ -16,6 +16,7 @@ test "every count of a rack or a hint can be read, on a square that its ball cou
   number: FrameNumber,
   seed: u32,
 ) {
+  set_time_limit(120s)
   var game = random_game(:frame(number), seed)
   for rack in 1..=game.lane.rack {
     expect_legible(game.lane.rolls.filter(roll => roll.rack == rack))

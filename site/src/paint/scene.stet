@@ -101,8 +101,8 @@ fn paint_tracks(pen: Pen, scene: Scene) {
   strength = if scene.featured.is_empty() { 1.0 } else { 0.1 }
   pen.save()
   if scene.cue is :resetting { clip_below(pen, scene.progress * size, size) }
-  for roll in scene.current() { tracks.track(pen, roll.line, roll.squares, strength) }
-  for roll in scene.featured { tracks.track(pen, roll.line, roll.squares, 1.0) }
+  for roll in placed(scene.current()) { tracks.track(pen, roll, strength) }
+  for roll in placed(scene.featured) { tracks.track(pen, roll, 1.0) }
   pen.restore()
 }
 

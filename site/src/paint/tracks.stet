@@ -1,12 +1,10 @@
 // The chalk tracks that show which squares each ball counted.
 import browser
 
-import ../board { Direction, Line, Side, Square }
+import ../board { Direction, Side, Square }
 import ../layout { Arrow, center_of }
 import ../placing { Placed }
 import ./brush { Pen, color_of, disc, ink, segment, write }
-
-const track_width = 0.62
 
 table shade_of(direction: Direction) -> Literal {
   :row     => "#8f5f1c"
@@ -16,9 +14,11 @@ table shade_of(direction: Direction) -> Literal {
 }
 
 // A thin thread joins all of a ball's squares, and a broad band covers each unbroken run of them.
-pub fn track(pen: Pen, line: Line, squares: [Square], strength: F64) {
+pub fn track(pen: Pen, placed: Placed, strength: F64) {
+  (line, squares) = (placed.roll.line, placed.roll.squares)
   first = squares.first() else return
   pen.save()
+  pen.translate(placed.shift.x, placed.shift.y)
   pen.global_alpha = strength
   pen.stroke_style = color_of(line.direction)
   segment(pen, center_of(first), center_of(squares[squares.size - 1]), 0.035)
@@ -33,10 +33,10 @@ pub fn track(pen: Pen, line: Line, squares: [Square], strength: F64) {
     pen.line_to(center.x + 0.001, center.y)
   }
 
-  pen.line_width = track_width
+  pen.line_width = placed.width
   pen.stroke()
   pen.stroke_style = shade_of(line.direction)
-  pen.line_width = track_width - 0.06
+  pen.line_width = placed.width - 0.06
   pen.stroke()
   pen.restore()
 }
