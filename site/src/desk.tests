@@ -145,3 +145,10 @@ test "a larger frame is won only once its far corner is right, and then shows ju
   expect notice(tab).starts_with("Spare!")
   expect all_squares(tab).filter(name => color(tab, name, right: 0.35).r != 0x20).join(" ") == pins
 }
+
+test "a double click on Keep playing rolls no ball under the dialog" {
+  tab = open_still()
+  tab.click("Give up")
+  tab.double_click("Keep playing")
+  expect supplies(tab) == ["26", "3"]
+}
