@@ -2,7 +2,7 @@
 import test_tabs { css }
 
 import ./player {
-  all_squares, click, color, heart, marks_in_row, notice, open_frame, open_still, supplies,
+  all_squares, click, color, heart, marks_in_row, notice, open_frame, open_still, point, supplies,
 }
 
 with test_tabs
@@ -151,4 +151,34 @@ test "a double click on Keep playing rolls no ball under the dialog" {
   tab.click("Give up")
   tab.double_click("Keep playing")
   expect supplies(tab) == ["26", "3"]
+}
+
+const ways_out = [
+  ("How to play", "Back to the game"),
+  ("Give up", "Keep playing"),
+  ("How to play", "3"),
+  ("How to play", "A3"),
+]
+
+test "however a dialog is closed by a double press, the game is left as it was" {
+  set_time_limit(120s)
+  (opener, way_out) = ways_out[each(0..ways_out.size)]
+  is_button = way_out.size > 2
+  tab = open_still()
+  click(tab, "2")
+  saved = tab.stored(:local, "bowling-behind-the-curtain")
+  if not is_button { point(tab, way_out) }
+  tab.press_in(opener, "enter")
+  if is_button { tab.hover(way_out) }
+  for _ in 0..2 {
+    tab.pointer_down()
+    tab.pointer_up()
+  }
+
+  expect tab.count(css("dialog")) == 0
+  expect tab.stored(:local, "bowling-behind-the-curtain") == saved
+
+  // A press that's meant for the stage still counts, whether it's elsewhere or later.
+  click(tab, if is_button { "4" } else { "E1" })
+  expect tab.stored(:local, "bowling-behind-the-curtain") != saved
 }
