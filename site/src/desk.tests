@@ -1,5 +1,5 @@
 // Most of these play the first frame, whose heart is drawn in stage.tests.
-import test_tabs { css }
+import test_tabs { css, wait }
 
 import ./player {
   all_squares, click, color, heart, marks_in_row, notice, open_frame, open_still, point, supplies,
@@ -151,6 +151,10 @@ test "a double click on Keep playing rolls no ball under the dialog" {
   tab.click("Give up")
   tab.double_click("Keep playing")
   expect supplies(tab) == ["26", "3"]
+  wait(500ms)
+  tab.pointer_down()
+  tab.pointer_up()
+  expect supplies(tab) == ["25", "3"]
 }
 
 const ways_out = [
@@ -178,7 +182,7 @@ test "however a dialog is closed by a double press, the game is left as it was" 
   expect tab.count(css("dialog")) == 0
   expect tab.stored(:local, "bowling-behind-the-curtain") == saved
 
-  // A press that's meant for the stage still counts, whether it's elsewhere or later.
+  // A press that's meant for the stage still counts.
   click(tab, if is_button { "4" } else { "E1" })
   expect tab.stored(:local, "bowling-behind-the-curtain") != saved
 }

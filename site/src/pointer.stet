@@ -1,6 +1,6 @@
 // Turns presses and moves on the stage into rolls and marks.
 import ./board { Square }
-import ./layout { Arrow, arrow_under, point_on_stage, square_under }
+import ./layout { Arrow, Point, arrow_under, point_on_stage, square_under }
 import ./marks { Mark, next_mark }
 import ./session
 
@@ -8,6 +8,13 @@ import ./session
 // curtain repeats its first change, on just the squares that are marked as the first one was.
 type Gesture = idle | bowling(Arrow) | marking(from: Mark, to: Mark)
 
+// A press elsewhere and then one on the stage are a double press if they're this close together.
+const double_press_time = 500ms
+const double_press_pixels = 24.0
+
+data Press { position: Point, time: MonotonicTime }
+
+var press_elsewhere: Press? = none
 var gesture = Gesture.idle
 
 // What the pointer is over.
@@ -21,7 +28,19 @@ fn follow(event: PointerEvent) {
   @square = square_under(point, session.side)
 }
 
+pub fn note_press_elsewhere(client_x: F64, client_y: F64) {
+  @press_elsewhere = Press { position: Point { x: client_x, y: client_y }, time: Clock.monotonic() }
+}
+
+// The first half of a double press can close a dialog, and then the second lands on the stage.
+fn is_second_half(event: PointerEvent) -> Bool {
+  first = @press_elsewhere else return false
+  distance = first.position.distance_to(Point { x: event.client_x, y: event.client_y })
+  Clock.monotonic() - first.time < double_press_time and distance < double_press_pixels
+}
+
 pub fn press(event: PointerEvent) {
+  if is_second_half(event) { return }
   was_aimed = @aim
   @gesture = :idle
   follow(event)

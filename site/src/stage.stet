@@ -49,6 +49,16 @@ task repaint {
   paint(pen, @scene, @pixels)
 }
 
+// A dialog keeps its presses from bubbling, so this hears them on the way down.
+fn hear_presses_elsewhere() {
+  document.on_pointerdown(
+    press => if press.target?.as<HTMLCanvasElement>() is none {
+      pointer.note_press_elsewhere(press.client_x, press.client_y)
+    },
+    capture: true,
+  )
+}
+
 pub view Stage() {
   <canvas
     id="stage"
@@ -58,6 +68,7 @@ pub view Stage() {
     tabindex="0"
     aria-label="The curtain. The arrow keys move, Space marks, and 1 to 4 roll a ball."
     class.pointing={pointer.aim is not none or pointer.square is not none}
+    on.mount={hear_presses_elsewhere()}
     on.keydown={keyboard.press(event)}
     on.blur={keyboard.hide_cursor()}
     on.pointerdown={
