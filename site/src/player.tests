@@ -9,6 +9,14 @@ pub fn open_still() -> BrowserTab {
   tab
 }
 
+pub fn open_phone() -> BrowserTab {
+  tab = open_blank_tab()
+  tab.add_touch_screen()
+  tab.set_reduced_motion(true)
+  tab.visit("/")
+  tab
+}
+
 pub fn open_frame(number: Int) -> BrowserTab {
   tab = open_still()
   tab.click("Frame {number}")
@@ -66,6 +74,11 @@ pub fn click(tab: BrowserTab, names: Str, right: F64 = 0.0, down: F64 = 0.0) {
 pub fn touch(tab: BrowserTab, name: Str) {
   (x, y) = pixels(tab, name)
   tab.finger_down(css("#stage"), x, y)
+}
+
+pub fn slide(tab: BrowserTab, name: Str) {
+  (x, y) = pixels(tab, name)
+  tab.finger_move(css("#stage"), x, y)
 }
 
 pub fn color(tab: BrowserTab, name: Str, right: F64 = 0.0, down: F64 = 0.0) -> TestColor {

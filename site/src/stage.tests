@@ -6,9 +6,11 @@
 //     3 x x x x x
 //     4 . x x x .
 //     5 . . x . .
-import test_tabs { BrowserTab, css, open_blank_tab }
+import test_tabs { BrowserTab, css }
 
-import ./player { click, color, marks_in_row, notice, open_still, point, supplies, touch }
+import ./player {
+  click, color, marks_in_row, notice, open_phone, open_still, point, slide, supplies, touch,
+}
 
 with test_tabs
 
@@ -61,10 +63,7 @@ test "a press that slides off its arrow rolls nothing" {
 }
 
 test "a finger aims with one tap and rolls with the next, unless it's interrupted" {
-  tab = open_blank_tab()
-  tab.add_touch_screen()
-  tab.set_reduced_motion(true)
-  tab.visit("/")
+  tab = open_phone()
   touch(tab, "4")
   tab.finger_up()
   expect notice(tab) == "Tap again to roll along row 4."
@@ -76,6 +75,14 @@ test "a finger aims with one tap and rolls with the next, unless it's interrupte
   touch(tab, "4")
   tab.finger_up()
   expect notice(tab) == "Row 4 knocked over 3 pins."
+}
+
+test "a finger that slides to another arrow is told of that one" {
+  tab = open_phone()
+  touch(tab, "2")
+  slide(tab, "3")
+  tab.finger_up()
+  expect notice(tab) == "Tap again to roll along row 3."
 }
 
 test "clicks take a square from blank to pin, to gap and back" {
