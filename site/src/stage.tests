@@ -85,6 +85,32 @@ test "a finger that slides to another arrow is told of that one" {
   expect notice(tab) == "Tap again to roll along row 3."
 }
 
+test "whatever a finger has done, a tap rolls a ball just when the page has said that it will" {
+  set_time_limit(240s)
+  tab = open_phone()
+  for before in ["2 3", "2 C3", "C3 3", "3 3, C3 C3", "3 3, 3 2", "2 2, 2 2", "3 3, Hint"] {
+    for row in ["2", "3"] {
+      // Each gesture is a place to come down and one to lift, or else a button.
+      for gesture in "A1 A1, {before}".split_text(", ") {
+        (from, some(to)) = gesture.cut(' ') else {
+          tab.tap(gesture)
+          continue
+        }
+
+        touch(tab, from)
+        if to != from { slide(tab, to) }
+        tab.finger_up()
+      }
+
+      is_promised = notice(tab) == "Tap again to roll along row {row}."
+      touch(tab, row)
+      tab.finger_up()
+      has_rolled = not notice(tab).starts_with("Tap again")
+      expect (before, row, has_rolled) == (before, row, is_promised)
+    }
+  }
+}
+
 test "clicks take a square from blank to pin, to gap and back" {
   tab = open_still()
   click(tab, "A2 B2 B2 C2 C2 C2 E2")
