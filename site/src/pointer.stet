@@ -26,6 +26,7 @@ fn follow(event: PointerEvent) {
   point = point_on_stage(event.x / event.width, event.y / event.height, session.side)
   @aim = if @gesture is :marking(_, _) { none } else { arrow_under(point, session.side) }
   @square = square_under(point, session.side)
+  session.offer(if event.touch { @aim } else { none })
 }
 
 pub fn note_press_elsewhere(client_x: F64, client_y: F64) {
@@ -41,18 +42,12 @@ fn is_second_half(event: PointerEvent) -> Bool {
 
 pub fn press(event: PointerEvent) {
   if is_second_half(event) { return }
-  was_aimed = @aim
+  offered = session.offered
   @gesture = :idle
   follow(event)
   if @square is some(square) { start_marking(square, is_main_button: event.button == 0) }
   arrow = @aim else return
-
-  // A finger can't hover, so its first tap only aims.
-  if event.touch and was_aimed != arrow {
-    session.say("Tap again to roll along {arrow.line.name(session.side)}.")
-  } else if event.button == 0 {
-    @gesture = :bowling(arrow)
-  }
+  if event.button == 0 and (not event.touch or offered == arrow) { @gesture = :bowling(arrow) }
 }
 
 fn start_marking(square: Square, is_main_button: Bool) {
@@ -72,6 +67,7 @@ pub fn move(event: PointerEvent) {
 pub fn release(event: PointerEvent) {
   follow(event)
   if @gesture is :bowling(arrow) and @aim == arrow {
+    session.offer(none)
     session.roll(arrow)
     @aim = none
   }
@@ -90,6 +86,7 @@ pub fn cancel() {
   @gesture = :idle
   @aim = none
   @square = none
+  session.offer(none)
 }
 
 // An aim or a drag on one board means nothing on the next.

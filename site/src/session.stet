@@ -30,7 +30,14 @@ pub live seen_rack: RackNumber = max(@game.lane.rack - show.unseen_resets, 1)
 
 var remark: Text? = none
 
-pub live notice = @remark else words.between_moves(@game, @ending?.picture.title)
+// A finger can't hover, so its first tap only aims. This is the arrow that its next tap would roll.
+pub var offered: Arrow? = none
+
+pub live notice = if @offered is some(arrow) {
+  words.tap_again(arrow.line, @side)
+} else {
+  @remark else words.between_moves(@game, @ending?.picture.title)
+}
 
 // The positions of the rolls that have been picked out, and of one that's only being pointed at.
 pub var spotlit: List<Int> = []
@@ -38,7 +45,7 @@ var previewed: Int? = none
 
 pub live featured: List<Int> = if @previewed is some(index) { [index] } else { @spotlit }
 
-pub fn say(text: Str) { @remark = text }
+pub fn offer(arrow: Arrow?) { @offered = arrow }
 
 pub fn toggle_spotlight(rolls: [Int]) {
   @spotlit = if @spotlit == rolls { [] } else { rolls }
@@ -50,6 +57,7 @@ pub fn preview(roll: Int?) { @previewed = roll }
 fn present(take remark: Text?, cues: List<Cue> = [], spotlit: List<Int> = []) {
   show.perform(cues)
   @remark = remark
+  @offered = none
   @spotlit = spotlit
   @previewed = none
 }

@@ -1,5 +1,5 @@
 // What the page says about each move.
-import ./board { Side, square_name }
+import ./board { Line, Side, square_name }
 import ./game { Game, Refusal }
 import ./hints { Hint }
 import ./lane { Roll, pins_among }
@@ -14,6 +14,8 @@ pub fn between_moves(game: Game, title: Str?) -> Text {
 
   "Your game is just as you left it."
 }
+
+pub fn tap_again(line: Line, side: Side) -> Text { "Tap again to roll along {line.name(side)}." }
 
 fn capitalized(text: Str) -> Text { text[..1].upper_ascii() + text[1..] }
 
