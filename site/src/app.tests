@@ -21,6 +21,25 @@ test "the page fits a phone, and is still played by the same places" {
   expect not tab.overflows_horizontally(css("html"))
 }
 
+test "a phone that's held sideways can show the whole stage" {
+  tab = open_still()
+  tab.resize(667, 375)
+  expect tab.bounding_box(css("#stage")).height <= 375.0
+}
+
+test "in a narrow window, the stage doesn't cover a button that has the focus" {
+  tab = open_still()
+  tab.resize(390, 660)
+  for _ in 0..2 {
+    click(tab, "1 2 3 4 5")
+    tab.click("Reset pins")
+  }
+
+  tab.focus(css(".rack:last-child li:last-child button"))
+  while not tab.is_focused("Give up") { tab.press("shift+tab") }
+  expect not tab.bounding_box("Give up").overlaps(tab.bounding_box(css("#stage")))
+}
+
 test "random clicks and reloads never break the page" {
   set_time_limit(120s)
   tab = open_still()
