@@ -40,6 +40,31 @@ test "in a narrow window, the stage doesn't cover a button that has the focus" {
   expect not tab.bounding_box("Give up").overlaps(tab.bounding_box(css("#stage")))
 }
 
+const windows = [
+  (320, 568), (390, 660), (500, 640), (667, 375), (844, 390), (932, 400), (1280, 600),
+]
+
+test "in any window, the stage fits and covers no control that the keys reach" {
+  set_time_limit(240s)
+  tab = open_still()
+  for _ in 0..2 {
+    click(tab, "1 2 3 4 5")
+    tab.click("Reset pins")
+  }
+
+  for (width, height) in windows {
+    tab.resize(width, height)
+    stage = tab.bounding_box(css("#stage"))
+    expect stage.width <= F64(width) and stage.height <= F64(height)
+    expect stage.width >= 0.7 * F64(min(width, height))
+    tab.focus(css(".rack:last-child li:last-child button"))
+    while not tab.is_focused(css("#stage")) {
+      expect not tab.bounding_box(css(":focus")).overlaps(tab.bounding_box(css("#stage")))
+      tab.press("shift+tab")
+    }
+  }
+}
+
 test "random clicks and reloads never break the page" {
   set_time_limit(120s)
   tab = open_still()
