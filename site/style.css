@@ -64,9 +64,12 @@ body {
   gap: 28px;
 }
 
+/* A finger can't scroll the page by the stage, so all of it has to fit in the window. */
 #stage {
   width: 100%;
+  max-width: calc(100svh - 16px);
   height: auto;
+  margin-inline: auto;
   border-radius: 18px;
   box-shadow: 0 0 0 3px #5b3117, 0 18px 50px rgb(0 0 0 / 0.6);
   touch-action: none;
@@ -276,6 +279,11 @@ dialog.help {
     top: 4px;
     z-index: 1;
     box-shadow: 0 0 0 3px #5b3117, 0 -6px 0 8px #150910;
+  }
+
+  /* The focus is scrolled to below the stage, and not under it. */
+  html {
+    scroll-padding-top: 100vw;
   }
 
   .moves {
