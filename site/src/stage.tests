@@ -136,6 +136,15 @@ test "a drag marks the blanks that it crosses, rolls nothing, and ends when it's
   expect marks_in_row(tab, 3) == "PxPP." and supplies(tab) == ["26", "3"]
 }
 
+test "a quick drag marks the squares between the places where the pointer was seen" {
+  tab = open_still()
+  point(tab, "A2")
+  tab.pointer_down()
+  point(tab, "E2")
+  tab.pointer_up()
+  expect marks_in_row(tab, 2) == "PPPPP"
+}
+
 test "aiming rings just the squares that the ball would count" {
   tab = open_still()
   click(tab, "2")
