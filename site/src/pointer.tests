@@ -32,6 +32,18 @@ test "a drag marks every square that it crosses, right out to the corners" {
   }
 }
 
+test "a straight drag marks just the squares on its way, however far the pointer jumps" {
+  set_time_limit(240s)
+  (right, down, stride) = each((1, 0, 2), (0, -1, 3), (1, 1, 6), (-1, 1, 2))
+  tab = open_frame(7)
+  path = List.filled_by(7, step => name_at(3 + right * (step - 3), 3 + down * (step - 3)))
+  point(tab, path[0])
+  tab.pointer_down()
+  for step in stride..7 by stride { point(tab, path[step]) }
+  tab.pointer_up()
+  expect all_squares(tab).filter(name => mark_at(tab, name) == "P").sorted() == path.sorted()
+}
+
 // What the page should say of a ball that enters a fresh rack at a square, and goes on in steps.
 fn walked(rows: [Text], entry: (Int, Int), right: Int, down: Int) -> Text {
   var path = List<(Int, Int)>(), x = entry.0, y = entry.1
