@@ -71,9 +71,9 @@ pub fn click(tab: BrowserTab, names: Str, right: F64 = 0.0, down: F64 = 0.0) {
   }
 }
 
-pub fn touch(tab: BrowserTab, name: Str) {
+pub fn touch(tab: BrowserTab, name: Str, finger: Int = 1) {
   (x, y) = pixels(tab, name)
-  tab.finger_down(css("#stage"), x, y)
+  tab.finger_down(css("#stage"), x, y, finger: finger)
 }
 
 pub fn slide(tab: BrowserTab, name: Str) {

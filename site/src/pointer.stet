@@ -1,12 +1,12 @@
 // Turns presses and moves on the stage into rolls and marks.
 import ./board { Square }
-import ./layout { Arrow, Point, arrow_under, point_on_stage, square_under }
+import ./layout { Arrow, Point, arrow_under, point_on_stage, square_under, squares_passed }
 import ./marks { Mark, next_mark }
 import ./session
 
 // A ball only rolls if the pointer is let go over the arrow that it pressed. A drag across the
 // curtain repeats its first change, on just the squares that are marked as the first one was.
-type Gesture = idle | bowling(Arrow) | marking(from: Mark, to: Mark)
+type Gesture = idle | bowling(Arrow) | marking(from: Mark, to: Mark, pointer: Int, reached: Point)
 
 // A press elsewhere and then one on the stage are a double press if they're this close together.
 const double_press_time = 500ms
@@ -21,10 +21,14 @@ var gesture = Gesture.idle
 pub var aim: Arrow? = none
 pub var square: Square? = none
 
+fn point_of(event: PointerEvent) -> Point {
+  point_on_stage(event.x / event.width, event.y / event.height, session.side)
+}
+
 fn follow(event: PointerEvent) {
   if session.game.is_over() { return cancel() }
-  point = point_on_stage(event.x / event.width, event.y / event.height, session.side)
-  @aim = if @gesture is :marking(_, _) { none } else { arrow_under(point, session.side) }
+  point = point_of(event)
+  @aim = if @gesture is :marking(_, _, _, _) { none } else { arrow_under(point, session.side) }
   @square = square_under(point, session.side)
   session.offer(if event.touch { @aim } else { none })
 }
@@ -45,21 +49,31 @@ pub fn press(event: PointerEvent) {
   offered = session.offered
   @gesture = :idle
   follow(event)
-  if @square is some(square) { start_marking(square, is_main_button: event.button == 0) }
+  if @square is some(square) { start_marking(square, event) }
   arrow = @aim else return
   if event.button == 0 and (not event.touch or offered == arrow) { @gesture = :bowling(arrow) }
 }
 
-fn start_marking(square: Square, is_main_button: Bool) {
+fn start_marking(square: Square, event: PointerEvent) {
   from = session.game.marks[square]
-  to = if is_main_button { next_mark(from) } else if from == :gap { Mark.blank } else { Mark.gap }
-  if session.game.can_mark(square) { @gesture = :marking(from, to) }
+  to = if event.button == 0 {
+    next_mark(from)
+  } else if from == :gap {
+    Mark.blank
+  } else {
+    Mark.gap
+  }
+
+  if session.game.can_mark(square) { @gesture = :marking(from, to, event.id, point_of(event)) }
   session.mark(square, to)
 }
 
 pub fn move(event: PointerEvent) {
   follow(event)
-  if @gesture is :marking(from, to) and @square is some(square) {
+  :marking(from, to, pointer, reached) = @gesture else return
+  if event.id != pointer { return }
+  @gesture = :marking(from, to, event.id, point_of(event))
+  for square in squares_passed(reached, point_of(event), session.side) {
     if session.game.marks[square] == from { session.mark(square, to) }
   }
 }

@@ -145,6 +145,14 @@ test "a quick drag marks the squares between the places where the pointer was se
   expect marks_in_row(tab, 2) == "PPPPP"
 }
 
+test "a drag doesn't jump from one finger to another" {
+  tab = open_phone()
+  touch(tab, "A2")
+  touch(tab, "E2", finger: 2)
+  slide(tab, "A3")
+  expect marks_in_row(tab, 2) == "P...P"
+}
+
 test "aiming rings just the squares that the ball would count" {
   tab = open_still()
   click(tab, "2")
