@@ -82,7 +82,7 @@ A saved game is checked against the claims on Lane and Game whenever it's read. 
 - **That a hint's search ends soon.** It's run on 40 random games of each frame, on random games of creatures and on five games that were picked for being hard, and compared with a plain search.
 - Which forced square a hint picks, and that a free ball takes the shortest line.
 - That a hint names no roll that it doesn't need, in 40 random games. In a hard game it may name more, since that search gives up after 2,000 steps.
-- That each of the ten frames has enough balls and resets for a player who only deduces and never guesses. That isn't checked for creatures.
+- That each of the ten frames has enough balls and resets for a player who only deduces and never guesses. So have the creatures that are tried, for a player who uses their symmetry.
 - That every count of a rack or a hint can be read on the curtain, in random games.
 - **The pointer and the keys.** On a board of each size, every square is given every mark by clicks and by keys, and is dragged across, and every arrow is rolled. Touch and right clicks are tried on the 5×5 board alone.
 - All else that the page draws and says, which reason it gives for a refusal, and its saving. Sounds are played in the tests, but nothing checks how they sound.

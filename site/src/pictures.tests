@@ -1,6 +1,7 @@
 import ./board { Line }
 import ./deduce { forced_marks }
 import ./helpers { names }
+import ./lane { Roll }
 import ./marks { Marks }
 
 test "every frame is square, and uses only letters that have a color" {
@@ -30,14 +31,37 @@ fn next_line(game: Game, forced: Marks) -> Line? {
     .map(((line, _)) => line)
 }
 
-test "a player who never peeks or guesses has enough balls and resets for every frame" {
-  var game = Puzzle.frame(each(1..=frame_count)).picture().new_game()
+// The square's mirror image if it's on the right of a creature, and otherwise the square itself.
+fn on_the_left(square: Square) -> Square {
+  board.square_at(row_of(square), min(column_of(square), 6 - column_of(square)))
+}
+
+// What the counts force for a player who's been told that the left mirrors the right.
+fn forced_by_symmetry(rolls: [Roll]) -> Marks {
+  folded = rolls.map(roll => Roll { ..roll, squares: roll.squares.map(on_the_left) })
+  var forced = forced_marks(folded, 7)
+  for square in board.squares(7) { forced[square] = forced[on_the_left(square)] }
+  forced
+}
+
+// Rolls until every square is forced, and fails if the balls or the resets run out first.
+fn deduced(puzzle: Puzzle, forced_in: fn(Lane) -> Marks) -> Game {
+  var game = puzzle.picture().new_game()
   loop {
-    forced = forced_marks(game.lane.rolls, game.lane.side)
+    forced = forced_in(game.lane)
     for square in board.squares(game.lane.side) { game.mark(square, forced[square]) }
-    if board.squares(game.lane.side).all(square => forced[square] != :blank) { break }
+    if board.squares(game.lane.side).all(square => forced[square] != :blank) { return game }
     if next_line(game, forced) is some(line) { game.roll(line) } else { game.reset() }
   }
+}
 
+test "a player who never peeks or guesses has enough balls and resets for every frame" {
+  var game = deduced(:frame(each(1..=frame_count)), lane => forced_marks(lane.rolls, lane.side))
+  expect game.guess() == :right
+}
+
+test "a player who also uses a creature's symmetry has enough for it" (seed: u32) {
+  set_time_limit(120s)
+  var game = deduced(:creature(seed), lane => forced_by_symmetry(lane.rolls))
   expect game.guess() == :right
 }
