@@ -211,3 +211,15 @@ test "a hint that names two rolls along one line shows the earlier one's count t
   tab = open_still()
   expect badges_for_hint(tab, "Frame 1") != badges_for_hint(tab, "Frame 2")
 }
+
+test "a finger can roll and mark in the far corner of the largest board, on a small phone" {
+  tab = open_phone()
+  tab.resize(320, 568)
+  tab.tap("Frame 9")
+  for name in ["G", "G", "7", "7", "G7", "F7", "F7"] {
+    touch(tab, name)
+    tab.finger_up()
+  }
+
+  expect tab.texts(css(".count-box b")) == ["5", "4"] and marks_in_row(tab, 7) == ".....xP"
+}
