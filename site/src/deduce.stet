@@ -36,7 +36,6 @@ pub fn forced_marks(rolls: [Roll], side: Side) -> Marks {
   var known = no_marks, search = Search(rolls)
   squares = board.squares(side)
   for done, square in squares {
-    invariant search.rolls == rolls and search.max_steps is none
     invariant are_forced(known, rolls)
     invariant every other in squares[..done] {
       known[other] != :blank or is_undecided(rolls, other)
@@ -81,49 +80,6 @@ fn remainder(rolls: [Roll], marks: Marks) -> Remainder {
   Remainder { is_blank, pins_marked: rolls.map(roll => pins_marked(roll.squares, marks)) }
 }
 
-// Whatever fills in the blanks of one set of marks would do for the other too.
-proof fn same_remainder(rolls: [Roll], hopeless: Marks, other: Marks, pins: Pins) {
-  require cannot_fit(rolls, hopeless), remainder(rolls, other) == remainder(rolls, hopeless)
-  require allows(other, pins)
-  claim not fits_all(rolls, pins)
-
-  moved = filled_in(hopeless, pins)
-  prove every index in 0..rolls.size { rolls[index].fits(moved) == rolls[index].fits(pins) } by {
-    same_blanks(rolls[index].squares, hopeless, other, moved, pins)
-  }
-
-  prove allows(hopeless, moved)
-}
-
-proof fn same_blanks(squares: [Square], a: Marks, b: Marks, a_pins: Pins, b_pins: Pins) {
-  require allows(a, a_pins), allows(b, b_pins)
-  require every square: Square {
-    (a[square] == :blank) == (b[square] == :blank)
-      and (a[square] != :blank or a_pins[square] == b_pins[square])
-  }
-
-  claim pins_among(squares, a_pins) - pins_marked(squares, a)
-    == pins_among(squares, b_pins) - pins_marked(squares, b)
-
-  if squares.size > 0 {
-    same_blanks(squares[..squares.size - 1], a, b, a_pins, b_pins)
-  }
-}
-
-// The arrangement that follows the marks, and has these pins where they're blank.
-spec fn filled_in(marks: Marks, pins: Pins) -> Pins {
-  claim every square: Square {
-    result[square] == if marks[square] == :blank { pins[square] } else { marks[square] == :pin }
-  }
-
-  var filled = pins
-  for square in 0..square_count {
-    if marks[square] != :blank { filled[square] = marks[square] == :pin }
-  }
-
-  filled
-}
-
 type Search {
   rolls: [Roll],
   // This is none for a search that never gives up.
@@ -163,6 +119,8 @@ fn Search.exhausts(edit self, marks: Marks) -> Bool {
   if @hopeless.has(left) { return true }
   if not @exhausts(with_mark(marks, square, :pin)) { return false }
   if not @exhausts(with_mark(marks, square, :gap)) { return false }
+
+  // These marks can't be completed, so nor can any others that leave the same remainder.
   prove cannot_fit(@rolls, marks)
   prove every other: Marks {
     every pins: Pins {
@@ -174,6 +132,48 @@ fn Search.exhausts(edit self, marks: Marks) -> Bool {
 
   if @steps - first_step >= steps_worth_remembering { @hopeless.add(left) }
   true
+}
+
+// Whatever fills in the blanks of one set of marks would do for the other too.
+proof fn same_remainder(rolls: [Roll], hopeless: Marks, other: Marks, pins: Pins) {
+  require cannot_fit(rolls, hopeless), remainder(rolls, other) == remainder(rolls, hopeless)
+  require allows(other, pins)
+  claim not fits_all(rolls, pins)
+
+  moved = filled_in(hopeless, pins)
+  prove every index in 0..rolls.size { rolls[index].fits(moved) == rolls[index].fits(pins) } by {
+    same_blanks(rolls[index].squares, hopeless, other, moved, pins)
+  }
+}
+
+// Two arrangements that fill the same blanks alike add the same number of pins to their marks.
+proof fn same_blanks(squares: [Square], a: Marks, b: Marks, a_pins: Pins, b_pins: Pins) {
+  require allows(a, a_pins), allows(b, b_pins)
+  require every square: Square {
+    (a[square] == :blank) == (b[square] == :blank)
+      and (a[square] != :blank or a_pins[square] == b_pins[square])
+  }
+
+  claim pins_among(squares, a_pins) - pins_marked(squares, a)
+    == pins_among(squares, b_pins) - pins_marked(squares, b)
+
+  if squares.size > 0 {
+    same_blanks(squares[..squares.size - 1], a, b, a_pins, b_pins)
+  }
+}
+
+// The arrangement that follows the marks, and has these pins where they're blank.
+spec fn filled_in(marks: Marks, pins: Pins) -> Pins {
+  claim every square: Square {
+    result[square] == if marks[square] == :blank { pins[square] } else { marks[square] == :pin }
+  }
+
+  var filled = pins
+  for square in 0..square_count {
+    if marks[square] != :blank { filled[square] = marks[square] == :pin }
+  }
+
+  filled
 }
 
 // Once the marked pins meet every count, they're an arrangement that fits.

@@ -46,7 +46,8 @@ pub fn square_under(point: Point, side: Side) -> Square? {
 // A quick pointer is only seen now and then, so this follows it in steps of at most a square.
 pub fn squares_passed(from: Point, to: Point, side: Side) -> List<Square> {
   steps = max((to.x - from.x).abs(), (to.y - from.y).abs()).ceil().to_int_clamped(1, 100)
-  List.filled_by(steps, step => from.toward(to, F64(step + 1) / F64(steps)))
+  List
+    .filled_by(steps, step => from.toward(to, F64(step + 1) / F64(steps)))
     .filter_map(point => square_under(point, side))
 }
 
