@@ -12,7 +12,7 @@ It's a web page that draws on a 2D canvas, written in Stet. Stet's pages are exp
 ## Open questions for the owner
 
 - **May the house reset the pins for a free roll?** The brief says that fallen pins stay down until a reset is spent, and also that every near miss earns a roll that tells it from the truth. When every wrong square has been swept, both can't hold, and the free roll wins. So pins can rise though the player has no resets, or wanted them down. The house could instead roll on a spare rack and leave the player's pins alone, or ask for a reset to be spent first.
-- **May a near miss tell more than its count?** The house picks the shortest line that shows the mistake, and resets only when it has to. A player who knows that can learn more from its choice than from the count: if the first free ball isn't at a corner, all four corners are right. Hints don't use that. A line picked at random would tell less.
+- **May a near miss tell more than its count?** The house picks the shortest line that shows the mistake, and resets only when it has to. A player who knows that can learn more from its choice than from the count: if a free ball on a fresh rack isn't at a corner, all four corners are right. Hints don't use that. A line picked at random would tell less.
 - **Should near misses be limited?** They aren't, as the brief has it. So each frame can be won as a spare without rolling a ball, in 11 to 29 guesses for one simple way of guessing.
 - **Should a frame keep its first score, or its best?** It keeps neither. "Play it again" wipes a strike without asking, and a player who gives up can copy the picture for a strike.
 - **Should one damaged game cost the others?** All the games are saved together, so if one can't be read, every frame starts afresh. That takes an edit by hand, or a later version with a stricter claim. Each game could be saved by itself.
@@ -67,7 +67,7 @@ These hold for every arrangement, every size of board and every order of moves.
 
 - They're about the rules, and not the page. That a click makes the right move, and that the page shows its result, is only tested.
 - They say nothing of a call that panics or never ends. Only the free roll is proved to end without a panic, short of the rack's number overflowing.
-- They don't say how long a hint takes, and its search has no limit. In Chromium it usually takes about a hundredth of a second. The worst game that could be made, a ball at a time, held the page for 3 seconds.
+- They don't say how long a hint takes, and its search has no limit. In Chromium it usually takes about a hundredth of a second. The worst game that a search for hard ones found held the page for 3 seconds.
 - That a move is kept in the saved games, and that the open lane leads back to the kept creature, is only tested.
 - A guess that fits every count is meant to tell the player something, so the proof of secrecy leaves it out.
 - The pins are hidden from a player, but not from someone who reads the page's code or the browser's storage.
