@@ -11,11 +11,7 @@ It's a web page that draws on a 2D canvas, written in Stet. Stet's pages are exp
 
 ## Open questions for the owner
 
-- **May the house reset the pins for a free roll?** The brief says that fallen pins stay down until a reset is spent, and also that every near miss earns a roll that tells it from the truth. When every wrong square has been swept, both can't hold, and the free roll wins. So pins can rise though the player has no resets, or wanted them down. The house could instead roll on a spare rack and leave the player's pins alone, or ask for a reset to be spent first.
-- **May a near miss tell more than its count?** The house picks the shortest line that shows the mistake, and resets only when it has to. A player who knows that can learn more from its choice than from the count: if a free ball on a fresh rack isn't at a corner, all four corners are right. Hints don't use that. A line picked at random would tell less.
-- **Should near misses be limited?** They aren't, as the brief has it. So each frame can be won as a spare without rolling a ball, in 11 to 29 guesses for one simple way of guessing.
 - **Should a frame keep its first score, or its best?** It keeps neither. "Play it again" wipes a strike without asking, and a player who gives up can copy the picture for a strike.
-- **Should one damaged game cost the others?** All the games are saved together, so if one can't be read, every frame starts afresh. That takes an edit by hand, or a later version with a stricter claim. Each game could be saved by itself.
 
 ## How to play
 
@@ -30,6 +26,9 @@ The ? button lists the keys. Games are kept in the browser.
 
 - **A free roll may come with a free reset.** If every wrong square has already been swept, no ball could tell the guess from the truth, so the house stands the pins up first. That's the only time that pins rise without one of the player's resets.
 - **A free roll may take two balls.** Some pairs of arrangements give the same count along every line, with the pins as they stand. Then the house sweeps a row, which lets a column tell them apart.
+- **A free roll's line may tell more than its count.** The house picks the shortest line that shows the mistake, and resets only when it has to. So if a free ball on a fresh rack isn't at a corner, all four corners are right. Hints don't use that.
+- **Near misses have no limit,** so a frame can be won as a spare without rolling a ball.
+- **A save that can't be read starts everything afresh,** since all the games are saved together.
 - Balls are limited as well as resets. A line that's swept from end to end counts 0 and doesn't cost a ball, and a reset can't be spent on a fresh rack.
 - A guess that breaks a recorded count is turned back, and costs nothing.
 - The open lane keeps one creature, and there's no new one until that game is over.
