@@ -49,21 +49,19 @@ view Frame(number: FrameNumber) {
     session.progress.ending(@puzzle)
   }
 
+  live score = if @ending is none { none } else { session.progress.result_of(@puzzle) }
+
   <button
     class="plain"
     aria-label={
-      if @ending is some(ending) {
-        "Frame {number}, {ending.outcome.name}"
-      } else {
-        "Frame {number}"
-      }
+      if @score is some(score) { "Frame {number}, {score.name}" } else { "Frame {number}" }
     }
     aria-current={@is_current}
     on.click={session.open(@puzzle)}
   >
     <small>{number}</small>
+    if @score is some(score) { <b>{score_mark(score)}</b> }
     if @ending is some(ending) {
-      <b>{score_mark(ending.outcome)}</b>
       <Thumbnail picture={ending.picture}/>
     } else {
       <span class="face curtained"></span>

@@ -11,6 +11,13 @@ pub type Progress { pub readonly current: Puzzle = :frame(1), games: Map<Puzzle,
       (old self).game(puzzle).is_over() or @game(puzzle) == (old self).game(puzzle)
     }
   }
+  // Once a frame has a result, nothing changes it.
+  claim every method {
+    every number: FrameNumber {
+      (old self).result_of(:frame(number)) is none
+        or @result_of(:frame(number)) == (old self).result_of(:frame(number))
+    }
+  }
 
 pub Progress is Json
 
@@ -37,6 +44,9 @@ pub fn Progress.game(self, puzzle: Puzzle) -> Game {
     fresh
   }
 }
+
+// How a puzzle is scored.
+pub fn Progress.result_of(self, puzzle: Puzzle) -> Outcome? { @game(puzzle).outcome }
 
 pub data Ending { picture: Picture, outcome: Outcome }
 
