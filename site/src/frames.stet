@@ -49,7 +49,12 @@ view Frame(number: FrameNumber) {
     session.progress.ending(@puzzle)
   }
 
-  live score = if @ending is none { none } else { session.progress.result_of(@puzzle) }
+  // A first game's result waits for its picture, and then stays through any practice.
+  live score = if @ending is none and not session.progress.is_practice(@puzzle) {
+    none
+  } else {
+    session.progress.result_of(@puzzle)
+  }
 
   <button
     class="plain"

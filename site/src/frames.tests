@@ -39,7 +39,7 @@ test "the strip scores a frame and shows its picture only once it's over" {
   expect tab.texts(css(".frames b")) == ["X", "–"]
   expect tab.count(css("[aria-label='Frame 1, strike'] rect")) == 16
   tab.click("Play it again")
-  expect tab.texts(css(".frames b")) == ["X"] and supplies(tab) == ["24", "2"]
+  expect tab.texts(css(".frames b")) == ["X", "–"] and supplies(tab) == ["24", "2"]
 }
 
 test "the open lane keeps its creature until a new one is asked for" {

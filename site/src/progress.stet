@@ -4,11 +4,22 @@ import json { Json }
 import ./game { Game, Outcome }
 import ./pictures { FrameNumber, Picture, Puzzle, frame_count }
 
-pub type Progress { pub readonly current: Puzzle = :frame(1), games: Map<Puzzle, Game> = Map() }
+pub type Progress {
+  pub readonly current: Puzzle = :frame(1),
+  games: Map<Puzzle, Game> = Map(),
+  // How the first game ended, for each puzzle that has been played again since.
+  first_outcomes: Map<Puzzle, Outcome> = Map(),
+}
   // A game that's still on is never thrown away. Only a move in it can change it.
   claim every method except [play] {
     every puzzle: Puzzle {
       (old self).game(puzzle).is_over() or @game(puzzle) == (old self).game(puzzle)
+    }
+  }
+  // Only playing a frame again makes it practice.
+  claim every method except [start_over] {
+    every number: FrameNumber {
+      @is_practice(:frame(number)) == (old self).is_practice(:frame(number))
     }
   }
   // Once a frame has a result, nothing changes it.
@@ -45,8 +56,15 @@ pub fn Progress.game(self, puzzle: Puzzle) -> Game {
   }
 }
 
-// How a puzzle is scored.
-pub fn Progress.result_of(self, puzzle: Puzzle) -> Outcome? { @game(puzzle).outcome }
+// Every game of a puzzle but its first is practice.
+pub fn Progress.is_practice(self, puzzle: Puzzle) -> Bool { @first_outcomes.has(puzzle) }
+
+// A puzzle's result is the outcome of its first game.
+pub fn Progress.result_of(self, puzzle: Puzzle) -> Outcome? {
+  claim if @is_practice(puzzle) { result is not none } else { result == @game(puzzle).outcome }
+
+  if @first_outcomes.get(puzzle) is some(first) { first } else { @game(puzzle).outcome }
+}
 
 pub data Ending { picture: Picture, outcome: Outcome }
 
@@ -112,6 +130,7 @@ pub fn Progress.open(edit self, puzzle: Puzzle) {
     }
 
     @games.retain((other, _) => other is :frame(_) or other == puzzle)
+    @first_outcomes.retain((other, _) => other is :frame(_) or other == puzzle)
     @games[puzzle] = @game(puzzle)
   }
 
@@ -125,13 +144,26 @@ pub fn Progress.start_over(edit self, puzzle: Puzzle) {
     other == puzzle or @games.get(other) == (old @games).get(other)
   }
 
-  if @game(puzzle).is_over() { @games[puzzle] = puzzle.picture().new_game() }
+  // The new game is practice, and no other becomes so or stops being so.
+  claim every other: Puzzle {
+    @is_practice(other)
+      == ((old self).is_practice(other) or (other == puzzle and (old self).game(puzzle).is_over()))
+  }
+
+  outcome = @game(puzzle).outcome else return
+  if not @is_practice(puzzle) { @first_outcomes[puzzle] = outcome }
+  @games[puzzle] = puzzle.picture().new_game()
 }
 
-// The first unfinished frame after the one in hand, going round to the start if need be.
+// The first frame with no result after the one in hand, going round to the start if need be.
 pub fn Progress.next_frame(self) -> Puzzle? {
+  claim if result is some(next) { next is :frame(_) and @result_of(next) is none }
+  claim if result is none {
+    every number: FrameNumber { @result_of(:frame(number)) is not none }
+  }
+
   after = if @current is :frame(number) { Int(number) } else { 0 }
   List
     .filled_by(frame_count, step => Puzzle.frame((after + step) % frame_count + 1))
-    .first_where(puzzle => not @game(puzzle).is_over())
+    .first_where(puzzle => @result_of(puzzle) is none)
 }

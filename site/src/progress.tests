@@ -21,6 +21,28 @@ test "a creature is replaced only once it's over, and opening it again keeps its
   expect progress.games.keys() == [:creature(2)] and progress.game(:creature(2)).balls_used() == 1
 }
 
+test "there's no next frame once all have a result, though some are being practiced" {
+  var progress = Progress {}
+  for number in 1..=10 {
+    progress.play(:frame(number), game => game.concede())
+    progress.start_over(:frame(number))
+  }
+
+  expect progress.next_frame() is none
+}
+
+test "a creature's result is forgotten along with its game" {
+  var progress = Progress {}
+  progress.open(:creature(1))
+  progress.play(:creature(1), game => game.concede())
+  progress.start_over(:creature(1))
+  progress.play(:creature(1), game => game.concede())
+  progress.open(:creature(1))
+  expect progress.is_practice(:creature(1))
+  progress.open(:creature(2))
+  expect progress.first_outcomes.is_empty()
+}
+
 test "a saved game of some other picture isn't played" {
   var progress = Progress {}
   progress.games[:frame(1)] = Puzzle.frame(2).picture().new_game()
