@@ -9,16 +9,14 @@ It's a web page that draws on a 2D canvas, written in Stet. Stet's pages are exp
     stet prove
     stet release        # writes the site to site/dist
 
-## Open questions for the owner
-
-- **Should a frame keep its first score, or its best?** It keeps neither. "Play it again" wipes a strike without asking, and a player who gives up can copy the picture for a strike.
-
 ## How to play
 
 - **Roll** by clicking an arrow on the wood. With a finger, tap once to aim and again to roll. Fallen pins stay down, so a ball counts only the squares that no ball has crossed since the last reset.
 - **Mark** a square by clicking it: once for a pin, and twice if it's empty. Drag to mark several.
 - **Read the score sheet.** Each box shows the squares that one ball counted, and turns green or red as your marks meet or break the count. Point at a box or press it to see it on the curtain.
 - **Guess** when every pin is marked. A blank square counts as empty. A right guess is a strike, or a spare if it came after a hint or a free roll.
+- **Play it again** for practice, in a frame or the open lane. A frame's result is the strike, spare or miss of its first game, and it stays in the strip. A practice game has the usual balls, resets and rules, and isn't scored. While it's on, the strip hides that frame's picture.
+- **Next frame** leads only to a frame with no result. Once all ten have one, the creature is offered in its place.
 
 The ? button lists the keys. Games are kept in the browser.
 
@@ -31,7 +29,7 @@ The ? button lists the keys. Games are kept in the browser.
 - **A save that can't be read starts everything afresh,** since all the games are saved together.
 - Balls are limited as well as resets. A line that's swept from end to end counts 0 and doesn't cost a ball, and a reset can't be spent on a fresh rack.
 - A guess that breaks a recorded count is turned back, and costs nothing.
-- The open lane keeps one creature, and there's no new one until that game is over.
+- The open lane keeps one creature, and there's no new one until that game is over, even if it's practice.
 - All of a browser's tabs show the same game. In a tab that has missed another's moves, the next move isn't made, and brings the tab up to date.
 - A hint's mark is gold, and can't be changed. Hints go by the counts alone, and never by a teaser or a creature's symmetry.
 

@@ -12,6 +12,7 @@ pub view Desk() {
       <hgroup>
         <h2>
           if session.puzzle is :frame(number) { "Frame {number}" } else { "Open lane" }
+          if session.is_practice { ", practice" }
         </h2>
         <p>{session.puzzle.teaser()}</p>
       </hgroup>
@@ -44,6 +45,7 @@ fn is_first(click: PointerEvent) -> Bool { click.click_count < 2 }
 
 view Moves() {
   live can_reset = session.game.resets_left > 0 and not session.game.lane.is_fresh()
+  live hint_cost = if session.is_practice { "" } else { " A win is then a spare." }
 
   <div class="moves">
     <button
@@ -55,7 +57,7 @@ view Moves() {
       "Reset pins"
     </button>
     <button
-      data-tip="Marks a square that your counts force. A win is then a spare."
+      data-tip="Marks a square that your counts force.{@hint_cost}"
       on.click={if is_first(event) { session.take_hint() }}
     >
       <Icon name={icons.lightbulb}/>"Hint"
@@ -99,7 +101,11 @@ action ask_to_give_up() {
   puzzle = session.puzzle
   is_sure = await dialog.confirm(
     "Give up on this picture?",
-    detail: "The curtain will rise, and the frame will be scored as a miss.",
+    detail: if session.is_practice {
+      "The curtain will rise. This is only practice, so it won't be scored."
+    } else {
+      "The curtain will rise, and the frame will be scored as a miss."
+    },
     accept: "Raise the curtain",
     decline: "Keep playing",
   )

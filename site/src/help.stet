@@ -43,12 +43,13 @@ pub view HelpButton() {
       <Steps/>
       <h3>"Scoring"</h3>
       <p>
-        "A right guess is a "
+        "In a frame's first game, a right guess is a "
         <strong>"strike"</strong>
         ". After a hint or a free roll, it's a "
         <strong>"spare"</strong>
         ". A hint marks a square only when your counts force it, and a guess that breaks a count costs nothing."
       </p>
+      <p>"The frame keeps that result. Playing it again is practice, which isn't scored."</p>
       <h3>"The score sheet"</h3>
       <p>
         "Each box shows the squares that one ball counted. It turns green when your marks meet the count, and red when they break it. Press a box to see it on the curtain."

@@ -23,9 +23,11 @@ pub fn open_frame(number: Int) -> BrowserTab {
   tab
 }
 
+pub fn heading(tab: BrowserTab) -> Text { tab.texts(css(".desk h2")).join("") }
+
 // How many squares the board in hand has to a side.
 pub fn side_of(tab: BrowserTab) -> Int {
-  match tab.texts(css(".desk h2")).join("")[..] {
+  match heading(tab).cut(',').0 {
     "Frame 1" | "Frame 2" | "Frame 3" => 5
     "Frame 4" | "Frame 5" | "Frame 6" => 6
     else => 7

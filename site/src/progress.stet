@@ -66,7 +66,7 @@ pub fn Progress.result_of(self, puzzle: Puzzle) -> Outcome? {
   if @first_outcomes.get(puzzle) is some(first) { first } else { @game(puzzle).outcome }
 }
 
-pub data Ending { picture: Picture, outcome: Outcome }
+pub data Ending { picture: Picture, outcome: Outcome, is_practice: Bool }
 
 // This is the page's only way to a picture, and it gives none until that puzzle's game is over.
 pub fn Progress.ending(self, puzzle: Puzzle) -> Ending? {
@@ -75,8 +75,10 @@ pub fn Progress.ending(self, puzzle: Puzzle) -> Ending? {
     ending.picture == puzzle.picture() and @game(puzzle).outcome == ending.outcome
   }
 
+  claim if result is some(ending) { ending.is_practice == @is_practice(puzzle) }
+
   outcome = try @game(puzzle).outcome
-  Ending { picture: puzzle.picture(), outcome }
+  Ending { picture: puzzle.picture(), outcome, is_practice: @is_practice(puzzle) }
 }
 
 // Makes a move in one puzzle's game.

@@ -19,6 +19,7 @@ pub live progress = @saved.value
 pub live puzzle = @progress.current
 pub live game = @progress.game(@puzzle)
 pub live ending = @progress.ending(@puzzle)
+pub live is_practice = @progress.is_practice(@puzzle)
 pub live side = @game.lane.side
 pub live can_guess = @game.marks.has(:pin)
 
@@ -36,7 +37,7 @@ pub var offered: Arrow? = none
 pub live notice = if @offered is some(arrow) {
   words.tap_again(arrow.line, @side)
 } else {
-  @remark else words.between_moves(@game, @ending?.picture.title)
+  @remark else words.between_moves(@game, @ending)
 }
 
 // The positions of the rolls that have been picked out, and of one that's only being pointed at.

@@ -1,13 +1,14 @@
 // What the page says about each move.
 import ./board { Line, Side, square_name }
-import ./game { Game, Refusal }
+import ./game { Game, Outcome, Refusal }
 import ./hints { Hint }
 import ./lane { Roll, pins_among }
 import ./marks { guess_of }
+import ./progress { Ending }
 
-// What's said when there's no move to remark on. The title is known once the game is over.
-pub fn between_moves(game: Game, title: Str?) -> Text {
-  if title is some(known) { return ending(game, known) }
+// What's said when there's no move to remark on.
+pub fn between_moves(game: Game, ending: Ending?) -> Text {
+  if ending is some(known) { return at_the_end(game, known) }
   if game.lane.rolls.is_empty() {
     return "Pick an arrow on the wood to roll a ball under the curtain."
   }
@@ -75,9 +76,17 @@ pub fn near_miss(free_rolls: [Roll], side: Side, was_reset: Bool) -> Text {
   "That fits every count, but it's wrong. On the house{reset}: {results}."
 }
 
-fn ending(game: Game, title: Str) -> Text {
-  if game.outcome == :conceded {
-    return "It was {title.lower_ascii()}. Any marks that were wrong are ringed."
+table opening(outcome: Outcome, is_practice: Bool) -> Str {
+  _         | true  => "Practice is over. "
+  :strike   | false => "Strike! "
+  :spare    | false => "Spare! "
+  :conceded | false => ""
+}
+
+fn at_the_end(game: Game, ending: Ending) -> Text {
+  (start, title) = (opening(ending.outcome, ending.is_practice), ending.picture.title)
+  if ending.outcome == :conceded {
+    return "{start}It was {title.lower_ascii()}. Any marks that were wrong are ringed."
   }
 
   var costs: List<Text> = [game.balls_used().with_noun("ball", "balls")]
@@ -86,5 +95,5 @@ fn ending(game: Game, title: Str) -> Text {
     costs.push(game.near_misses.with_noun("near miss", "near misses"))
   }
 
-  "{if game.outcome == :strike { "Strike" } else { "Spare" }}! {title}, found with {listed(costs)}."
+  "{start}{title}, found with {listed(costs)}."
 }

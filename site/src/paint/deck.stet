@@ -6,6 +6,7 @@ import ../game { Outcome }
 import ../layout { Point, center_of, margin, stage_width }
 import ../marks { Mark, Marks }
 import ../pictures { Picture }
+import ../progress { Ending }
 import ./brush { Pen, brass, cream, disc, write }
 import ./chalk
 import ./effects { glow }
@@ -35,14 +36,16 @@ fn tile(pen: Pen, center: Point, color: Str) {
   pen.fill()
 }
 
-table headline(outcome: Outcome) -> Str {
-  :strike   => "S T R I K E !"
-  :spare    => "S P A R E !"
-  :conceded => "I T   W A S"
+table headline(outcome: Outcome, is_practice: Bool) -> Str {
+  _         | true  => "P R A C T I C E"
+  :strike   | false => "S T R I K E !"
+  :spare    | false => "S P A R E !"
+  :conceded | false => "I T   W A S"
 }
 
 // The apron goes dark, and the picture's name goes up in lights.
-pub fn house_lights(pen: Pen, picture: Picture, outcome: Outcome, strength: F64) {
+pub fn house_lights(pen: Pen, ending: Ending, strength: F64) {
+  Ending { picture, outcome, is_practice } = ending
   (size, width) = (F64(picture.side()), stage_width(picture.side()))
   pen.save()
   pen.global_alpha = strength
@@ -51,7 +54,7 @@ pub fn house_lights(pen: Pen, picture: Picture, outcome: Outcome, strength: F64)
   if outcome != :conceded { bulbs(pen, size) }
   pen.global_alpha = strength * strength * strength
   pen.fill_style = brass
-  write(pen, headline(outcome), Point { x: size / 2.0, y: -0.78 }, 0.52)
+  write(pen, headline(outcome, is_practice), Point { x: size / 2.0, y: -0.78 }, 0.52)
   pen.fill_style = cream
   write(pen, picture.title, Point { x: size / 2.0, y: size + 0.76 }, 0.42)
   pen.restore()

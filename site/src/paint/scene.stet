@@ -48,7 +48,7 @@ pub fn paint(pen: Pen, scene: Scene, pixels: Int) {
   pen.line_join = :round
   scenery.apron(pen, side)
   if scene.ending is some(ending) {
-    deck.house_lights(pen, ending.picture, ending.outcome, scene.rise())
+    deck.house_lights(pen, ending, scene.rise())
     deck.picture(pen, ending.picture, scene.marks)
   } else {
     for arrow in arrows(side) {
