@@ -9,10 +9,15 @@ import ./progress { Progress }
 
 with test_tabs
 
-fn open_puzzle(puzzle: Puzzle, is_still: Bool = true) -> BrowserTab {
+fn open_puzzle(puzzle: Puzzle, is_still: Bool = true, is_practice: Bool = false) -> BrowserTab {
   var progress = Progress()
   progress.open(puzzle)
-  tab = open_blank_tab(browser: json.encode(puzzle))
+  if is_practice {
+    progress.play(puzzle, game => game.concede())
+    progress.start_over(puzzle)
+  }
+
+  tab = open_blank_tab(browser: "{json.encode(puzzle)} {is_practice}")
   tab.set_reduced_motion(is_still)
   tab.set_frame_rate(10)
   tab.visit("/")
@@ -130,4 +135,27 @@ test "a ball under the curtain and the pinsetter's bar give no pin's place away"
       expect twins.differences(column) == []
     }
   }
+}
+
+test "practice looks just like a first game of another picture with the same counts" {
+  set_time_limit(240s)
+  twins = Twins {
+    one: open_puzzle(:creature(381)),
+    other: open_puzzle(:creature(568), is_practice: true),
+  }
+
+  twins.both(tab => {
+    click(tab, "A G 2 1")
+    tab.click("Reset pins")
+    click(tab, "6 A1 B1")
+    tab.click("Hint")
+    point(tab, "C")
+  })
+
+  expect notice(twins.other).contains("must be")
+  [first, practice] = twins.differences(all_squares(twins.one)) else {
+    panic("only the heading's line should differ")
+  }
+
+  expect practice == first.replace("Open lane", "Open lane, practice")
 }
