@@ -6,7 +6,7 @@
 //     3 x x x x x
 //     4 . x x x .
 //     5 . . x . .
-import test_tabs { BrowserTab, css }
+import test_tabs { BrowserTab, css, wait }
 
 import ./player {
   click, color, marks_in_row, notice, open_phone, open_still, point, slide, supplies, touch,
@@ -47,9 +47,12 @@ test "a track covers only the squares that its ball counted, and a reset wipes i
   expect color(tab, "D2", right: 0.2, down: 0.2) == bare
 }
 
-test "a double click costs one ball" {
+test "a double click costs one ball and shows its count, and a click a second later is new" {
   tab = open_still()
   click(tab, "3 3")
+  expect supplies(tab) == ["25", "3"] and notice(tab) == "Row 3 knocked over 5 pins."
+  wait(1s)
+  click(tab, "3")
   expect supplies(tab) == ["25", "3"] and notice(tab).contains("You get the ball back.")
 }
 
