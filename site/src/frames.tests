@@ -2,12 +2,10 @@ import json
 import test_tabs { BrowserTab, css }
 
 import ./helpers { at, line }
-import ./player { click, heart, marks_in_row, notice, open_still, supplies }
+import ./player { click, heart, marks_in_row, notice, open_still, storage_key, supplies }
 import ./progress { Progress }
 
 with test_tabs
-
-const storage_key = "bowling-behind-the-curtain"
 
 fn counts(tab: BrowserTab) -> List<Text> { tab.texts(css(".count-box b")) }
 

@@ -1,6 +1,8 @@
 // Plays the page as a person would. It finds places on the stage by measurements of its own.
 import test_tabs { BrowserTab, TestColor, css, open_blank_tab }
 
+pub const storage_key = "bowling-behind-the-curtain"
+
 // Most tests turn the animations off, so that each move shows its result at once.
 pub fn open_still() -> BrowserTab {
   tab = open_blank_tab()

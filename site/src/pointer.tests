@@ -1,8 +1,13 @@
 // These try every square and every arrow, on a board of each size.
-import test_tabs
+import json
+import test_tabs { BrowserTab, wait }
 
+import ./helpers { line }
 import ./pictures { Puzzle }
-import ./player { all_squares, click, mark_at, name_at, notice, open_frame, point, side_of }
+import ./player {
+  all_squares, click, color, mark_at, name_at, notice, open_frame, point, side_of, storage_key,
+}
+import ./progress { Progress }
 
 with test_tabs
 
@@ -102,5 +107,58 @@ test "each arrow rolls along the line that it points down" {
       tab.click("Raise the curtain")
       tab.click("Play it again")
     }
+  }
+}
+
+// What a click on row 3's arrow may meet.
+table Situation | balls_used: Int | answer: Str {
+  fresh_rack    | 0               | "Row 3 knocked over 5 pins."
+  swept_line    | 1               | "You get the ball back."
+  last_ball     | 25              | "Row 3 knocked over 5 pins. That was your last ball."
+  no_balls      | 26              | "You're out of balls."
+  missed_a_save | 1               | "Another tab has played since"
+}
+
+fn set_up(tab: BrowserTab, situation: Situation) {
+  var progress = Progress()
+
+  // Eight balls go to a rack, and none of them crosses E3.
+  lines = "A1 A2 A4 A5".words().list().map(name => line(:row, name))
+    + "A1 B1 C1 D1".words().list().map(name => line(:column, name))
+  for ball in 0..situation.balls_used {
+    if ball > 0 and ball % lines.size == 0 { progress.play(:frame(1), game => game.reset()) }
+    next = if situation == :swept_line { line(:row, "A3") } else { lines[ball % lines.size] }
+    progress.play(:frame(1), game => game.roll(next))
+  }
+
+  tab.store(:local, storage_key, none)
+  tab.reload()
+  tab.store(:local, storage_key, json.encode(progress), is_heard: situation != :missed_a_save)
+}
+
+// The page's text, what it has saved, and the canvas's color where a ball would be aimed.
+fn outcome(tab: BrowserTab) -> (Text, Text?, Int) {
+  (tab.screen(), tab.stored(:local, storage_key), color(tab, "3", right: -0.2, down: 0.1).g)
+}
+
+test "a double click on an arrow ends just as one click does, whatever that click met" {
+  set_time_limit(240s)
+  (situation, is_still) = (Situation.all[each(0..Situation.all.size)], each(true, false))
+  tab = open_frame(1)
+  tab.set_reduced_motion(is_still)
+  tab.set_frame_rate(4)
+  set_up(tab, situation)
+  click(tab, "3")
+  wait(3s)
+  expect notice(tab).contains(situation.answer)
+  expected = outcome(tab)
+  for pause in [0ms, 450ms] {
+    set_up(tab, situation)
+    click(tab, "3")
+    wait(pause)
+    tab.pointer_down()
+    tab.pointer_up()
+    wait(3s)
+    expect outcome(tab) == expected
   }
 }

@@ -1,7 +1,7 @@
 // A frame keeps the result of its first game, and any later game is practice.
 import test_tabs { BrowserTab, css, open_tab, wait }
 
-import ./player { click, color, heading, heart, notice, open_still, supplies }
+import ./player { click, color, heading, heart, notice, open_still, storage_key, supplies }
 
 with test_tabs
 
@@ -143,7 +143,7 @@ const house = "C1 B2 C2 D2 A3 B3 C3 D3 E3 A4 B4 D4 E4 A5 B5 D5 E5"
 
 test "in an earlier version's save, a finished game is a result and any other is a first game" {
   tab = open_still()
-  tab.store(:local, "bowling-behind-the-curtain", earlier_save)
+  tab.store(:local, storage_key, earlier_save)
   tab.reload()
   expect scores(tab) == ["/"] and heading(tab) == "Frame 2"
   expect supplies(tab) == ["23", "2"] and tab.texts(css(".count-box b")) == ["3"]
