@@ -11,7 +11,7 @@ It's a web page that draws on a 2D canvas, written in Stet. Stet's pages are exp
 
 ## How to play
 
-- **Roll** by clicking an arrow on the wood. With a finger, tap once to aim and again to roll. Fallen pins stay down, so a ball counts only the squares that no ball has crossed since the last reset.
+- **Roll** by clicking an arrow on the wood. With a finger, tap once to aim and again to roll. The second half of a double click on an arrow does nothing. Fallen pins stay down, so a ball counts only the squares that no ball has crossed since the last reset.
 - **Mark** a square by clicking it: once for a pin, and twice if it's empty. Drag to mark several.
 - **Read the score sheet.** Each box shows the squares that one ball counted, and turns green or red as your marks meet or break the count. Point at a box or press it to see it on the curtain.
 - **Guess** when every pin is marked. A blank square counts as empty. A right guess is a strike, or a spare if it came after a hint or a free roll.

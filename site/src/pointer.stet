@@ -6,15 +6,22 @@ import ./session
 
 // A ball only rolls if the pointer is let go over the arrow that it pressed. A drag across the
 // curtain repeats its first change, on just the squares that are marked as the first one was.
-type Gesture = idle | bowling(Arrow) | marking(from: Mark, to: Mark, pointer: Int, reached: Point)
+type Gesture =
+  | idle
+  | ignored
+  | bowling(Arrow)
+  | marking(from: Mark, to: Mark, pointer: Int, reached: Point)
 
-// A press elsewhere and then one on the stage are a double press if they're this close together.
+// Two presses are a double press if they're this close together.
 const double_press_time = 500ms
 const double_press_pixels = 24.0
 
 data Press { position: Point, time: MonotonicTime }
 
-var press_elsewhere: Press? = none
+// The last press, if it's one that mustn't be doubled. Off the stage it may have closed a dialog,
+// so that the second half lands here. On an arrow, the second half would hide the first one's
+// count.
+var first_half: Press? = none
 var gesture = Gesture.idle
 
 // What the pointer is over.
@@ -33,19 +40,23 @@ fn follow(event: PointerEvent) {
   session.offer(if event.touch { @aim } else { none })
 }
 
-pub fn note_press_elsewhere(client_x: F64, client_y: F64) {
-  @press_elsewhere = Press { position: Point { x: client_x, y: client_y }, time: Clock.monotonic() }
+pub fn note_first_half(client_x: F64, client_y: F64) {
+  @first_half = Press { position: Point { x: client_x, y: client_y }, time: Clock.monotonic() }
 }
 
-// The first half of a double press can close a dialog, and then the second lands on the stage.
 fn is_second_half(event: PointerEvent) -> Bool {
-  first = @press_elsewhere else return false
+  first = @first_half else return false
   distance = first.position.distance_to(Point { x: event.client_x, y: event.client_y })
   Clock.monotonic() - first.time < double_press_time and distance < double_press_pixels
 }
 
 pub fn press(event: PointerEvent) {
-  if is_second_half(event) { return }
+  if is_second_half(event) {
+    @gesture = :ignored
+    return
+  }
+
+  @first_half = none
   offered = session.offered
   @gesture = :idle
   follow(event)
@@ -79,8 +90,10 @@ pub fn move(event: PointerEvent) {
 }
 
 pub fn release(event: PointerEvent) {
-  follow(event)
+  if @gesture is not :ignored { follow(event) }
   if @gesture is :bowling(arrow) and @aim == arrow {
+    // A finger's next tap only aims.
+    if not event.touch { note_first_half(event.client_x, event.client_y) }
     session.offer(none)
     session.roll(arrow)
     @aim = none

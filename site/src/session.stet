@@ -88,7 +88,7 @@ fn play<R: Owned>(puzzle: Puzzle, move: pure fn(edit Game) -> R fails Refusal) -
 }
 
 pub fn roll(arrow: Arrow) {
-  // The second half of a double click would replace this ball's count with a 0.
+  // Another ball after one that's still rolling would replace its count with a 0.
   if show.cue is :rolling(rolling, _) and rolling.line == arrow.line { return }
   play(@puzzle, game => game.roll(arrow.line)) catch reason {
     cues = if reason == :already_swept { for_roll(arrow, :returned, 0) } else { [] }

@@ -67,3 +67,11 @@ test "a double click on an arrow still shows the first ball's count" {
   wait(1s)
   expect notice(tab) == "Row 4 knocked over 3 pins."
 }
+
+test "a key that's pressed again while its ball rolls still shows that ball's count" {
+  tab = open_moving()
+  tab.focus(css("#stage"))
+  for key in ["down", "1", "1"] { tab.press(key) }
+  wait(1s)
+  expect notice(tab) == "Row 3 knocked over 5 pins."
+}

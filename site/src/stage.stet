@@ -53,7 +53,7 @@ task repaint {
 fn hear_presses_elsewhere() {
   document.on_pointerdown(
     press => if press.target?.as<HTMLCanvasElement>() is none {
-      pointer.note_press_elsewhere(press.client_x, press.client_y)
+      pointer.note_first_half(press.client_x, press.client_y)
     },
     capture: true,
   )

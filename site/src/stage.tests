@@ -56,6 +56,12 @@ test "a double click costs one ball and shows its count, and a click a second la
   expect supplies(tab) == ["25", "3"] and notice(tab).contains("You get the ball back.")
 }
 
+test "a quick click on an arrow is a new one, if another click came between" {
+  tab = open_still()
+  click(tab, "3 C3 3")
+  expect notice(tab).contains("You get the ball back.")
+}
+
 test "a press that slides off its arrow rolls nothing" {
   tab = open_still()
   point(tab, "3")
