@@ -55,7 +55,7 @@ fn place(name: Str) -> (F64, F64) {
 }
 
 // The curtain is in an apron that's 1.22 squares wide.
-fn pixels(tab: BrowserTab, name: Str, right: F64 = 0.0, down: F64 = 0.0) -> (F64, F64) {
+pub fn pixels(tab: BrowserTab, name: Str, right: F64 = 0.0, down: F64 = 0.0) -> (F64, F64) {
   (x, y) = place(name)
   scale = tab.bounding_box(css("#stage")).width / (F64(side_of(tab)) + 2.44)
   ((x + right + 1.22) * scale, (y + down + 1.22) * scale)

@@ -44,6 +44,10 @@ pub fn track(pen: Pen, placed: Placed, strength: F64) {
 fn are_neighbors(a: Square, b: Square) -> Bool { center_of(a).distance_to(center_of(b)) < 1.5 }
 
 pub fn badge(pen: Pen, placed: Placed) {
+  // It shows one number, which is the roll's count.
+  claim write.calls.size == 1
+  claim before write(_, text, _, _) { text == "{placed.roll.count}" }
+
   (roll, center) = (placed.roll, placed.badge)
   pen.fill_style = ink
   disc(pen, center, 0.19)

@@ -1,0 +1,81 @@
+// Every number that's shown for a roll is its count. These tests read the canvas by its pixels.
+import json
+import test_tabs { BrowserTab, css }
+
+import ./helpers { random_game }
+import ./pictures { Puzzle }
+import ./placing { placed }
+import ./player { click, open_still, pixels, storage_key }
+import ./progress { Progress }
+
+with test_tabs
+
+// The digits from 0 to 7 in DejaVu Sans Bold. A # is ink, and a ? is too near an edge to tell.
+const digit_shapes = """
+  ?#####? ?####.. #####?? ######? ..?###? ?#####? ??####? #######
+  ?#?.?#? ???##.. ????##? ?????#? ..?###? ?#????? ?#??.?? ????##?
+  ##..?## ..?##.. ....?## ....?#? .?#?##? ?#???.. ?#???.. ...?##?
+  ##...## ..?##.. ...??#? .???#?? ?#??##? ?####?? ##?##?? ...?#?.
+  ##...## ..?##.. ...?#?? .?###?? ??.?##? ????##? ###??## ..??#?.
+  ##...## ..?##.. ..?#??. ..??##? #???##? ....?## ##?..## ..?##..
+  ##?.?## ..?##.. ??#??.. ....?## ####### ....?## ?#?..## ..?#?..
+  ?#???#? ???##?? ?##???? ?????#? ????##? ????##? ?#???## .?#??..
+  ??###?? ?###### ####### #####?? ...?##? #####?? ??####? .?#?...
+  """
+
+// A badge's digit has to be many pixels high to be read.
+fn sharpened(tab: BrowserTab) -> BrowserTab {
+  tab.resize(1280, 800, pixel_ratio: 3.0)
+  tab.reload()
+  tab
+}
+
+// Reads the digit that's centered near a square, given the height of its font in squares.
+fn digit_at(tab: BrowserTab, square: Str, right: F64, down: F64, height: F64) -> Int? {
+  (x, y) = pixels(tab, square, right: right, down: down)
+  step = 0.075 * (pixels(tab, square, right: right + height).0 - x)
+  var misfits = [0; 8]
+  for row, shapes in digit_shapes.lines() {
+    for column in 0..7 {
+      spot = tab.color_at(css("#stage"), x + F64(column - 3) * step, y + F64(row - 4) * step)
+      opposite: u8 = if spot.g < 110 { '.' } else { '#' }
+      for digit in 0..8 {
+        if shapes[digit * 8 + column] == opposite { misfits[digit] += 1 }
+      }
+    }
+  }
+
+  if misfits.count(misfit => misfit <= 2) != 1 { return none }
+  misfits.find_where(misfit => misfit <= 2)
+}
+
+fn badge(tab: BrowserTab, square: Str, right: F64, down: F64) -> Int? {
+  digit_at(tab, square, right, down, 0.26)
+}
+
+test "the badges on the curtain show what fell" {
+  tab = sharpened(open_still())
+  expect badge(tab, "A2", -0.31, 0.0) is none
+  click(tab, "2 A")
+  expect badge(tab, "A2", -0.31, 0.0) == 5 and badge(tab, "A1", 0.24, -0.3) == 1
+}
+
+test "each badge of any rack shows its roll's count, and so does the score sheet" {
+  set_time_limit(240s)
+  (number, seed) = each((2, 1), (6, 2), (10, 3))
+  (puzzle, tab) = (Puzzle.frame(number), sharpened(open_still()))
+  game = random_game(puzzle, u32(seed))
+  var progress = Progress()
+  progress.open(puzzle)
+  progress.play(puzzle, (edit it) => it = copy game)
+  tab.store(:local, storage_key, json.encode(progress))
+  for rack in 1..=game.lane.rack {
+    rolls = game.lane.rolls.filter(roll => roll.rack == rack)
+    if rolls.is_empty() { continue }
+    tab.click("Show all of rack {rack}")
+    expect tab.texts(css(".count-box[aria-pressed=true] b")) == rolls.map(roll => "{roll.count}")
+    for shown in placed(rolls) {
+      expect badge(tab, "A1", shown.badge.x - 0.5, shown.badge.y - 0.5) == shown.roll.count
+    }
+  }
+}
