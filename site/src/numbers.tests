@@ -1,11 +1,13 @@
 // Every number that's shown for a roll is its count. These tests read the canvas by its pixels.
 import json
-import test_tabs { BrowserTab, css }
+import test_tabs { BrowserTab, becomes_true, css, wait }
 
 import ./helpers { random_game }
 import ./pictures { Puzzle }
 import ./placing { placed }
-import ./player { click, open_still, pixels, storage_key }
+import ./player {
+  click, heart, name_at, notice, open_moving, open_still, pixels, side_of, storage_key,
+}
 import ./progress { Progress }
 
 with test_tabs
@@ -23,7 +25,7 @@ const digit_shapes = """
   ??###?? ?###### ####### #####?? ...?##? #####?? ??####? .?#?...
   """
 
-// A badge's digit has to be many pixels high to be read.
+// A digit has to be many pixels high to be read.
 fn sharpened(tab: BrowserTab) -> BrowserTab {
   tab.resize(1280, 800, pixel_ratio: 3.0)
   tab.reload()
@@ -77,5 +79,50 @@ test "each badge of any rack shows its roll's count, and so does the score sheet
     for shown in placed(rolls) {
       expect badge(tab, "A1", shown.badge.x - 0.5, shown.badge.y - 0.5) == shown.roll.count
     }
+  }
+}
+
+// Reads the number that bursts out past the last square of a line, once it has grown to full size.
+fn burst(tab: BrowserTab, last_square: Str, right: F64, down: F64) -> Int? {
+  expect becomes_true(3s, () => notice(tab) != "…")
+  wait(400ms)
+  digit_at(tab, last_square, 1.05 * right, 1.05 * down, 0.62)
+}
+
+test "the number that bursts out is what fell, and is 0 for a ball that's handed back" {
+  set_time_limit(120s)
+  tab = sharpened(open_moving())
+  click(tab, "2")
+  expect burst(tab, "E2", 1.0, 0.0) == 5
+  click(tab, "2")
+  expect burst(tab, "E2", 1.0, 0.0) == 0
+}
+
+test "the number that bursts out after a free ball is what that ball knocked over" {
+  set_time_limit(120s)
+  (marked, ball, last_square, count) =
+    each(("{heart} A1", "corner A1", "A1", 0), ("{heart} B1", "diagonal A2–B1", "B1", 2))
+  tab = sharpened(open_moving())
+  click(tab, marked)
+  tab.click("Guess")
+  expect burst(tab, last_square, 1.0, -1.0) == count and notice(tab).contains(ball)
+}
+
+// Frames, rows and their pins, counted by hand. Between them they give every count that there is.
+const rows_counted = [
+  (6, 2, 0), (10, 5, 1), (6, 1, 2), (10, 4, 3), (6, 6, 4), (10, 2, 5), (6, 3, 6), (10, 1, 7),
+]
+
+test "whatever a ball's count, its burst, its badge, the notice and the sheet all give it" {
+  set_time_limit(240s)
+  tab = sharpened(open_moving())
+  for (frame, row, count) in rows_counted {
+    tab.click("Frame {frame}")
+    click(tab, "{row}")
+    expect burst(tab, name_at(side_of(tab) - 1, row - 1), 1.0, 0.0) == count
+    expect badge(tab, "A{row}", -0.31, 0.0) == count
+    fallen = if count == 0 { "no" } else { "{count}" }
+    expect notice(tab).starts_with("Row {row} knocked over {fallen} pin")
+    expect tab.texts(css(".count-box b")).last() == "{count}"
   }
 }

@@ -1,5 +1,5 @@
 // Plays the page as a person would. It finds places on the stage by measurements of its own.
-import test_tabs { BrowserTab, TestColor, css, open_blank_tab }
+import test_tabs { BrowserTab, TestColor, css, open_blank_tab, open_tab }
 
 pub const storage_key = "bowling-behind-the-curtain"
 
@@ -8,6 +8,12 @@ pub fn open_still() -> BrowserTab {
   tab = open_blank_tab()
   tab.set_reduced_motion(true)
   tab.visit("/")
+  tab
+}
+
+pub fn open_moving() -> BrowserTab {
+  tab = open_tab("/")
+  tab.set_frame_rate(10)
   tab
 }
 

@@ -1,7 +1,9 @@
 // A frame keeps the result of its first game, and any later game is practice.
-import test_tabs { BrowserTab, css, open_tab, wait }
+import test_tabs { BrowserTab, css, wait }
 
-import ./player { click, color, heading, heart, notice, open_still, storage_key, supplies }
+import ./player {
+  click, color, heading, heart, notice, open_moving, open_still, storage_key, supplies,
+}
 
 with test_tabs
 
@@ -50,8 +52,7 @@ test "copying the picture after giving up leaves the miss in the strip" {
 
 test "the result stays in the strip while practice is acted out, and the picture waits" {
   set_time_limit(120s)
-  tab = open_tab("/")
-  tab.set_frame_rate(10)
+  tab = open_moving()
   give_up(tab)
   wait(3s)
   tab.click("Play it again")

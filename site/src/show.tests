@@ -1,15 +1,9 @@
 // These play the first frame, whose heart is drawn in stage.tests.
-import test_tabs { BrowserTab, css, open_tab, wait }
+import test_tabs { css, wait }
 
-import ./player { click, color, heart, notice, supplies }
+import ./player { click, color, heart, notice, open_moving, supplies }
 
 with test_tabs
-
-fn open_moving() -> BrowserTab {
-  tab = open_tab("/")
-  tab.set_frame_rate(10)
-  tab
-}
 
 test "a count is kept back until its ball has come out" {
   tab = open_moving()

@@ -12,6 +12,8 @@ live is_muted = storage.slot("bowling-is-muted", false)
 var audio: AudioContext? = none
 
 pub fn play(cue: Cue) {
+  claim before clatter(_, _, knocks) { cue is :counting(_, count) and knocks == count }
+
   if @is_muted.value { return }
   if @audio is none and window.supports("AudioContext") { @audio = AudioContext() }
   context = @audio else return
@@ -30,13 +32,17 @@ pub fn play(cue: Cue) {
 // There's a knock for each pin. They come after the ball is out, so their timing gives nothing
 // away.
 fn clatter(context: AudioContext, start: F64, count: Int) {
+  claim knock.calls.size == max(count, 0)
+
   if count == 0 { tone(context, start, 0.25, 110.0, volume: 0.25) }
   for pin in 0..count {
-    at = start + 0.065 * F64(pin)
-    pitch = 620.0 + F64(pin * 137 % 380)
-    tone(context, at, 0.12, pitch, volume: 0.22)
-    tone(context, at, 0.06, pitch * 2.7, volume: 0.1)
+    knock(context, start + 0.065 * F64(pin), 620.0 + F64(pin * 137 % 380))
   }
+}
+
+fn knock(context: AudioContext, at: F64, pitch: F64) {
+  tone(context, at, 0.12, pitch, volume: 0.22)
+  tone(context, at, 0.06, pitch * 2.7, volume: 0.1)
 }
 
 fn tone(context: AudioContext, start: F64, seconds: F64, pitch: F64, volume: F64) {

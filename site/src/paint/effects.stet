@@ -33,6 +33,9 @@ pub fn glow(pen: Pen, center: Point, radius: F64, rgb: Str, strength: F64) {
 
 // The count bursts out where the ball came to rest.
 pub fn count(pen: Pen, arrow: Arrow, fallen: Int, side: Side, progress: F64) {
+  claim write.calls.size == 1
+  claim before write(_, text, _, _) { text == "{fallen}" }
+
   center = arrow.landing(side)
   radius = 0.3 + 0.24 * eased(min(progress * 5.0, 1.0))
   pen.save()
