@@ -28,6 +28,7 @@ The ? button lists the keys. Games are kept in the browser.
 - **Near misses have no limit,** so a frame can be won as a spare without rolling a ball.
 - **A save that can't be read starts everything afresh,** since all the games are saved together.
 - Balls are limited as well as resets. A line that's swept from end to end counts 0 and doesn't cost a ball, and a reset can't be spent on a fresh rack.
+- A double click is two presses within half a second and 24 pixels. A finger's tap after a roll aims again, and a key that's pressed twice is dropped only while its ball is seen rolling.
 - A guess that breaks a recorded count is turned back, and costs nothing.
 - The open lane keeps one creature, and there's no new one until that game is over, even if it's practice.
 - All of a browser's tabs show the same game. In a tab that has missed another's moves, the next move isn't made, and brings the tab up to date.
@@ -59,10 +60,15 @@ These hold for every arrangement, every size of board and every order of moves.
 | When marks break a count, no way of filling in the blanks can fit it. Once all of its squares are marked, it's broken just when they don't fit it. | marks.stet |
 | Each puzzle is played with its own picture's pins. Playing or restarting one leaves the others alone, and opening one loses no frame's game. | pictures.stet, progress.stet |
 | Opening a puzzle or playing one again never throws away a game that's still on. | progress.stet |
+| Once a frame has a result, no move, and no opening or replaying of a puzzle, changes it. Until the frame is played again, its result is its game's outcome. | progress.stet |
+| Playing a finished puzzle again starts the same game afresh, as practice. Nothing else makes a frame's game practice. | progress.stet |
+| The next frame has no result, and there's none just when all ten have one. | progress.stet |
+| A badge writes one number, which is the count of the roll that it's given. A burst writes just the number that it's given, and a count that's sounded has that many knocks. | paint/tracks.stet, paint/effects.stet, sound.stet |
 
 ### Where the proofs stop
 
-- They're about the rules, and not the page. That a click makes the right move, and that the page shows its result, is only tested.
+- All but the last are about the rules, and not the page. That a click makes the right move, and that the page shows its result, is only tested.
+- That a badge is given the right roll, and a burst and its knocks the right count, is only tested.
 - They say nothing of a call that panics or never ends. Only the free roll is proved to end without a panic, short of the rack's number overflowing.
 - They don't say how long a hint takes, and its search has no limit. In Chromium it usually takes about a hundredth of a second. The worst game that a search for hard ones found held the page for 3 seconds.
 - That a move is kept in the saved games, and that the open lane leads back to the kept creature, is only tested.
@@ -80,13 +86,15 @@ A saved game is checked against the claims on Lane and Game whenever it's read. 
 ### Only tested
 
 - **That the page gives no pin away.** The pointer is put on every square of five 7×7 pictures, and two creatures that give the same counts are played side by side. The tests compare the page's text, the stage's attributes and some of the canvas's pixels, but not sounds or timing.
+- **That the page shows each roll's count.** Badges and bursts are read off the canvas for every count from 0 to 7, and compared with the notice and the score sheet. So are the bursts of two free balls, and every badge of three random games. The tests know the digits of DejaVu Sans Bold, so that has to be the browser's system font.
+- **Practice on the page.** The strip keeps its result through a reload and in a second tab, the ending and the buttons name no score, and a practice game looks just like a first game of another picture with the same counts. Two saves from earlier versions still load, and a new creature isn't practice.
 - **That a hint's search ends soon.** It's run on 40 random games of each frame, on random games of creatures and on five games that were picked for being hard, and compared with a plain search.
 - Which forced square a hint picks, and that a free ball takes the shortest line.
 - That a hint names no roll that it doesn't need, in 40 random games. In a hard game it may name more, since that search gives up after 2,000 steps.
 - That each of the ten frames has enough balls and resets for a player who only deduces and never guesses. So have the creatures that are tried, for a player who uses their symmetry.
 - That every count of a rack or a hint can be read on the curtain, in random games.
 - **The pointer and the keys.** On a board of each size, every square is given every mark by clicks and by keys, and is dragged across, and every arrow is rolled. Touch is tried on the 5×5 board and in one corner of a 7×7, and right clicks on the 5×5 alone.
-- That a tab that's behind makes no move, that a double press on a dialog doesn't reach the stage, and that the stage fits seven sizes of window.
+- That a tab that's behind makes no move, that a double press on a dialog doesn't reach the stage, that a double click on an arrow ends just as one click does, and that the stage fits seven sizes of window.
 - What's said of a near miss that takes two balls, but not how it's acted out. No frame can have one, and nor can any of 30,000 creatures that were tried.
 - All else that the page draws and says, which reason it gives for a refusal, and its saving. Sounds are played in the tests, but nothing checks how they sound.
 
