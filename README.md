@@ -20,6 +20,21 @@ It's a web page that draws on a 2D canvas, written in Stet. Stet's pages are exp
 
 The ? button lists the keys. Games are kept in the browser.
 
+## Points
+
+- **Winning a first game** scores 10, plus 1 for each ball left, less 2 for each hint and 3 for each near miss, but at least 1. Giving up scores 0. Resets, and guesses that break a count, cost nothing. While the game is on, the page says what a win would now score.
+- **The strip** shows each frame's points under its result, and the frames' total. Points wait for the curtain.
+- **The open lane** has its own card of ten creatures. It shows which of the ten you're on, the card's total and your best finished card. After the tenth, "New creature" starts a new card.
+- **Practice** earns no points, and doesn't say what it's worth.
+- **In a save from before there were points,** a frame's finished first game gets its points. If practice had already replaced that game, a win gets 10 and a miss 0. The card starts empty, and takes in the saved creature only if its first game is still on.
+
+## The house
+
+- **It bowls each puzzle blind,** by your rules and with the same balls and resets. It knows the board's size, its own counts, and that a creature's left mirrors its right. It takes no hints or free rolls, and stops as soon as every square is forced. Its game of a puzzle is always the same.
+- **A first game's ending** gives your points, the house's balls and points, and who won.
+- **Watch the house** from any ending. Next acts out one roll or reset, after which the house marks every square that's now forced. Previous goes back a step, and the curtain rises after the last.
+- **While you watch,** you can't roll or mark, and nothing of yours changes. "Back to my game", a reload or opening another puzzle ends the watching, and so does playing that puzzle again in another tab.
+
 ## Where the brief was silent
 
 - **A free roll may come with a free reset.** If every wrong square has already been swept, no ball could tell the guess from the truth, so the house stands the pins up first. That's the only time that pins rise without one of the player's resets.
