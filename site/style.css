@@ -137,6 +137,15 @@ body {
   line-height: 1.15;
 }
 
+.worth {
+  margin: 0;
+  color: #d9bfae;
+}
+
+.worth b {
+  color: var(--brass);
+}
+
 .notice {
   display: flex;
   flex: none;

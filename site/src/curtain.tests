@@ -153,9 +153,14 @@ test "practice looks just like a first game of another picture with the same cou
   })
 
   expect notice(twins.other).contains("must be")
-  [first, practice] = twins.differences(all_squares(twins.one)) else {
-    panic("only the heading's line should differ")
+  [first, worth, first_elements, practice, elements] = twins.differences(
+    all_squares(twins.one)
+  ) else {
+    panic("only the heading, and the line that says what a win scores, should differ")
   }
 
   expect practice == first.replace("Open lane", "Open lane, practice")
+  expect worth == "A win now scores 35 points."
+  count = twins.other.count(css("*"))
+  expect (first_elements, elements) == ("*: {count + 2}", "*: {count}")
 }

@@ -2,6 +2,7 @@
 import icons { Icon }
 import widgets/dialog
 
+import ./points
 import ./session
 import ./sheet { Sheet }
 import ./show
@@ -21,6 +22,11 @@ pub view Desk() {
         <div><dt>"Resets"</dt><dd>{session.game.resets_left}</dd></div>
       </dl>
     </header>
+    if not session.game.is_over() and not session.is_practice {
+      <p class="worth">
+        "A win now scores " <b>{points.worth(session.game).with_noun("point", "points")}</b> "."
+      </p>
+    }
     <Notice/>
     if session.game.is_over() { <Encore/> } else { <Moves/> }
     <Sheet/>

@@ -100,6 +100,22 @@ pub fn notice(tab: BrowserTab) -> Text { tab.texts(css(".notice p")).join("") }
 
 pub fn supplies(tab: BrowserTab) -> List<Text> { tab.texts(css(".supplies dd")) }
 
+// What the page says that a win would score, if it does.
+pub fn worth_shown(tab: BrowserTab) -> Int? {
+  said = try tab.texts(css(".worth b")).first()
+  said.cut(' ').0.to_int() else panic("{said} isn't a number of points")
+}
+
+pub fn win(tab: BrowserTab, pins: Str = heart) {
+  click(tab, pins)
+  tab.click("Guess")
+}
+
+pub fn give_up(tab: BrowserTab) {
+  tab.click("Give up")
+  tab.click("Raise the curtain")
+}
+
 // Reads a mark off the canvas, with P for a pin, x for a gap and a dot for a blank.
 pub fn mark_at(tab: BrowserTab, name: Str) -> Str {
   if is_chalk(color(tab, name, down: 0.22)) { return "P" }

@@ -2,7 +2,7 @@
 import test_tabs { BrowserTab, css, wait }
 
 import ./player {
-  click, color, heading, heart, notice, open_moving, open_still, storage_key, supplies,
+  click, color, give_up, heading, notice, open_moving, open_still, storage_key, supplies, win,
 }
 
 with test_tabs
@@ -10,16 +10,6 @@ with test_tabs
 fn scores(tab: BrowserTab) -> List<Text> { tab.texts(css(".frames b")) }
 
 fn pictures(tab: BrowserTab) -> Int { tab.count(css(".frames svg.face")) }
-
-fn win(tab: BrowserTab, pins: Str = heart) {
-  click(tab, pins)
-  tab.click("Guess")
-}
-
-fn give_up(tab: BrowserTab) {
-  tab.click("Give up")
-  tab.click("Raise the curtain")
-}
 
 test "playing a frame again leaves its strike in the strip, through reloads and in every tab" {
   (tab, other) = (open_still(), open_still())
