@@ -1,12 +1,13 @@
 .frames {
   display: grid;
-  grid-template-columns: repeat(11, minmax(0, 44px));
+  grid-template-columns: repeat(11, minmax(0, 38px)) auto;
   gap: 3px;
 }
 
 .frames button {
   display: grid;
   grid-template-columns: 1fr auto;
+  grid-template-rows: auto auto 1.15em;
   gap: 0;
   width: 100%;
   padding: 2px;
@@ -14,7 +15,7 @@
   background: #cdbfa8;
   color: var(--ink);
   font-size: 0.78rem;
-  line-height: 1.3;
+  line-height: 1.15;
 }
 
 .frames button:hover {
@@ -61,11 +62,49 @@ span.face {
   background: repeating-linear-gradient(90deg, #6c0d20 0, #9c1730 12.5%, #6c0d20 25%);
 }
 
+.points {
+  grid-column: 1 / -1;
+  font-weight: 700;
+  text-align: center;
+}
+
+.total {
+  display: flex;
+  flex-direction: column;
+  justify-content: center;
+  min-width: 52px;
+  margin: 0;
+  color: #d9bfae;
+  font-size: 0.72rem;
+  letter-spacing: 0.08em;
+  line-height: 1.15;
+  text-align: center;
+  text-transform: uppercase;
+}
+
+.total strong {
+  color: var(--brass);
+  font-size: 1.3rem;
+  letter-spacing: 0;
+}
+
 @media (max-width: 860px) {
   .frames {
     order: 1;
     grid-template-columns: repeat(11, minmax(0, 1fr));
     width: 100%;
     gap: 2px;
+  }
+
+  .total {
+    flex-direction: row;
+    grid-column: 1 / -1;
+    align-items: baseline;
+    justify-content: end;
+    gap: 6px;
+  }
+
+  .total strong {
+    font-size: 1rem;
   }
 }

@@ -6,7 +6,6 @@ import ./game { Outcome }
 import ./layout { center_of }
 import ./pictures { FrameNumber, Picture, Puzzle, frame_count }
 import ./session
-import ./show
 
 table score_mark(outcome: Outcome) -> Str {
   :strike   => "X"
@@ -27,6 +26,7 @@ pub view Frames() {
       <small>"∞"</small>
       <span class="face"><Icon name={icons.ghost}/></span>
     </button>
+    <p class="total">"Total " <strong>{session.seen_progress.frames_total()}</strong></p>
   </nav>
 }
 
@@ -41,26 +41,16 @@ fn open_lane() {
 view Frame(number: FrameNumber) {
   live puzzle = Puzzle.frame(number)
   live is_current = session.puzzle == @puzzle
-
-  // The strip mustn't show the picture before the curtain does.
-  live ending = if @is_current and show.is_in_suspense {
-    none
-  } else {
-    session.progress.ending(@puzzle)
-  }
-
-  // A first game's result waits for its picture, and then stays through any practice.
-  live score = if @ending is none and not session.progress.is_practice(@puzzle) {
-    none
-  } else {
-    session.progress.result_of(@puzzle)
-  }
+  live ending = session.seen_progress.ending(@puzzle)
+  live score = session.seen_progress.result_of(@puzzle)
+  live points = session.seen_progress.points_of(number)
 
   <button
     class="plain"
     aria-label={
       if @score is some(score) { "Frame {number}, {score.name}" } else { "Frame {number}" }
     }
+    aria-description={@points.map(points => points.with_noun("point", "points"))}
     aria-current={@is_current}
     on.click={session.open(@puzzle)}
   >
@@ -71,6 +61,7 @@ view Frame(number: FrameNumber) {
     } else {
       <span class="face curtained"></span>
     }
+    if @points is some(points) { <span class="points">{points}</span> }
   </button>
 }
 

@@ -106,6 +106,10 @@ pub fn worth_shown(tab: BrowserTab) -> Int? {
   said.cut(' ').0.to_int() else panic("{said} isn't a number of points")
 }
 
+pub fn frame_points(tab: BrowserTab) -> List<Text> { tab.texts(css(".frames .points")) }
+
+pub fn total(tab: BrowserTab) -> Text { tab.texts(css(".frames .total strong")).join("") }
+
 pub fn win(tab: BrowserTab, pins: Str = heart) {
   click(tab, pins)
   tab.click("Guess")
@@ -131,3 +135,5 @@ pub fn marks_in_row(tab: BrowserTab, row: Int) -> Text {
 }
 
 pub const heart = "B1 D1 A2 B2 C2 D2 E2 A3 B3 C3 D3 E3 B4 C4 D4 C5"
+pub const cottage = "C1 B2 C2 D2 A3 B3 C3 D3 E3 A4 B4 D4 E4 A5 B5 D5 E5"
+pub const note = "C1 D1 C2 E2 C3 A4 B4 C4 A5 B5 C5"

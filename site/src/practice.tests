@@ -2,7 +2,7 @@
 import test_tabs { BrowserTab, css, wait }
 
 import ./player {
-  click, color, give_up, heading, notice, open_moving, open_still, storage_key, supplies, win,
+  click, color, cottage, give_up, heading, notice, open_moving, open_still, storage_key, supplies, win,
 }
 
 with test_tabs
@@ -130,7 +130,6 @@ test "however practice ends, nothing speaks of a score as it does in a first gam
 // The page wrote this before there were practice games. Frame 1 is a spare, and frame 2 has had one
 // ball, along row 2.
 const earlier_save: Str = embed "golden/before-practice.json"
-const house = "C1 B2 C2 D2 A3 B3 C3 D3 E3 A4 B4 D4 E4 A5 B5 D5 E5"
 
 test "in an earlier version's save, a finished game is a result and any other is a first game" {
   tab = open_still()
@@ -138,7 +137,7 @@ test "in an earlier version's save, a finished game is a result and any other is
   tab.reload()
   expect scores(tab) == ["/"] and heading(tab) == "Frame 2"
   expect supplies(tab) == ["23", "2"] and tab.texts(css(".count-box b")) == ["3"]
-  win(tab, house)
+  win(tab, cottage)
   expect scores(tab) == ["/", "X"]
   tab.click("Frame 1, spare")
   tab.click("Play it again")

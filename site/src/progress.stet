@@ -3,12 +3,15 @@ import json { Json }
 
 import ./game { Game, Outcome }
 import ./pictures { FrameNumber, Picture, Puzzle, frame_count }
+import ./points { Points, for_a_win, scored }
 
 pub type Progress {
   pub readonly current: Puzzle = :frame(1),
   games: Map<Puzzle, Game> = Map(),
   // How the first game ended, for each puzzle that has been played again since.
   first_outcomes: Map<Puzzle, Outcome> = Map(),
+  // What that game scored, for each such frame. Earlier versions didn't keep this.
+  first_points: Map<FrameNumber, Points> = Map(),
 }
   // A game that's still on is never thrown away. Only a move in it can change it.
   claim every method except [play] {
@@ -27,6 +30,12 @@ pub type Progress {
     every number: FrameNumber {
       (old self).result_of(:frame(number)) is none
         or @result_of(:frame(number)) == (old self).result_of(:frame(number))
+    }
+  }
+  // Nor does anything change its points.
+  claim every method {
+    every number: FrameNumber {
+      (old self).points_of(number) is none or @points_of(number) == (old self).points_of(number)
     }
   }
 
@@ -64,6 +73,24 @@ pub fn Progress.result_of(self, puzzle: Puzzle) -> Outcome? {
   claim if @is_practice(puzzle) { result is not none } else { result == @game(puzzle).outcome }
 
   if @first_outcomes.get(puzzle) is some(first) { first } else { @game(puzzle).outcome }
+}
+
+// A frame's points are those of its first game, and it has them just when it has a result.
+pub fn Progress.points_of(self, number: FrameNumber) -> Points? {
+  claim (result is none) == (@result_of(:frame(number)) is none)
+  claim if not @is_practice(:frame(number)) { result == scored(@game(:frame(number))) }
+
+  first = @first_outcomes.get(:frame(number)) else return scored(@game(:frame(number)))
+  if @first_points.get(number) is some(points) { return points }
+
+  // An earlier version threw that game away, so only its outcome is known.
+  if first == :conceded { 0 } else { for_a_win }
+}
+
+pub fn Progress.frames_total(self) -> Int {
+  claim result == range_list(1, 11).sum(number => @points_of(number) else 0)
+
+  List.filled_by(frame_count, index => index + 1).sum(number => @points_of(number) else 0)
 }
 
 pub data Ending { picture: Picture, outcome: Outcome, is_practice: Bool }
@@ -153,7 +180,14 @@ pub fn Progress.start_over(edit self, puzzle: Puzzle) {
   }
 
   outcome = @game(puzzle).outcome else return
-  if not @is_practice(puzzle) { @first_outcomes[puzzle] = outcome }
+  if not @is_practice(puzzle) {
+    if puzzle is :frame(number) and scored(@game(puzzle)) is some(points) {
+      @first_points[number] = points
+    }
+
+    @first_outcomes[puzzle] = outcome
+  }
+
   @games[puzzle] = puzzle.picture().new_game()
 }
 

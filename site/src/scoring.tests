@@ -1,7 +1,10 @@
 // What the page says of points. Most of these play the first frame, which has 26 balls.
 import test_tabs { css, wait }
 
-import ./player { click, give_up, heart, notice, open_still, win, worth_shown }
+import ./player {
+  click, cottage, frame_points, give_up, heart, note, notice, open_moving, open_still, storage_key,
+  total, win, worth_shown,
+}
 
 with test_tabs
 
@@ -25,6 +28,7 @@ test "a ball costs 1, a hint 2 and a near miss 3, and nothing else costs anythin
   click(tab, "A1 A1")
   tab.click("Guess")
   expect notice(tab).starts_with("Spare!") and worth_shown(tab) is none
+  expect frame_points(tab) == ["30"] and total(tab) == "30"
 }
 
 test "a win is always worth at least 1" {
@@ -44,6 +48,7 @@ test "a win is always worth at least 1" {
 
   win(tab)
   expect notice(tab) == "Spare! A heart, found with 10 balls and 14 hints."
+  expect frame_points(tab) == ["1"]
 }
 
 test "practice never says what it's worth" {
@@ -54,4 +59,60 @@ test "practice never says what it's worth" {
   tab.click("Play it again")
   click(tab, "2")
   expect not tab.screen().contains("point")
+}
+
+test "the total is of first games alone, after a reload and in a second tab too" {
+  set_time_limit(120s)
+  tab = open_still()
+  expect frame_points(tab) == [] and total(tab) == "0"
+  win(tab)
+  tab.click("Frame 2")
+  give_up(tab)
+  tab.click("Frame 3")
+  click(tab, "1")
+  win(tab, note)
+  expect frame_points(tab) == ["36", "0", "31"] and total(tab) == "67"
+  tab.click("Frame 2, conceded")
+  tab.click("Play it again")
+  expect not tab.screen().contains("point")
+  win(tab, cottage)
+  expect notice(tab).starts_with("Practice is over.") and not tab.screen().contains("point")
+  for each_tab in [tab, open_still()] {
+    for _ in 0..2 {
+      expect frame_points(each_tab) == ["36", "0", "31"] and total(each_tab) == "67"
+      each_tab.reload()
+    }
+  }
+}
+
+test "a frame's points wait for the curtain, and the others' stay" {
+  set_time_limit(120s)
+  tab = open_moving()
+  tab.click("Frame 3")
+  win(tab, note)
+  tab.click("Frame 1")
+  win(tab)
+  always(() => frame_points(tab) == ["32"] and total(tab) == "32", () => wait(1500ms))
+  wait(1s)
+  expect frame_points(tab) == ["36", "32"] and total(tab) == "68"
+}
+
+// The page wrote this before there were points. Frame 1 is a spare with one ball and one hint.
+// Frame 2 was a strike and frame 3 a miss, and both have been played again. The creature's game is
+// over.
+const earlier_save: Str = embed "golden/before-points.json"
+
+test "an earlier version's frames get their points, or 10 for a win that practice has replaced" {
+  tab = open_still()
+  tab.store(:local, storage_key, earlier_save)
+  tab.reload()
+  expect frame_points(tab) == ["33", "10", "0"] and total(tab) == "43"
+  for frame in ["Frame 1, spare", "Frame 2, strike"] {
+    tab.click(frame)
+    tab.click("Play it again")
+    give_up(tab)
+  }
+
+  tab.reload()
+  expect frame_points(tab) == ["33", "10", "0"] and total(tab) == "43"
 }

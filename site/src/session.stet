@@ -29,6 +29,10 @@ pub live seen_rolls: List<Roll> =
 
 pub live seen_rack: RackNumber = max(@game.lane.rack - show.unseen_resets, 1)
 
+// Results, points and pictures wait for the curtain.
+var before_last_move = Progress()
+pub live seen_progress = if show.is_in_suspense { @before_last_move } else { @progress }
+
 var remark: Text? = none
 
 // A finger can't hover, so its first tap only aims. This is the arrow that its next tap would roll.
@@ -84,6 +88,7 @@ fn play<R: Owned>(puzzle: Puzzle, move: pure fn(edit Game) -> R fails Refusal) -
   shown = copy @progress
   @saved.read_again()
   if @progress != shown { fail Refusal.out_of_date }
+  @before_last_move = shown
   @saved.change(it => it.play(puzzle, move))
 }
 
