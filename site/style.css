@@ -137,12 +137,28 @@ body {
   line-height: 1.15;
 }
 
+.lane-card {
+  display: flex;
+  flex-wrap: wrap;
+  justify-content: space-between;
+  gap: 0 14px;
+  padding: 5px 12px;
+  border: 1px solid rgb(231 185 85 / 0.35);
+  border-radius: 10px;
+  list-style: none;
+}
+
+.lane-card li {
+  margin: 0;
+}
+
+.lane-card,
 .worth {
   margin: 0;
   color: #d9bfae;
 }
 
-.worth b {
+:is(.lane-card, .worth) b {
   color: var(--brass);
 }
 

@@ -2,6 +2,7 @@
 import icons { Icon }
 import widgets/dialog
 
+import ./card { card_size }
 import ./points
 import ./session
 import ./sheet { Sheet }
@@ -22,6 +23,7 @@ pub view Desk() {
         <div><dt>"Resets"</dt><dd>{session.game.resets_left}</dd></div>
       </dl>
     </header>
+    if session.puzzle is :creature(_) { <LaneCard/> }
     if not session.game.is_over() and not session.is_practice {
       <p class="worth">
         "A win now scores " <b>{points.worth(session.game).with_noun("point", "points")}</b> "."
@@ -31,6 +33,22 @@ pub view Desk() {
     if session.game.is_over() { <Encore/> } else { <Moves/> }
     <Sheet/>
   </div>
+}
+
+view LaneCard() {
+  live card = session.seen_progress.card()
+
+  <ul class="lane-card" aria-label="The open lane's card">
+    <li>
+      if @card.place == 0 {
+        "A new creature starts the card"
+      } else {
+        "Creature " <b>{@card.place}</b> " of {card_size}"
+      }
+    </li>
+    <li>"Card total " <b>{@card.total}</b></li>
+    if @card.best is some(best) { <li>"Best card " <b>{best}</b></li> }
+  </ul>
 }
 
 view Notice() {
@@ -89,8 +107,8 @@ view Encore() {
       <button class="primary" on.click={session.open(next)}>
         "Next frame"<Icon name={icons.arrow_right}/>
       </button>
-    } else if session.progress.unfinished_creature() is some(creature) {
-      <button class="primary" on.click={session.open(creature)}>
+    } else if session.progress.unfinished_creature() is not none {
+      <button class="primary" on.click={session.open_lane()}>
         <Icon name={icons.ghost}/>"Back to your creature"
       </button>
     } else {

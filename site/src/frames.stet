@@ -21,21 +21,13 @@ pub view Frames() {
       aria-label="Open lane"
       data-tip="Open lane: endless creatures"
       aria-current={session.puzzle is :creature(_)}
-      on.click={open_lane()}
+      on.click={session.open_lane()}
     >
       <small>"∞"</small>
       <span class="face"><Icon name={icons.ghost}/></span>
     </button>
     <p class="total">"Total " <strong>{session.seen_progress.frames_total()}</strong></p>
   </nav>
-}
-
-fn open_lane() {
-  if session.progress.creature() is some(creature) {
-    session.open(creature)
-  } else {
-    session.open_new_creature()
-  }
 }
 
 view Frame(number: FrameNumber) {

@@ -2,16 +2,12 @@ import json
 import test_tabs { BrowserTab, css }
 
 import ./helpers { at, line }
-import ./player { click, heart, marks_in_row, notice, open_still, storage_key, supplies }
+import ./player { click, heart, marks_in_row, notice, open_still, saved_progress, storage_key, supplies }
 import ./progress { Progress }
 
 with test_tabs
 
 fn counts(tab: BrowserTab) -> List<Text> { tab.texts(css(".count-box b")) }
-
-fn saved_progress(tab: BrowserTab) -> Progress {
-  json.decode<Progress>(tab.stored(:local, storage_key) else panic("nothing was saved"))
-}
 
 test "each frame keeps its own game, even after a reload" {
   tab = open_still()

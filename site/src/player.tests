@@ -1,5 +1,8 @@
 // Plays the page as a person would. It finds places on the stage by measurements of its own.
+import json
 import test_tabs { BrowserTab, TestColor, css, open_blank_tab, open_tab }
+
+import ./progress { Progress }
 
 pub const storage_key = "bowling-behind-the-curtain"
 
@@ -29,6 +32,10 @@ pub fn open_frame(number: Int) -> BrowserTab {
   tab = open_still()
   tab.click("Frame {number}")
   tab
+}
+
+pub fn saved_progress(tab: BrowserTab) -> Progress {
+  json.decode<Progress>(tab.stored(:local, storage_key) else panic("nothing was saved"))
 }
 
 pub fn heading(tab: BrowserTab) -> Text { tab.texts(css(".desk h2")).join("") }

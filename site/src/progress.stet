@@ -1,6 +1,7 @@
 // What's kept in the browser: a game for each puzzle that's been begun, and which one is in hand.
 import json { Json }
 
+import ./card { Card }
 import ./game { Game, Outcome }
 import ./pictures { FrameNumber, Picture, Puzzle, frame_count }
 import ./points { Points, for_a_win, scored }
@@ -12,6 +13,8 @@ pub type Progress {
   first_outcomes: Map<Puzzle, Outcome> = Map(),
   // What that game scored, for each such frame. Earlier versions didn't keep this.
   first_points: Map<FrameNumber, Points> = Map(),
+  // What each creature's first game scored, oldest first.
+  creature_points: List<Points> = [],
 }
   // A game that's still on is never thrown away. Only a move in it can change it.
   claim every method except [play] {
@@ -38,6 +41,9 @@ pub type Progress {
       (old self).points_of(number) is none or @points_of(number) == (old self).points_of(number)
     }
   }
+  // A creature's points are never changed or dropped, and only a move can add any.
+  claim every method { (old @creature_points).is_prefix_of(@creature_points) }
+  claim every method except [play] { @creature_points == old @creature_points }
 
 pub Progress is Json
 
@@ -118,10 +124,28 @@ pub fn Progress.play<R, E>(edit self, puzzle: Puzzle, move: fn(edit Game) -> R f
 
   claim if fails { identical(self, old self) }
 
+  // A creature's points go on the card once, with the move that ends its first game.
+  claim if (old self).is_for_the_card(puzzle) and scored(@game(puzzle)) is some(points) {
+    @creature_points == old @creature_points + [points]
+  } else {
+    @creature_points == old @creature_points
+  }
+
   var game = @game(puzzle)
   result = move(edit game)
+  if @is_for_the_card(puzzle) and scored(game) is some(points) { @creature_points.push(points) }
   @games[puzzle] = game
   result
+}
+
+// Whether this is a creature whose first game is on. One that has been replaced isn't, though a
+// question about giving it up may still be open in another tab.
+fn Progress.is_for_the_card(self, puzzle: Puzzle) -> Bool {
+  puzzle is :creature(_) and @games.has(puzzle) and @result_of(puzzle) is none
+}
+
+pub fn Progress.card(self) -> Card {
+  Card(@creature_points, is_one_on: @games.keys().any(puzzle => @is_for_the_card(puzzle)))
 }
 
 // The creature that was met last, which is the only one that's kept.

@@ -74,7 +74,15 @@ pub fn open(puzzle: Puzzle) {
   clear_stage()
 }
 
-pub fn open_new_creature() { open(:creature(u32(Random.below(1_000_000_000)))) }
+fn new_creature() -> Puzzle { :creature(u32(Random.below(1_000_000_000))) }
+
+pub fn open_new_creature() { open(new_creature()) }
+
+// A tab that's behind may remember a creature that has been replaced, which would be scored again.
+pub fn open_lane() {
+  @saved.read_again()
+  open(@progress.creature() else new_creature())
+}
 
 pub fn start_over() {
   shown = @puzzle
