@@ -10,6 +10,7 @@ limits site
   only site/src/game, site/src/tiebreak may use site/src/lane.Lane.roll
   only site/src/game may use site/src/tiebreak.stet
   only site/src/progress may use site/src/pictures.Puzzle.picture
-  only site/src/session may use site/src/game.Game.roll, site/src/game.Game.guess, site/src/game.Game.concede
+  only site/src/session, site/src/house/house may use site/src/game.Game.roll
+  only site/src/session may use site/src/game.Game.guess, site/src/game.Game.concede
 
 ui site/

@@ -19,6 +19,8 @@ pub data Picture {
   resets: Count,
   // A dot is a square with no pin, and a letter is a pin on a spot of that color.
   rows: List<Text>,
+  // Whether the player is told that its left mirrors its right.
+  is_mirrored: Bool = false,
 }
 
 table color_for(letter: u8) -> Literal? {
@@ -175,5 +177,5 @@ fn creature(seed: u32) -> Picture {
   mood = creature_moods[rng.below(creature_moods.size)]
   kind = creature_kinds[rng.below(creature_kinds.size)]
   teaser = "A creature of the pinsetter's own. Its left mirrors its right."
-  Picture { title: "{mood} {kind}", teaser, balls: 32, resets: 2, rows }
+  Picture { title: "{mood} {kind}", teaser, balls: 32, resets: 2, rows, is_mirrored: true }
 }
