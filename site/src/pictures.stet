@@ -54,7 +54,7 @@ pub fn Picture.pins(self) -> Pins {
 pub fn Picture.new_game(self) -> Game {
   claim result.lane.side == @side() and result.lane.original_pins() == @pins()
   claim result.balls_left == @balls and result.resets_left == @resets
-  claim result.lane.rolls.is_empty() and result.outcome is none
+  claim result.lane.rolls.is_empty() and result.outcome is none and result.hinted.is_empty()
 
   Game(Lane(@side(), @pins()), @balls, @resets)
 }
