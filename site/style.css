@@ -180,6 +180,11 @@ body {
   margin: 0;
 }
 
+.final-score {
+  margin-top: 4px;
+  color: var(--brass);
+}
+
 .notice button {
   flex: none;
   color: var(--brass);

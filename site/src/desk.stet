@@ -7,6 +7,7 @@ import ./points
 import ./session
 import ./sheet { Sheet }
 import ./show
+import ./words
 
 pub view Desk() {
   <div class="desk">
@@ -26,7 +27,7 @@ pub view Desk() {
     if session.puzzle is :creature(_) { <LaneCard/> }
     if not session.game.is_over() and not session.is_practice {
       <p class="worth">
-        "A win now scores " <b>{points.worth(session.game).with_noun("point", "points")}</b> "."
+        "A win now scores " <b>{words.in_points(points.worth(session.game))}</b> "."
       </p>
     }
     <Notice/>
@@ -53,9 +54,12 @@ view LaneCard() {
 
 view Notice() {
   <div class="notice">
-    <p role="status">
-      if show.is_in_suspense { "…" } else { {session.notice} }
-    </p>
+    <div role="status">
+      <p>if show.is_in_suspense { "…" } else { {session.notice} }</p>
+      if not show.is_in_suspense and session.final_score is some(final_score) {
+        <div class="final-score">{final_score}</div>
+      }
+    </div>
     if not session.spotlit.is_empty() and not show.is_in_suspense and not session.game.is_over() {
       <button class="small ghost" on.click={session.toggle_spotlight([])}>
         "Back to rack {session.seen_rack}"

@@ -6,6 +6,7 @@ import ./game { Outcome }
 import ./layout { center_of }
 import ./pictures { FrameNumber, Picture, Puzzle, frame_count }
 import ./session
+import ./words
 
 table score_mark(outcome: Outcome) -> Str {
   :strike   => "X"
@@ -42,7 +43,7 @@ view Frame(number: FrameNumber) {
     aria-label={
       if @score is some(score) { "Frame {number}, {score.name}" } else { "Frame {number}" }
     }
-    aria-description={@points.map(points => points.with_noun("point", "points"))}
+    aria-description={@points.map(words.in_points)}
     aria-current={@is_current}
     on.click={session.open(@puzzle)}
   >

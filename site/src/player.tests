@@ -113,6 +113,8 @@ pub fn worth_shown(tab: BrowserTab) -> Int? {
   said.cut(' ').0.to_int() else panic("{said} isn't a number of points")
 }
 
+pub fn final_score(tab: BrowserTab) -> Text { tab.texts(css(".final-score")).join("") }
+
 pub fn frame_points(tab: BrowserTab) -> List<Text> { tab.texts(css(".frames .points")) }
 
 pub fn total(tab: BrowserTab) -> Text { tab.texts(css(".frames .total strong")).join("") }

@@ -3,7 +3,7 @@ import test_tabs { css, wait }
 
 import ./player {
   click, cottage, frame_points, give_up, heart, note, notice, open_moving, open_still, storage_key,
-  total, win, worth_shown,
+  total, final_score, win, worth_shown,
 }
 
 with test_tabs
@@ -29,6 +29,8 @@ test "a ball costs 1, a hint 2 and a near miss 3, and nothing else costs anythin
   tab.click("Guess")
   expect notice(tab).starts_with("Spare!") and worth_shown(tab) is none
   expect frame_points(tab) == ["30"] and total(tab) == "30"
+  expect final_score(tab)
+    == "You scored 30 points. The house took 10 balls, for 26 points. You won."
 }
 
 test "a win is always worth at least 1" {
@@ -49,6 +51,19 @@ test "a win is always worth at least 1" {
   win(tab)
   expect notice(tab) == "Spare! A heart, found with 10 balls and 14 hints."
   expect frame_points(tab) == ["1"]
+  expect final_score(tab)
+    == "You scored 1 point. The house took 10 balls, for 26 points. The house won."
+}
+
+test "as many points as the house is a tie, and nothing is said of the house until the end" {
+  tab = open_still()
+  click(tab, "1 2 3 4 5")
+  tab.click("Reset pins")
+  click(tab, "A B C D E")
+  expect not tab.screen().lower_ascii().contains("house")
+  win(tab)
+  expect final_score(tab)
+    == "You scored 26 points. The house took 10 balls, for 26 points. You tied."
 }
 
 test "practice never says what it's worth" {
@@ -66,8 +81,12 @@ test "the total is of first games alone, after a reload and in a second tab too"
   tab = open_still()
   expect frame_points(tab) == [] and total(tab) == "0"
   win(tab)
+  expect final_score(tab)
+    == "You scored 36 points. The house took 10 balls, for 26 points. You won."
   tab.click("Frame 2")
   give_up(tab)
+  expect final_score(tab)
+    == "You scored 0 points. The house took 13 balls, for 21 points. The house won."
   tab.click("Frame 3")
   click(tab, "1")
   win(tab, note)
@@ -92,8 +111,12 @@ test "a frame's points wait for the curtain, and the others' stay" {
   win(tab, note)
   tab.click("Frame 1")
   win(tab)
-  always(() => frame_points(tab) == ["32"] and total(tab) == "32", () => wait(1500ms))
+  always(
+    () => frame_points(tab) == ["32"] and total(tab) == "32" and final_score(tab) == "",
+    () => wait(1500ms),
+  )
   wait(1s)
+  expect final_score(tab).starts_with("You scored 36 points.")
   expect frame_points(tab) == ["36", "32"] and total(tab) == "68"
 }
 

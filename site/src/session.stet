@@ -4,10 +4,12 @@ import storage
 import ./board { Square }
 import ./cues { Cue, for_roll }
 import ./game { Game, Refusal }
+import ./house/house { HouseGame }
 import ./lane { Lane, RackNumber, Roll }
 import ./layout { Arrow, arrow_for }
 import ./marks { Mark }
 import ./pictures { Puzzle }
+import ./points { scored }
 import ./progress { Progress }
 import ./show
 import ./words
@@ -22,6 +24,16 @@ pub live ending = @progress.ending(@puzzle)
 pub live is_practice = @progress.is_practice(@puzzle)
 pub live side = @game.lane.side
 pub live can_guess = @game.marks.has(:pin)
+
+// The house is given a picture, and so has no game of it until the player's is over.
+live house_game = @ending.map(ending => HouseGame(ending.picture.new_game(), ending.picture.is_mirrored))
+
+pub live final_score: Text? =
+  if not @is_practice and scored(@game) is some(points) and @house_game is some(house) {
+    words.final_score(points, house)
+  } else {
+    none
+  }
 
 // The page shows a roll or a reset only once it's been acted out.
 pub live seen_rolls: List<Roll> =

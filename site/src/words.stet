@@ -2,8 +2,10 @@
 import ./board { Line, Side, square_name }
 import ./game { Game, Outcome, Refusal }
 import ./hints { Hint }
+import ./house/house { HouseGame }
 import ./lane { Roll, pins_among }
 import ./marks { guess_of }
+import ./points { Points }
 import ./progress { Ending }
 
 // What's said when there's no move to remark on.
@@ -96,4 +98,23 @@ fn at_the_end(game: Game, ending: Ending) -> Text {
   }
 
   "{start}{title}, found with {listed(costs)}."
+}
+
+pub fn in_points(points: Points) -> Text { points.with_noun("point", "points") }
+
+fn house_score(house: HouseGame) -> Text {
+  "The house took {house.balls_used().with_noun("ball", "balls")}, for {in_points(house.points())}."
+}
+
+// What a first game's ending adds.
+pub fn final_score(points: Points, house: HouseGame) -> Text {
+  winner = if points > house.points() {
+    "You won."
+  } else if points < house.points() {
+    "The house won."
+  } else {
+    "You tied."
+  }
+
+  "You scored {in_points(points)}. {house_score(house)} {winner}"
 }
