@@ -15,23 +15,33 @@ pub view Desk() {
       <hgroup>
         <h2>
           if session.puzzle is :frame(number) { "Frame {number}" } else { "Open lane" }
-          if session.is_practice { ", practice" }
+          if session.is_watching {
+            ", the house's game"
+          } else if session.is_practice {
+            ", practice"
+          }
         </h2>
         <p>{session.puzzle.teaser()}</p>
       </hgroup>
       <dl class="supplies">
-        <div><dt>"Balls"</dt><dd>{session.game.balls_left}</dd></div>
-        <div><dt>"Resets"</dt><dd>{session.game.resets_left}</dd></div>
+        <div><dt>"Balls"</dt><dd>{session.staged.balls_left}</dd></div>
+        <div><dt>"Resets"</dt><dd>{session.staged.resets_left}</dd></div>
       </dl>
     </header>
-    if session.puzzle is :creature(_) { <LaneCard/> }
+    if session.puzzle is :creature(_) and not session.is_watching { <LaneCard/> }
     if not session.game.is_over() and not session.is_practice {
       <p class="worth">
         "A win now scores " <b>{words.in_points(points.worth(session.game))}</b> "."
       </p>
     }
     <Notice/>
-    if session.game.is_over() { <Encore/> } else { <Moves/> }
+    if session.replay is some(replay) {
+      <Watching step={replay.step} is_at_the_end={replay.is_at_the_end()}/>
+    } else if session.game.is_over() {
+      <Encore/>
+    } else {
+      <Moves/>
+    }
     <Sheet/>
   </div>
 }
@@ -55,12 +65,14 @@ view LaneCard() {
 view Notice() {
   <div class="notice">
     <div role="status">
-      <p>if show.is_in_suspense { "…" } else { {session.notice} }</p>
+      <p>
+        if show.is_in_suspense { "…" } else { {session.notice} }
+      </p>
       if not show.is_in_suspense and session.final_score is some(final_score) {
         <div class="final-score">{final_score}</div>
       }
     </div>
-    if not session.spotlit.is_empty() and not show.is_in_suspense and not session.game.is_over() {
+    if not session.spotlit.is_empty() and not show.is_in_suspense and session.seen_ending is none {
       <button class="small ghost" on.click={session.toggle_spotlight([])}>
         "Back to rack {session.seen_rack}"
       </button>
@@ -107,6 +119,7 @@ view Encore() {
     <button on.click={session.start_over()}>
       <Icon name={icons.repeat}/>"Play it again"
     </button>
+    <button on.click={session.watch(0)}><Icon name={icons.eye}/>"Watch the house"</button>
     if session.puzzle is :frame(_) and session.progress.next_frame() is some(next) {
       <button class="primary" on.click={session.open(next)}>
         "Next frame"<Icon name={icons.arrow_right}/>
@@ -120,6 +133,18 @@ view Encore() {
         <Icon name={icons.ghost}/>"New creature"
       </button>
     }
+  </div>
+}
+
+view Watching(step: Int, is_at_the_end: Bool) {
+  <div class="moves">
+    <button on.click={session.clear_stage()}>"Back to my game"</button>
+    <button disabled={step == 0} on.click={session.watch(step - 1)}>
+      <Icon name={icons.step_back}/>"Previous"
+    </button>
+    <button class="primary" autofocus disabled={is_at_the_end} on.click={session.watch(step + 1)}>
+      "Next"<Icon name={icons.step_forward}/>
+    </button>
   </div>
 }
 

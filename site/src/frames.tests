@@ -2,7 +2,9 @@ import json
 import test_tabs { BrowserTab, css }
 
 import ./helpers { at, line }
-import ./player { click, heart, marks_in_row, notice, open_still, saved_progress, storage_key, supplies }
+import ./player {
+  click, heart, marks_in_row, notice, open_still, saved_progress, storage_key, supplies,
+}
 import ./progress { Progress }
 
 with test_tabs

@@ -2,7 +2,8 @@
 import test_tabs { BrowserTab, css, wait }
 
 import ./player {
-  click, color, cottage, give_up, heading, notice, open_moving, open_still, storage_key, supplies, win,
+  click, color, cottage, give_up, heading, notice, open_moving, open_still, storage_key, supplies,
+  win,
 }
 
 with test_tabs

@@ -5,6 +5,7 @@ import ./board { Square }
 import ./cues { Cue, for_roll }
 import ./game { Game, Refusal }
 import ./house/house { HouseGame }
+import ./house/replay { Replay }
 import ./lane { Lane, RackNumber, Roll }
 import ./layout { Arrow, arrow_for }
 import ./marks { Mark }
@@ -26,24 +27,59 @@ pub live side = @game.lane.side
 pub live can_guess = @game.marks.has(:pin)
 
 // The house is given a picture, and so has no game of it until the player's is over.
-live house_game = @ending.map(ending => HouseGame(ending.picture.new_game(), ending.picture.is_mirrored))
+live house_game =
+  @ending.map(ending => HouseGame(ending.picture.new_game(), ending.picture.is_mirrored))
 
-pub live final_score: Text? =
-  if not @is_practice and scored(@game) is some(points) and @house_game is some(house) {
-    words.final_score(points, house)
-  } else {
-    none
-  }
+// How many of the house's moves have been shown, while the player is watching its game.
+var house_step: Int? = none
+
+pub live replay: Replay? = if @house_step is some(step) and @house_game is some(house) {
+  Replay { house, step }
+} else {
+  none
+}
+
+pub live is_watching = @replay is not none
+
+// The game that's on the stage. Moves are only ever made in the player's own.
+pub live staged = if @replay is some(replay) { replay.game() } else { @game }
 
 // The page shows a roll or a reset only once it's been acted out.
 pub live seen_rolls: List<Roll> =
-  @game.lane.rolls[..max(@game.lane.rolls.size - show.unseen_rolls, 0)]
+  @staged.lane.rolls[..max(@staged.lane.rolls.size - show.unseen_rolls, 0)]
 
-pub live seen_rack: RackNumber = max(@game.lane.rack - show.unseen_resets, 1)
+pub live seen_rack: RackNumber = max(@staged.lane.rack - show.unseen_resets, 1)
 
-// Results, points and pictures wait for the curtain.
+// The house makes its marks once its ball is out, and only then can the curtain rise.
+pub live seen_marks = if @replay is some(replay) and show.unseen_rolls > 0 {
+  replay.before().marks
+} else {
+  @staged.marks
+}
+
+pub live seen_ending = if @replay is some(replay)
+    and (not replay.is_at_the_end() or (show.is_in_suspense and show.cue is not :raising)) {
+  none
+} else {
+  @ending
+}
+
+// Results, points and pictures wait for the player's curtain.
 var before_last_move = Progress()
-pub live seen_progress = if show.is_in_suspense { @before_last_move } else { @progress }
+
+pub live seen_progress = if show.is_in_suspense and not @is_watching {
+  @before_last_move
+} else {
+  @progress
+}
+
+pub live final_score: Text? = if @replay is some(replay) {
+  if replay.is_at_the_end() { words.house_score(replay.house) } else { none }
+} else if not @is_practice and scored(@game) is some(points) and @house_game is some(house) {
+  words.final_score(points, house)
+} else {
+  none
+}
 
 var remark: Text? = none
 
@@ -52,6 +88,8 @@ pub var offered: Arrow? = none
 
 pub live notice = if @offered is some(arrow) {
   words.tap_again(arrow.line, @side)
+} else if @replay is some(replay) {
+  words.house_move(replay)
 } else {
   @remark else words.between_moves(@game, @ending)
 }
@@ -79,11 +117,16 @@ fn present(take remark: Text?, cues: List<Cue> = [], spotlit: List<Int> = []) {
   @previewed = none
 }
 
-fn clear_stage() { present(none) }
+// Goes back to the player's own game, as it stands.
+pub fn clear_stage(take remark: Text? = none) {
+  @house_step = none
+  present(remark)
+}
 
 pub fn open(puzzle: Puzzle) {
+  before = copy @progress
   @saved.change(it => it.open(puzzle))
-  clear_stage()
+  if not @is_watching or @progress != before { clear_stage() }
 }
 
 fn new_creature() -> Puzzle { :creature(u32(Random.below(1_000_000_000))) }
@@ -104,11 +147,15 @@ pub fn start_over() {
 
 // A tab that was frozen may have missed another's saves. Its next move then only brings it up to
 // date, so that nothing is spent on a game that the player hasn't seen.
-fn play<R: Owned>(puzzle: Puzzle, move: pure fn(edit Game) -> R fails Refusal) -> R fails Refusal {
+fn catch_up() {
   shown = copy @progress
   @saved.read_again()
   if @progress != shown { fail Refusal.out_of_date }
-  @before_last_move = shown
+}
+
+fn play<R: Owned>(puzzle: Puzzle, move: pure fn(edit Game) -> R fails Refusal) -> R fails Refusal {
+  catch_up()
+  @before_last_move = @progress
   @saved.change(it => it.play(puzzle, move))
 }
 
@@ -169,4 +216,12 @@ fn present_free_rolls(before: Lane) {
 pub fn concede(puzzle: Puzzle) {
   play(puzzle, game => game.concede()) catch reason { return present(words.refusal(reason)) }
   present(none, if puzzle == @puzzle { [:raising] } else { [] })
+}
+
+// Shows the house's game after this many of its moves. A step forward is acted out.
+pub fn watch(step: Int) {
+  catch_up() catch reason { return clear_stage(words.refusal(reason)) }
+  is_forward = @house_step == step - 1
+  @house_step = step
+  present(none, if is_forward and @replay is some(replay) { replay.cues() } else { [] })
 }

@@ -48,10 +48,13 @@ view Rack(number: Int) {
   </div>
 }
 
-table Status | remark: Str {
-  open       | "not settled"
-  met        | "met by your marks"
-  broken     | "broken by your marks"
+type Status = open | met | broken
+
+table remark(status: Status, is_the_house: Bool) -> Str {
+  :open   | _     => "not settled"
+  :met    | false => "met by your marks"
+  :met    | true  => "met by the house's marks"
+  :broken | _     => "broken by your marks"
 }
 
 fn status_of(left: Tally) -> Status {
@@ -59,8 +62,8 @@ fn status_of(left: Tally) -> Status {
 }
 
 view CountBox(index: Int, roll: Roll) {
-  live status = status_of(tally(roll, session.game.marks))
-  live summary = "Roll {index + 1}: {words.result_of(roll, session.side)}, {@status.remark}"
+  live status = status_of(tally(roll, session.seen_marks))
+  live summary = "Roll {index + 1}: {words.result_of(roll, session.side)}, {remark(@status, session.is_watching)}"
 
   <button
     class="plain count-box {@status.name} along-{roll.line.direction.name}"
@@ -90,7 +93,7 @@ view Diagram(roll: Roll, side: Side) {
     <polyline class="way" points={@ends.map(end => "{end.x},{end.y}").join(" ")}/>
     for square in roll.squares {
       center = center_of(square)
-      <circle class="is-{session.game.marks[square].name}" cx={center.x} cy={center.y} r="0.36"/>
+      <circle class="is-{session.seen_marks[square].name}" cx={center.x} cy={center.y} r="0.36"/>
     }
   </svg>
 }

@@ -19,13 +19,14 @@ live scene = Scene {
   rack: session.seen_rack,
   rolls: session.seen_rolls,
   featured: session.featured.filter_map(index => copy session.seen_rolls.get(index)),
-  marks: session.game.marks,
-  hinted: session.game.hinted,
+  marks: session.seen_marks,
+  hinted: session.staged.hinted,
   aim: pointer.aim,
   cursor: @cursor,
   cue: show.cue,
   progress: show.progress,
-  ending: session.ending,
+  ending: session.seen_ending,
+  is_the_house: session.is_watching,
 }
 
 fn sharp_size() -> Int {

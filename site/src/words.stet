@@ -3,6 +3,7 @@ import ./board { Line, Side, square_name }
 import ./game { Game, Outcome, Refusal }
 import ./hints { Hint }
 import ./house/house { HouseGame }
+import ./house/replay { Replay }
 import ./lane { Roll, pins_among }
 import ./marks { guess_of }
 import ./points { Points }
@@ -102,7 +103,22 @@ fn at_the_end(game: Game, ending: Ending) -> Text {
 
 pub fn in_points(points: Points) -> Text { points.with_noun("point", "points") }
 
-fn house_score(house: HouseGame) -> Text {
+pub fn house_move(replay: Replay) -> Text {
+  if replay.step == 0 {
+    return "The house starts on a fresh rack. Press Next to see it bowl."
+  }
+
+  move = if replay.roll() is some(roll) {
+    capitalized(result_of(roll, replay.game().lane.side))
+  } else {
+    "The house resets the pins"
+  }
+
+  news = replay.newly_marked()
+  "{move}. That forces {if news == 0 { "no new squares" } else { news.with_noun("new square", "new squares") }}."
+}
+
+pub fn house_score(house: HouseGame) -> Text {
   "The house took {house.balls_used().with_noun("ball", "balls")}, for {in_points(house.points())}."
 }
 

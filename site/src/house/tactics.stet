@@ -1,5 +1,5 @@
-// Chooses the house's next move. It's given only what the house knows, and so can't peek. All of its
-// sums are in whole numbers, so that it plays alike in every browser.
+// Chooses the house's next move. It's given only what the house knows, and so can't peek. All of
+// its sums are in whole numbers, so that it plays alike in every browser.
 import ../board { Line, Pins, Square, max_side }
 import ../lane { pins_among, was_swept }
 import ./knowledge { Knowledge }
@@ -13,7 +13,8 @@ const max_suspects = 100
 // There are few racks, so a square is worth saving too. A ball is worth this many of them.
 const squares_to_a_ball = 20
 
-// Near the end, a rack is given up if its best ball would cost over this percentage of a fresh one's.
+// Near the end, a rack is given up if its best ball would cost over this percentage of a fresh
+// one's.
 const percent_worth_a_reset = 140
 
 // The lower its cost, the better a ball along this line would tell the suspects apart.

@@ -36,25 +36,26 @@ fn tile(pen: Pen, center: Point, color: Str) {
   pen.fill()
 }
 
-table headline(outcome: Outcome, is_practice: Bool) -> Str {
-  _         | true  => "P R A C T I C E"
-  :strike   | false => "S T R I K E !"
-  :spare    | false => "S P A R E !"
-  :conceded | false => "I T   W A S"
+table headline(outcome: Outcome, is_practice: Bool, is_the_house: Bool) -> Str {
+  _         | _     | true  => "T H E   H O U S E"
+  _         | true  | false => "P R A C T I C E"
+  :strike   | false | false => "S T R I K E !"
+  :spare    | false | false => "S P A R E !"
+  :conceded | false | false => "I T   W A S"
 }
 
 // The apron goes dark, and the picture's name goes up in lights.
-pub fn house_lights(pen: Pen, ending: Ending, strength: F64) {
+pub fn house_lights(pen: Pen, ending: Ending, is_the_house: Bool, strength: F64) {
   Ending { picture, outcome, is_practice } = ending
   (size, width) = (F64(picture.side()), stage_width(picture.side()))
   pen.save()
   pen.global_alpha = strength
   pen.fill_style = "rgb(26 6 18 / 0.88)"
   pen.fill_rect(-margin, -margin, width, width)
-  if outcome != :conceded { bulbs(pen, size) }
+  if is_the_house or outcome != :conceded { bulbs(pen, size) }
   pen.global_alpha = strength * strength * strength
   pen.fill_style = brass
-  write(pen, headline(outcome, is_practice), Point { x: size / 2.0, y: -0.78 }, 0.52)
+  write(pen, headline(outcome, is_practice, is_the_house), Point { x: size / 2.0, y: -0.78 }, 0.52)
   pen.fill_style = cream
   write(pen, picture.title, Point { x: size / 2.0, y: size + 0.76 }, 0.42)
   pen.restore()

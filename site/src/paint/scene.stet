@@ -29,6 +29,7 @@ pub data Scene {
   cue: Cue?,
   progress: F64,
   ending: Ending?,
+  is_the_house: Bool,
 }
 
 fn Scene.unswept(self, line: Line) -> List<Square> {
@@ -48,7 +49,7 @@ pub fn paint(pen: Pen, scene: Scene, pixels: Int) {
   pen.line_join = :round
   scenery.apron(pen, side)
   if scene.ending is some(ending) {
-    deck.house_lights(pen, ending, scene.rise())
+    deck.house_lights(pen, ending, scene.is_the_house, scene.rise())
     deck.picture(pen, ending.picture, scene.marks)
   } else {
     for arrow in arrows(side) {
