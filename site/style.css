@@ -275,7 +275,7 @@ dialog.help {
   color: var(--cream);
 }
 
-@media (max-width: 860px) {
+@media (max-width: 860px), (max-height: 500px) {
   .theater {
     gap: 10px;
     max-width: 640px;
@@ -308,14 +308,59 @@ dialog.help {
     position: sticky;
     top: 4px;
     z-index: 1;
-    box-shadow: 0 0 0 3px #5b3117, 0 -6px 0 8px #150910;
+    /* This hides what scrolls behind the stage, and has to stop short of the strip, 10px above. */
+    box-shadow: 0 0 0 3px #5b3117, 0 0 0 8px #150910;
   }
 
   /* The focus is scrolled to below the stage, and not under it. */
   html {
     scroll-padding-top: 100vw;
   }
+}
 
+/* On a phone that's held sideways, the stage stays at the left, and all else scrolls beside it. */
+@media (min-width: 540px) and (max-height: 500px) {
+  :root {
+    --stage-size: min(100svh - 16px, 100vw - 330px);
+  }
+
+  .theater {
+    gap: 6px;
+    max-width: calc(var(--stage-size) + 600px);
+    margin-inline: 0;
+    padding: 4px 10px 8px calc(var(--stage-size) + 20px);
+  }
+
+  .theater > main {
+    display: block;
+  }
+
+  #stage {
+    position: fixed;
+    top: calc((100svh - var(--stage-size)) / 2);
+    left: 8px;
+    width: var(--stage-size);
+    box-shadow: 0 0 0 3px #5b3117;
+  }
+
+  .marquee {
+    gap: 0 8px;
+  }
+
+  .marquee h1 {
+    font-size: 1.2rem;
+  }
+
+  .desk {
+    gap: 8px;
+  }
+
+  .desk h2 {
+    font-size: 1.2rem;
+  }
+}
+
+@media (max-width: 500px), (max-height: 500px) {
   .moves {
     gap: 5px;
   }

@@ -88,12 +88,19 @@ span.face {
   letter-spacing: 0;
 }
 
-@media (max-width: 860px) {
+@media (max-width: 860px), (max-height: 500px) {
   .frames {
     order: 1;
     grid-template-columns: repeat(11, minmax(0, 1fr));
     width: 100%;
     gap: 2px;
+  }
+
+  /* Frame 10 and its mark have to fit a box that may be only 25px wide. */
+  small,
+  b {
+    padding: 0;
+    font-size: 0.68rem;
   }
 
   .total {

@@ -1,0 +1,75 @@
+// The strip, the stage and the house's buttons all have room on a phone.
+import json
+import test_tabs { BoundingBox, BrowserTab, css }
+
+import ./pictures { Puzzle }
+import ./player { frame_points, open_still, storage_key, total }
+import ./progress { Progress }
+
+with test_tabs
+
+// Every frame is a strike with no ball, which makes the widest numbers. Frame 10 is in hand.
+fn open_perfect_game(width: Int, height: Int) -> BrowserTab {
+  var progress = Progress()
+  for number in 1..=10 {
+    frame = Puzzle.frame(number)
+    progress.open(frame)
+    for square, has_pin in frame.picture().pins() {
+      if has_pin { progress.play(frame, game => game.mark(square, :pin)) }
+    }
+
+    _ = progress.play(frame, game => game.guess())
+  }
+
+  tab = open_still()
+  tab.resize(width, height)
+  tab.store(:local, storage_key, json.encode(progress))
+  tab
+}
+
+fn is_in_view(box: BoundingBox, width: Int, height: Int) -> Bool {
+  box.x >= 0.0
+    and box.y >= 0.0
+    and box.x + box.width <= F64(width)
+    and box.y + box.height <= F64(height)
+}
+
+test "the strip's points and the total can be read whole" {
+  set_time_limit(120s)
+  (width, height) = each((320, 640), (390, 844), (667, 375), (844, 390), (880, 700))
+  tab = open_perfect_game(width, height)
+  expect frame_points(tab).join(" ") == "36 34 32 44 42 40 54 52 52 50" and total(tab) == "436"
+  expect not tab.overflows_horizontally(css("html, .frames, .frames button, .points, .total"))
+
+  // The stage's border and shadow reach 8 pixels beyond it.
+  stage = tab.bounding_box(css("#stage"))
+  shadow = BoundingBox {
+    x: stage.x - 8.0,
+    y: stage.y - 8.0,
+    width: stage.width + 16.0,
+    height: stage.height + 16.0,
+  }
+
+  for box in tab.bounding_boxes(css(".frames button, .points, .total")) {
+    expect is_in_view(box, width, height) and not box.overlaps(shadow)
+  }
+}
+
+test "at every step of the house's game, the stage, the notice and Next are in view together" {
+  set_time_limit(240s)
+  (width, height) = each((390, 844), (844, 390), (320, 640), (667, 375))
+  tab = open_perfect_game(width, height)
+  tab.click("Watch the house")
+
+  // The smallest phones have to scroll past the strip, just once.
+  if width * height < 300_000 { tab.scroll_by(css(".notice"), 0.0, 100.0) }
+  loop {
+    [stage, notice, next] = [css("#stage"), css(".notice"), css(".moves .primary")].map(
+      target => tab.bounding_box(target)
+    ) else panic("there are three")
+    expect [stage, notice, next].all(box => is_in_view(box, width, height))
+    expect not stage.overlaps(notice) and not stage.overlaps(next)
+    if tab.is_disabled("Next") { break }
+    tab.click("Next")
+  }
+}
