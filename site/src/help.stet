@@ -4,6 +4,7 @@ import widgets/dialog
 import widgets/shortcuts
 
 import ./keyboard
+import ./points { for_a_win, hint_cost, near_miss_cost }
 
 pub view Steps() {
   <ol class="steps">
@@ -50,6 +51,22 @@ pub view HelpButton() {
         ". A hint marks a square only when your counts force it, and a guess that breaks a count costs nothing."
       </p>
       <p>"The frame keeps that result. Playing it again is practice, which isn't scored."</p>
+      <h3>"Points"</h3>
+      <p>
+        "Winning a first game scores {for_a_win} points, plus 1 for each ball left, less {hint_cost} for each hint and {near_miss_cost} for each near miss, which is a wrong guess that fits every count. A win always scores at least 1, and giving up scores 0. Resets cost nothing."
+      </p>
+      <p>
+        "The strip adds up the frames. In the open lane, every ten creatures make a card of their own, and your best card is kept."
+      </p>
+      <h3>"The house"</h3>
+      <p>
+        "The house bowls each puzzle blind, with the same balls and resets, and is scored as you are. It knows only the board's size, its own counts, and that a creature's left mirrors its right. It takes no hints or free rolls, and stops as soon as every square is forced."
+      </p>
+      <p>
+        "Once your game is over, choose "
+        <strong>"Watch the house"</strong>
+        " to step through its rolls and see what each one forces."
+      </p>
       <h3>"The score sheet"</h3>
       <p>
         "Each box shows the squares that one ball counted. It turns green when your marks meet the count, and red when they break it. Press a box to see it on the curtain."
