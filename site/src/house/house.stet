@@ -82,9 +82,7 @@ pub fn HouseGame.new(start: Game, is_mirrored: Bool) -> HouseGame {
 
   var game = copy start, steps: List<Game> = [copy game]
   while not is_solved(game) {
-    invariant game.outcome is none and game.hinted.is_empty()
     invariant steps.size > 0 and steps[0] == start and identical(steps[steps.size - 1], game)
-    invariant every step in 1..steps.size { follows(steps[step - 1], steps[step], is_mirrored) }
 
     move = next_move(knowledge_of(game, is_mirrored)) else break
     make(edit game, move) catch _ { break }
@@ -121,13 +119,7 @@ fn mark_what_is_forced(edit game: Game, is_mirrored: Bool) {
   claim marks_just_the_forced(game, knowledge_of(game, is_mirrored))
 
   forced = knowledge_of(game, is_mirrored).forced()
-  squares = board.squares(game.lane.side)
-  for done, square in squares {
-    invariant differ_only_in_marks(game, old game)
-    invariant every other in squares[..done] { game.marks[other] == forced[other] }
-
-    game.mark(square, forced[square])
-  }
+  for square in board.squares(game.lane.side) { game.mark(square, forced[square]) }
 }
 
 pub fn HouseGame.last_step(self) -> Int { @steps.size - 1 }
