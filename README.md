@@ -8,6 +8,7 @@ It's a web page that draws on a 2D canvas, written in Stet. Stet's pages are exp
     stet test           # the page tests need Chromium
     stet prove
     stet release        # writes the site to site/dist
+    stet build slow/every_creature.stet && tmp/every_creature    # after changing the house
 
 ## How to play
 
@@ -31,6 +32,7 @@ The ? button lists the keys. Games are kept in the browser.
 ## The house
 
 - **It bowls each puzzle blind,** by your rules and with the same balls and resets. It knows the board's size, its own counts, and that a creature's left mirrors its right. It takes no hints or free rolls, and stops as soon as every square is forced. Its game of a puzzle is always the same.
+- **It aims** by up to 100 arrangements that fit its counts, all taken as equally likely, and picks the line that tells them apart best while sweeping the fewest squares. The ten frames take it 177 balls, and a creature 11.5 on average.
 - **A first game's ending** gives your points, the house's balls and points, and who won.
 - **Watch the house** from any ending. Next acts out one roll or reset, after which the house marks every square that's now forced. Previous goes back a step, and the curtain rises after the last.
 - **While you watch,** you can't roll or mark, and nothing of yours changes. "Back to my game", a reload or opening another puzzle ends the watching, and so does playing that puzzle again in another tab.
@@ -47,6 +49,9 @@ The ? button lists the keys. Games are kept in the browser.
 - A guess that breaks a recorded count is turned back, and costs nothing.
 - The open lane keeps one creature, and there's no new one until that game is over, even if it's practice.
 - All of a browser's tabs show the same game. In a tab that has missed another's moves, the next move isn't made, and brings the tab up to date.
+- Pressing the puzzle that's in hand, in the strip, doesn't end the watching. The curtain rises with the house's last roll, and needs no press of its own. The card is hidden while you watch.
+- A saved creature that the card doesn't take in still gives its points in its ending. The card then says that a new creature starts it.
+- The house always finds this game's pictures, but might run out on a new one. It would then score 0, and a test fails for such a frame.
 - A hint's mark is gold, and can't be changed. Hints go by the counts alone, and never by a teaser or a creature's symmetry.
 
 ## The rules that it keeps
@@ -78,6 +83,12 @@ These hold for every arrangement, every size of board and every order of moves.
 | Once a frame has a result, no move, and no opening or replaying of a puzzle, changes it. Until the frame is played again, its result is its game's outcome. | progress.stet |
 | Playing a finished puzzle again starts the same game afresh, as practice. Nothing else makes a frame's game practice. | progress.stet |
 | The next frame has no result, and there's none just when all ten have one. | progress.stet |
+| A win scores 10, plus the balls left, less 2 for each hint and 3 for each near miss, but at least 1. Giving up scores 0, and a game that's on has no points. | points.stet |
+| A frame has points just when it has a result. They're those of its first game, and no move, opening or replaying changes them. The frames' total is their sum. | progress.stet |
+| A creature's points are recorded once, by the move that ends its first game, and are never changed or dropped. A card's total is the sum of its creatures' points, and the best is the highest of the finished cards. | progress.stet, card.stet |
+| The house never peeks. Each of its steps is the move that it chose from the board's size, the mirror rule, its resets and its own rolls, so two games that agree on those get the same move. | house/house.stet |
+| Each of the house's steps is one paid roll or one reset, with no hint or free roll. It makes none once every square is marked. | house/house.stet |
+| After each move, the house has marked just the squares that are the same in every arrangement that fits its counts and the mirror rule. | house/house.stet, house/knowledge.stet |
 | A badge writes one number, which is the count of the roll that it's given. A burst writes just the number that it's given, and a count that's sounded has that many knocks. | paint/tracks.stet, paint/effects.stet, sound.stet |
 
 ### Where the proofs stop
@@ -87,12 +98,15 @@ These hold for every arrangement, every size of board and every order of moves.
 - They say nothing of a call that panics or never ends. Only the free roll is proved to end without a panic, short of the rack's number overflowing.
 - They don't say how long a hint takes, and its search has no limit. In Chromium it usually takes about a hundredth of a second. The worst game that a search for hard ones found held the page for 3 seconds.
 - That a move is kept in the saved games, and that the open lane leads back to the kept creature, is only tested.
+- They don't say that the house finds the picture, how many balls it takes, or what it's scored. That it's given the puzzle's own supplies, and the mirror rule just for a creature, is only tested too.
+- Which of the ten creatures is in hand, and the 10 or 0 for a game that an earlier version replaced, are only tested.
 - A guess that fits every count is meant to tell the player something, so the proof of secrecy leaves it out.
+- A tab that still runs a version from before points drops them when it saves, as would a rollback. The save is then read as one of that version's.
 - The pins are hidden from a player, but not from someone who reads the page's code or the browser's storage.
 
 ### Checked by the compiler
 
-The page's code can't read the hidden pins or an unfinished picture. The lane's pins are private, and package.stet lists the few modules that may ask for them, or for a picture. That stops a slip, but not code that sets out to peek, as by reading the saved game's JSON.
+The page's code can't read the hidden pins or an unfinished picture. The lane's pins are private, and package.stet lists the few modules that may ask for them, or for a picture. That stops a slip, but not code that sets out to peek, as by reading the saved game's JSON. The house is held to the same limits, and can't guess. Its game is made from the picture, which the page isn't given until the player's game is over.
 
 ### Checked as it runs
 
@@ -102,7 +116,10 @@ A saved game is checked against the claims on Lane and Game whenever it's read. 
 
 - **That the page gives no pin away.** The pointer is put on every square of five 7×7 pictures, and two creatures that give the same counts are played side by side. The tests compare the page's text, the stage's attributes and some of the canvas's pixels, but not sounds or timing.
 - **That the page shows each roll's count.** Badges and bursts are read off the canvas for every count from 0 to 7, and compared with the notice and the score sheet. So are the bursts of two free balls, and every badge of three random games. The tests know the digits of DejaVu Sans Bold, so that has to be the browser's system font.
-- **Practice on the page.** The strip keeps its result through a reload and in a second tab, the ending and the buttons name no score, and a practice game looks just like a first game of another picture with the same counts. Two saves from earlier versions still load, and a new creature isn't practice.
+- **Practice on the page.** The strip keeps its result through a reload and in a second tab, the ending and the buttons name no score, and a practice game looks just like a first game of another picture with the same counts, but for the line that says what a win scores. Two saves from before practice still load, and a new creature isn't practice.
+- **That the house never runs out, and is worth studying.** The tests have it bowl the ten frames and 200 creatures. slow/every_creature.stet, which the gate doesn't run, has it bowl all 65,536 creatures, and none takes more than 15 balls.
+- **Points and watching on the page.** What a win is worth, the strip, the card and the ending are read back, through reloads, second tabs and a save from before points. The house's game of frame 9 is checked count by count against the cat. Watching leaves the save as it was, and ends when it should, even in a tab that's behind.
+- **Room on a phone.** The strip is measured in five windows, and the stage, the notice and Next in four. No test sees the stage's shadow, so they only leave it 8 pixels.
 - **That a hint's search ends soon.** It's run on 40 random games of each frame, on random games of creatures and on five games that were picked for being hard, and compared with a plain search.
 - Which forced square a hint picks, and that a free ball takes the shortest line.
 - That a hint names no roll that it doesn't need, in 40 random games. In a hard game it may name more, since that search gives up after 2,000 steps.
@@ -113,11 +130,16 @@ A saved game is checked against the claims on Lane and Game whenever it's read. 
 - What's said of a near miss that takes two balls, but not how it's acted out. No frame can have one, and nor can any of 30,000 creatures that were tried.
 - All else that the page draws and says, which reason it gives for a refusal, and its saving. Sounds are played in the tests, but nothing checks how they sound.
 
+### Only measured
+
+The house bowls a whole game at once, when it's first needed. Frame 9 is the slowest, at a third of a second in Chromium on a desktop processor. The slowest of 3,000 creatures took 0.06 seconds in Node. It hasn't been timed on a phone.
+
 ## The code
 
 All of it is in site/src.
 
-- **The rules,** which know nothing of the page: board, lane, marks, deduce, hints, tiebreak, game with its part secrecy, pictures and progress.
+- **The rules,** which know nothing of the page: board, lane, marks, deduce, hints, tiebreak, game with its part secrecy, pictures, points, card and progress.
+- **The house,** in house/: knowledge is what it knows and what that forces, suspects and tactics choose its move, house plays its game, and replay steps through that for the page.
 - **The page's state:** session makes the moves, show and cues act them out, and pointer and keyboard take the input.
 - **What's shown:** layout, placing and paint/ draw the canvas in stage. desk, sheet, frames, help, words and sound are the rest.
 

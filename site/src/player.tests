@@ -146,4 +146,6 @@ pub fn marks_in_row(tab: BrowserTab, row: Int) -> Text {
 pub const heart = "B1 D1 A2 B2 C2 D2 E2 A3 B3 C3 D3 E3 B4 C4 D4 C5"
 pub const cottage = "C1 B2 C2 D2 A3 B3 C3 D3 E3 A4 B4 D4 E4 A5 B5 D5 E5"
 pub const note = "C1 D1 C2 E2 C3 A4 B4 C4 A5 B5 C5"
-pub const cat = "A1 C1 A2 B2 C2 F2 G2 A3 B3 C3 G3 B4 C4 D4 G4 B5 C5 D5 E5 G5 B6 C6 D6 E6 G6 B7 D7 E7 F7"
+
+pub const cat =
+  "A1 C1 A2 B2 C2 F2 G2 A3 B3 C3 G3 B4 C4 D4 G4 B5 C5 D5 E5 G5 B6 C6 D6 E6 G6 B7 D7 E7 F7"
