@@ -4,7 +4,7 @@ import json
 import test_tabs { BrowserTab, css, open_blank_tab, wait }
 
 import ./pictures { Puzzle }
-import ./player { all_squares, click, color, notice, point }
+import ./player { all_squares, click, color, heading, notice, point }
 import ./progress { Progress }
 
 with test_tabs
@@ -38,7 +38,10 @@ fn under_pointer(tab: BrowserTab, name: Str) -> Text {
   attributes = ["class", "style", "title", "data-tip", "aria-label"].map(
     attribute => tab.attribute(css("#stage"), attribute) else "-"
   )
-  "{name}: {attributes.join(" ")} {colors_of(tab, name)} {tab.count(css("*"))} {notice(tab)}"
+
+  // The open lane has five more elements than a frame, for its card.
+  elements = tab.count(css("*")) - (if heading(tab) == "Open lane" { 5 } else { 0 })
+  "{name}: {attributes.join(" ")} {colors_of(tab, name)} {elements} {notice(tab)}"
 }
 
 test "pointing at a square shows the same, whichever picture is behind it" {
