@@ -29,6 +29,16 @@ The ? button lists the keys. Games are kept in the browser.
 - **Practice** earns no points, and doesn't say what it's worth.
 - **In a save from before there were points,** a frame's finished first game gets its points. If practice had already replaced that game, a win gets 10 and a miss 0. The card starts empty, and takes in the saved creature only if its first game is still on.
 
+## Mirror my marks
+
+- **The switch** is there while a creature's game is on, first game or practice. The ten frames don't have it. Click it, tap it, or tab to it and press Space.
+- **While it's on,** whenever a square's mark changes, its mirror image gets the same mark: a pin, empty or blank. Columns A and G are a pair, as are B and F, and C and E. Column D is its own mirror image.
+- **Turning it on** makes the halves match. A blank takes its mirror image's mark, and where two marks differ, the right one takes the left one's. Turning it off leaves every mark as it is.
+- **It's free.** It costs no ball, reset or point, and doesn't turn a strike into a spare. The score sheet and Guess go by all the marks on the curtain.
+- **It starts off,** also in an earlier version's save, and then stays as you left it: after a reload, in another tab, and from one creature to the next.
+- **A hint's mark is mirrored too,** as an ordinary mark. The hint itself still marks one square, by the counts alone, and is paid for once.
+- **Mirroring never changes a hint's gold mark.** When you turn it on, a gold mark wins even from the right. You can still change a gold mark's mirror image, which then changes alone, so only such a pair can differ while the switch is on.
+
 ## The house
 
 - **It bowls each puzzle blind,** by your rules and with the same balls and resets. It knows the board's size, its own counts, and that a creature's left mirrors its right. It takes no hints or free rolls, and stops as soon as every square is forced. Its game of a puzzle is always the same.
