@@ -3,6 +3,7 @@ import json { Json }
 
 import ./card { Card }
 import ./game { Game, Outcome }
+import ./mirror
 import ./pictures { FrameNumber, Picture, Puzzle, frame_count }
 import ./points { Points, for_a_win, scored }
 
@@ -15,6 +16,8 @@ pub type Progress {
   first_points: Map<FrameNumber, Points> = Map(),
   // What each creature's first game scored, oldest first.
   creature_points: List<Points> = [],
+  // Whether "Mirror my marks" is on.
+  pub readonly is_mirroring: Bool = false,
 }
   // A game that's still on is never thrown away. Only a move in it can change it.
   claim every method except [play] {
@@ -132,10 +135,26 @@ pub fn Progress.play<R, E>(edit self, puzzle: Puzzle, move: fn(edit Game) -> R f
   }
 
   var game = @game(puzzle)
+  marks_before = game.marks
   result = move(edit game)
+  if @is_mirroring and puzzle is :creature(_) { mirror.copy_changes(edit game, marks_before) }
   if @is_for_the_card(puzzle) and scored(game) is some(points) { @creature_points.push(points) }
   @games[puzzle] = game
   result
+}
+
+pub fn Progress.has_mirror_switch(self) -> Bool {
+  @current is :creature(_) and not @game(@current).is_over()
+}
+
+pub fn Progress.set_mirroring(edit self, is_on: Bool) {
+  if not @has_mirror_switch() { return }
+  @is_mirroring = is_on
+  if is_on {
+    var game = @game(@current)
+    mirror.match_halves(edit game)
+    @games[@current] = game
+  }
 }
 
 // Whether this is a creature whose first game is on. One that has been replaced isn't, though a

@@ -1,0 +1,137 @@
+import ./board { column_of, square_name }
+import ./helpers { at, line, names }
+import ./marks { next_mark }
+import ./pictures { Puzzle }
+import ./progress { Progress }
+import ./points
+
+// This creature's row 1 is empty, and its row 4 is all pins.
+const creature = Puzzle.creature(707888721)
+
+fn in_the_lane(is_mirroring: Bool) -> Progress {
+  var progress = Progress()
+  progress.open(creature)
+  progress.set_mirroring(is_mirroring)
+  progress
+}
+
+fn mark(edit progress: Progress, squares: Str, mark: Mark) {
+  for name in squares.words() { progress.play(creature, game => game.mark(at(name), mark)) }
+}
+
+// The pins, and then the gaps.
+fn marked(progress: Progress) -> (Text, Text) {
+  marks = progress.game(creature).marks
+  squares = board.squares(7)
+  (names(squares.filter(it => marks[it] == :pin)), names(squares.filter(it => marks[it] == :gap)))
+}
+
+// Row 4's count forces all of its squares, and a hint mends a mistake before it fills a blank.
+fn get_a_hint_for(edit progress: Progress, name: Str) {
+  progress.play(creature, game => game.roll(line(:row, "A4")))
+  mark(edit progress, name, :gap)
+  expect progress.play(creature, game => game.take_hint()).square == at(name)
+}
+
+test "a hint's mirror image gets an ordinary mark, and the hint is paid for once" {
+  var progress = in_the_lane(true)
+  get_a_hint_for(edit progress, "B4")
+  game = progress.game(creature)
+  expect marked(progress) == ("B4 F4", "") and game.hinted == [at("B4")]
+  expect points.worth(game) == 39
+}
+
+test "a hint's mark stays, whether it or its mirror image is marked" {
+  var progress = in_the_lane(true)
+  get_a_hint_for(edit progress, "B4")
+  mark(edit progress, "B4", :gap)
+  expect marked(progress) == ("B4 F4", "")
+  mark(edit progress, "F4", :gap)
+  expect marked(progress) == ("B4", "F4")
+}
+
+test "when the switch is turned on, a hint's mark wins from either side" {
+  (hinted, image) = each(("B4", "F4"), ("F4", "B4"))
+  var progress = in_the_lane(false)
+  get_a_hint_for(edit progress, hinted)
+  mark(edit progress, image, each(Mark.blank, Mark.gap))
+  progress.set_mirroring(true)
+  expect marked(progress) == ("B4 F4", "")
+}
+
+test "the switch can't be worked from a frame, or once the creature's game is over" {
+  var progress = in_the_lane(false)
+  mark(edit progress, "A1", :pin)
+  if each(true, false) {
+    progress.open(:frame(7))
+  } else {
+    progress.play(creature, game => game.concede())
+  }
+
+  before = copy progress
+  progress.set_mirroring(true)
+  expect progress == before
+}
+
+// Two rows are enough, and their squares often meet.
+type NearSquare = Int where 21 <= it < 35
+type Step = click(NearSquare) | hint | switch(Bool)
+
+const pairs = [("A", "G"), ("B", "F"), ("C", "E")]
+
+// The ticket's rules in its own words, going by the squares' names.
+type Model { marks: Marks = marks.no_marks, gold: List<Square> = [], is_on: Bool = false }
+
+fn Model.put(edit self, square: Square, mark: Mark) {
+  if not @gold.has(square) { @marks[square] = mark }
+}
+
+fn Model.change(edit self, square: Square, mark: Mark) {
+  if @gold.has(square) { return }
+  @put(square, mark)
+  if @is_on {
+    @put(at("{"GFEDCBA"[column_of(square)..][..1]}{square_name(square)[1..]}"), mark)
+  }
+}
+
+fn Model.turn(edit self, is_on: Bool) {
+  @is_on = is_on
+  if not is_on { return }
+  for row in 1..=7 {
+    for columns in pairs {
+      (left, right) = (at("{columns.0}{row}"), at("{columns.1}{row}"))
+      (on_left, on_right) = (@marks[left], @marks[right])
+      if on_left == :blank or @gold.has(right) {
+        @put(left, on_right)
+      } else {
+        @put(right, on_left)
+      }
+    }
+  }
+}
+
+test "clicks, hints and the switch, in any order, match a plain model" (steps: List<Step>) {
+  var progress = in_the_lane(false), model = Model {}
+  progress.play(creature, game => game.roll(line(:row, "A4")))
+  for step in steps {
+    match step {
+      :click(square) => {
+        next = next_mark(model.marks[square])
+        progress.play(creature, game => game.mark(square, next))
+        model.change(square, next)
+      }
+      :hint => {
+        hint = progress.play(creature, game => game.take_hint()) catch :nothing_forced { continue }
+        model.change(hint.square, :pin)
+        model.gold.push(hint.square)
+      }
+      :switch(is_on) => {
+        progress.set_mirroring(is_on)
+        model.turn(is_on)
+      }
+    }
+
+    game = progress.game(creature)
+    expect game.marks == model.marks and game.hinted == model.gold and game.balls_left == 31
+  }
+}
