@@ -162,6 +162,23 @@ body {
   color: var(--brass);
 }
 
+.in-play {
+  display: flex;
+  flex-wrap: wrap;
+  align-items: center;
+  gap: 8px 14px;
+}
+
+.in-play:empty {
+  display: none;
+}
+
+/* A finger can press the gaps above and below it too, so it needs no more room than a line of text. */
+.mirror {
+  margin: -8px 0 -8px auto;
+  padding-block: 8px;
+}
+
 .notice {
   display: flex;
   flex: none;

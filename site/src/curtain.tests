@@ -39,8 +39,8 @@ fn under_pointer(tab: BrowserTab, name: Str) -> Text {
     attribute => tab.attribute(css("#stage"), attribute) else "-"
   )
 
-  // The open lane has five more elements than a frame, for its card.
-  elements = tab.count(css("*")) - (if heading(tab) == "Open lane" { 5 } else { 0 })
+  // The open lane has seven more elements than a frame: five for its card, and two for its switch.
+  elements = tab.count(css("*")) - (if heading(tab) == "Open lane" { 7 } else { 0 })
   "{name}: {attributes.join(" ")} {colors_of(tab, name)} {elements} {notice(tab)}"
 }
 

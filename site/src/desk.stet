@@ -29,11 +29,14 @@ pub view Desk() {
       </dl>
     </header>
     if session.puzzle is :creature(_) and not session.is_watching { <LaneCard/> }
-    if not session.game.is_over() and not session.is_practice {
-      <p class="worth">
-        "A win now scores " <b>{words.in_points(points.worth(session.game))}</b> "."
-      </p>
-    }
+    <div class="in-play">
+      if not session.game.is_over() and not session.is_practice {
+        <p class="worth">
+          "A win now scores " <b>{words.in_points(points.worth(session.game))}</b> "."
+        </p>
+      }
+      if session.progress.has_mirror_switch() { <MirrorSwitch/> }
+    </div>
     <Notice/>
     if session.replay is some(replay) {
       <Watching step={replay.step} is_at_the_end={replay.is_at_the_end()}/>
@@ -60,6 +63,18 @@ view LaneCard() {
     <li>"Card total " <b>{@card.total}</b></li>
     if @card.best is some(best) { <li>"Best card " <b>{best}</b></li> }
   </ul>
+}
+
+view MirrorSwitch() {
+  <label class="mirror">
+    <input
+      type="checkbox"
+      role="switch"
+      checked={session.progress.is_mirroring}
+      on.change={session.set_mirroring(checked)}
+    />
+    "Mirror my marks"
+  </label>
 }
 
 view Notice() {

@@ -2,21 +2,14 @@
 import json
 import test_tabs { BrowserTab, css, wait }
 
-import ./board { square_name }
 import ./pictures { Puzzle }
 import ./player {
-  click, give_up, heading, open_moving, open_still, saved_progress, storage_key, total, win,
+  card, click, give_up, heading, open_moving, open_still, pins_in_hand, saved_progress, storage_key,
+  total, win,
 }
 import ./progress { Progress }
 
 with test_tabs
-
-fn card(tab: BrowserTab) -> Text { tab.texts(css(".lane-card li")).join(", ") }
-
-fn pins_in_hand(tab: BrowserTab) -> Text {
-  pins = saved_progress(tab).current.picture().pins()
-  board.squares(7).filter(square => pins[square]).map(square_name).join(" ")
-}
 
 fn give_up_on_new(tab: BrowserTab) {
   tab.click("New creature")

@@ -2,6 +2,7 @@
 import json
 import test_tabs { BrowserTab, TestColor, css, open_blank_tab, open_tab }
 
+import ./board { square_name }
 import ./progress { Progress }
 
 pub const storage_key = "bowling-behind-the-curtain"
@@ -118,6 +119,13 @@ pub fn final_score(tab: BrowserTab) -> Text { tab.texts(css(".final-score")).joi
 pub fn frame_points(tab: BrowserTab) -> List<Text> { tab.texts(css(".frames .points")) }
 
 pub fn total(tab: BrowserTab) -> Text { tab.texts(css(".frames .total strong")).join("") }
+
+pub fn card(tab: BrowserTab) -> Text { tab.texts(css(".lane-card li")).join(", ") }
+
+pub fn pins_in_hand(tab: BrowserTab) -> Text {
+  pins = saved_progress(tab).current.picture().pins()
+  board.squares(7).filter(square => pins[square]).map(square_name).join(" ")
+}
 
 pub fn win(tab: BrowserTab, pins: Str = heart) {
   click(tab, pins)

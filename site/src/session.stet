@@ -181,6 +181,11 @@ pub fn mark(square: Square, mark: Mark) {
   play(@puzzle, game => game.mark(square, mark)) catch reason { present(words.refusal(reason)) }
 }
 
+pub fn set_mirroring(is_on: Bool) {
+  catch_up() catch reason { return present(words.refusal(reason)) }
+  @saved.change(it => it.set_mirroring(is_on))
+}
+
 pub fn take_hint() {
   hint = play(@puzzle, game => game.take_hint()) catch reason {
     return present(words.refusal(reason))
