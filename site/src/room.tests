@@ -1,9 +1,9 @@
-// The strip, the stage and the house's buttons all have room on a phone.
+// The strip, the stage, the mirror's switch and the house's buttons all have room on a phone.
 import json
 import test_tabs { BoundingBox, BrowserTab, css }
 
 import ./pictures { Puzzle }
-import ./player { frame_points, open_still, storage_key, total }
+import ./player { click, frame_points, open_still, storage_key, total }
 import ./progress { Progress }
 
 with test_tabs
@@ -71,5 +71,27 @@ test "at every step of the house's game, the stage, the notice and Next are in v
     expect not stage.overlaps(notice) and not stage.overlaps(next)
     if tab.is_disabled("Next") { break }
     tab.click("Next")
+  }
+}
+
+test "the whole stage, the mirror's switch and Guess can be in view together" {
+  set_time_limit(120s)
+  (width, height) = each((390, 844), (844, 390), (320, 640), (667, 375))
+  tab = open_perfect_game(width, height)
+  tab.click("Open lane")
+
+  // A near miss makes the longest notice, which is between the two.
+  if each(false, true) {
+    click(tab, "A1")
+    tab.click("Guess")
+    expect tab.has_text(css(".notice"), "That fits every count")
+  }
+
+  guess = tab.bounding_box("Guess")
+  tab.scroll_by(css(".mirror"), 0.0, max(guess.y + guess.height + 4.0 - F64(height), 0.0))
+  stage = tab.bounding_box(css("#stage"))
+  expect is_in_view(stage, width, height) and not tab.overflows_horizontally(css("html"))
+  for box in tab.bounding_boxes(css(".mirror, .moves .primary")) {
+    expect is_in_view(box, width, height) and not box.overlaps(stage)
   }
 }
