@@ -58,6 +58,11 @@ pub view HelpButton() {
       <p>
         "The strip adds up the frames. In the open lane, every ten creatures make a card of their own, and your best card is kept."
       </p>
+      <h3>"Mirror my marks"</h3>
+      <p>
+        "A creature's left mirrors its right, so the open lane has a switch that copies each mark to its mirror image, for free. Turning it on makes the halves match: a blank takes the other side's mark, and where two marks differ, the left one wins. Turning it off leaves every mark as it is."
+      </p>
+      <p>"A hint's gold mark is copied too, but is never changed."</p>
       <h3>"The house"</h3>
       <p>
         "The house bowls each puzzle blind, with the same balls and resets, and is scored as you are. It knows only the board's size, its own counts, and that a creature's left mirrors its right. It takes no hints or free rolls, and stops as soon as every square is forced."
