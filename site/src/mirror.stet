@@ -11,15 +11,76 @@ pub fn image_of(square: Square) -> Square {
   square_at(row_of(square), max_side - 1 - column_of(square))
 }
 
+// Mirroring is free, and leaves a hint's mark alone.
+pub spec fn is_only_remarked(before: Game, after: Game) -> Bool {
+  identical(after.lane, before.lane)
+    and after.balls_left == before.balls_left
+    and after.resets_left == before.resets_left
+    and after.hinted == before.hinted
+    and after.near_misses == before.near_misses
+    and after.outcome == before.outcome
+    and every square in before.hinted { after.marks[square] == before.marks[square] }
+}
+
+spec fn mark_once_copied(game: Game, before: Marks, square: Square) -> Mark {
+  image = image_of(square)
+  game.marks[
+    if game.can_mark(square) and game.marks[image] != before[image] { image } else { square }
+  ]
+}
+
 // Gives each mark that has changed to its mirror image.
 pub fn copy_changes(edit game: Game, before: Marks) {
+  claim is_only_remarked(old game, game)
+  claim every square: Square {
+    game.marks[square] == mark_once_copied(old game, before, square)
+  }
+
   after = game.marks
   for square in 0..square_count {
+    invariant every other: Square {
+      game.marks[other]
+        == if image_of(other) < square {
+          mark_once_copied(old game, before, other)
+        } else {
+          after[other]
+        }
+    }
+
     if after[square] != before[square] { game.mark(image_of(square), after[square]) }
   }
 }
 
+// The mark that a pair ends up with: a hint's, or else the left one's unless that's blank.
+spec fn shared_mark(game: Game, square: Square) -> Mark {
+  left = if square % 7 <= 3 { square } else { image_of(square) }
+  if game.hinted.has(image_of(left)) or game.marks[left] == :blank {
+    game.marks[image_of(left)]
+  } else {
+    game.marks[left]
+  }
+}
+
+pub spec fn is_matched_up(before: Game, after: Game) -> Bool {
+  is_only_remarked(before, after) and every square: Square {
+    before.hinted.has(square) or after.marks[square] == shared_mark(before, square)
+  }
+}
+
 pub fn match_halves(edit game: Game) {
+  require not game.is_over()
+  claim is_matched_up(old game, game)
+
+  // No mark is rubbed out, and only two hints could leave a pair that differs.
+  claim every square: Square {
+    game.marks[square] != :blank or (old game).marks[square] == :blank
+  }
+
+  claim every square: Square {
+    game.marks[square] == game.marks[image_of(square)]
+      or (game.hinted.has(square) and game.hinted.has(image_of(square)))
+  }
+
   before = game.marks
   for square in 0..square_count {
     image = image_of(square)

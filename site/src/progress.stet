@@ -7,6 +7,8 @@ import ./mirror
 import ./pictures { FrameNumber, Picture, Puzzle, frame_count }
 import ./points { Points, for_a_win, scored }
 
+part mirrored_moves
+
 pub type Progress {
   pub readonly current: Puzzle = :frame(1),
   games: Map<Puzzle, Game> = Map(),
@@ -19,12 +21,15 @@ pub type Progress {
   // Whether "Mirror my marks" is on.
   pub readonly is_mirroring: Bool = false,
 }
-  // A game that's still on is never thrown away. Only a move in it can change it.
-  claim every method except [play] {
+  // A game that's still on is never thrown away. Only a move in it can change it, or the switch,
+  // which changes just its marks.
+  claim every method except [play, set_mirroring] {
     every puzzle: Puzzle {
       (old self).game(puzzle).is_over() or @game(puzzle) == (old self).game(puzzle)
     }
   }
+  // The switch stays as it was left.
+  claim every method except [set_mirroring] { @is_mirroring == old @is_mirroring }
   // Only playing a frame again makes it practice.
   claim every method except [start_over] {
     every number: FrameNumber {
@@ -144,10 +149,25 @@ pub fn Progress.play<R, E>(edit self, puzzle: Puzzle, move: fn(edit Game) -> R f
 }
 
 pub fn Progress.has_mirror_switch(self) -> Bool {
+  claim result == (@current is not :frame(_) and @game(@current).outcome is none)
+
   @current is :creature(_) and not @game(@current).is_over()
 }
 
 pub fn Progress.set_mirroring(edit self, is_on: Bool) {
+  spec before = old self
+  claim if before.has_mirror_switch() { @is_mirroring == is_on } else { identical(self, before) }
+  claim identical(self, Progress { ..before, games: @games, is_mirroring: @is_mirroring })
+  claim every other: Puzzle {
+    other == @current or @games.get(other) == before.games.get(other)
+  }
+
+  claim if is_on and before.has_mirror_switch() {
+    mirror.is_matched_up(before.game(@current), @game(@current))
+  } else {
+    identical(@games, before.games)
+  }
+
   if not @has_mirror_switch() { return }
   @is_mirroring = is_on
   if is_on {

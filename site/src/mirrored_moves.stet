@@ -1,0 +1,46 @@
+// Proves what the switch does to the two moves that change a mark. Each function makes its move as
+// the page does, and on a bare game too, and compares them. Nothing calls them.
+part of progress
+
+import ./board { Square }
+import ./marks { Mark }
+import ./mirror { image_of, is_only_remarked }
+
+// A move has taken a bare game from before to plain. With the switch on, in a creature's game, a
+// mark that it changed is on the mirror image too, unless a hint has that. Nothing else differs.
+spec fn is_mirrored(before: Game, plain: Game, played: Game, is_on: Bool) -> Bool {
+  is_only_remarked(plain, played) and every square: Square {
+    spec image = image_of(square)
+    spec is_copied =
+      is_on and plain.marks[image] != before.marks[image] and not plain.hinted.has(square)
+    played.marks[square] == plain.marks[if is_copied { image } else { square }]
+  }
+}
+
+pub fn a_mark_is_mirrored(
+  edit progress: Progress,
+  puzzle: Puzzle,
+  square: Square,
+  mark: Mark,
+) -> ProofOnly<Bool> fails nothing {
+  claim result
+
+  spec is_on = progress.is_mirroring and puzzle is not :frame(_)
+  before = progress.game(puzzle)
+  var plain = copy before
+  plain.mark(square, mark)
+  progress.play(puzzle, game => game.mark(square, mark))
+  proof_only(is_mirrored(before, plain, progress.game(puzzle), is_on))
+}
+
+pub fn a_hint_is_mirrored(edit progress: Progress, puzzle: Puzzle) -> ProofOnly<Bool>
+    fails nothing {
+  claim result
+
+  spec is_on = progress.is_mirroring and puzzle is not :frame(_)
+  before = progress.game(puzzle)
+  var plain = copy before
+  _ = plain.take_hint() catch _ {}
+  _ = progress.play(puzzle, game => game.take_hint()) catch _ {}
+  proof_only(is_mirrored(before, plain, progress.game(puzzle), is_on))
+}
