@@ -58,7 +58,7 @@ The ? button lists the keys. Games are kept in the browser.
 - A double click is two presses within half a second and 24 pixels. A finger's tap after a roll aims again, and a key that's pressed twice is dropped only while its ball is seen rolling.
 - A guess that breaks a recorded count is turned back, and costs nothing.
 - The open lane keeps one creature, and there's no new one until that game is over, even if it's practice.
-- All of a browser's tabs show the same game. In a tab that has missed another's moves, the next move isn't made, and brings the tab up to date.
+- All of a browser's tabs show the same game. In a tab that has missed another's moves, the next move or turn of the switch isn't made, and brings the tab up to date.
 - Pressing the puzzle that's in hand, in the strip, doesn't end the watching. The curtain rises with the house's last roll, and needs no press of its own. The card is hidden while you watch.
 - A saved creature that the card doesn't take in still gives its points in its ending. The card then says that a new creature starts it.
 - The house always finds this game's pictures, but might run out on a new one. It would then score 0, and a test fails for such a frame.
@@ -79,10 +79,14 @@ These hold for every arrangement, every size of board and every order of moves.
 | The player sees only the number knocked over. Two games that differ only in their hidden pins answer alike to a reset, a mark, a hint or a guess that breaks a count, and to a roll but for its count. | secrecy.stet |
 | The page is given a picture just when that puzzle's game is over. | progress.stet |
 | A roll costs one ball and is recorded as paid, and a reset costs one reset. Each is refused just when the game is over, none is left, or it would change nothing. | game.stet |
-| Marking a square gives it that mark and changes nothing else. It does nothing if the game is over or a hint has marked that square. | game.stet |
+| Marking a square gives it that mark and, mirroring aside, changes nothing else. It does nothing if the game is over or a hint has marked that square. | game.stet |
 | A hint marks one square, and is recorded. Its mark is so in every arrangement that fits the recorded counts, and stays. | deduce.stet, hints.stet, game.stet |
 | The rolls that a hint names are enough to force its square, along with the forced squares that are already marked if it says that it builds on those. | hints.stet |
 | While a game is on and a forced square isn't marked rightly, there's a hint. | deduce.stet, hints.stet, game.stet |
+| With the switch on, in a creature's game, a mark that you or a hint change goes on its mirror image too, unless a hint has marked that. No other mark changes. With it off, or in a frame, marking and hints do just what the rules above say. | mirrored_moves.stet, mirror.stet |
+| Turning the switch on gives both squares of a pair the mark of the one that a hint has marked, or else the left one's, or the right one's if the left is blank. It rubs no mark out. Turning it off changes no mark. | mirror.stet, progress.stet |
+| Mirroring changes only marks, and never a hint's. So it costs no ball, reset or point, and isn't counted as help. | mirror.stet, mirrored_moves.stet, progress.stet |
+| The switch can be turned just while the puzzle in hand is a creature whose game is on. No move, opening or replaying turns it. | progress.stet |
 | A wrong guess that fits every count is recorded as a near miss, and gets free balls, after which it no longer fits. It costs no ball and no reset. | tiebreak.stet, game.stet |
 | For a near miss, the house resets the pins just when every wrong square has been swept. It then rolls one ball, or two only if no single ball along any line would tell the guess from the truth. | tiebreak.stet, game.stet |
 | A guess wins just when it's the true arrangement. The win is a strike just when there was no hint and no free roll. | game.stet |
@@ -110,8 +114,9 @@ These hold for every arrangement, every size of board and every order of moves.
 - That a move is kept in the saved games, and that the open lane leads back to the kept creature, is only tested.
 - They don't say that the house finds the picture, how many balls it takes, or what it's scored. That it's given the puzzle's own supplies, and the mirror rule just for a creature, is only tested too.
 - Which of the ten creatures is in hand, and the 10 or 0 for a game that an earlier version replaced, are only tested.
+- The proof of secrecy leaves out mirroring, which is proved to go by the marks and the hinted squares alone.
 - A guess that fits every count is meant to tell the player something, so the proof of secrecy leaves it out.
-- A tab that still runs a version from before points drops them when it saves, as would a rollback. The save is then read as one of that version's.
+- A tab that still runs a version from before points drops them when it saves, as would a rollback. The save is then read as one of that version's. A version from before mirroring turns the switch off in the same way, and keeps the marks.
 - The pins are hidden from a player, but not from someone who reads the page's code or the browser's storage.
 
 ### Checked by the compiler
@@ -129,7 +134,8 @@ A saved game is checked against the claims on Lane and Game whenever it's read. 
 - **Practice on the page.** The strip keeps its result through a reload and in a second tab, the ending and the buttons name no score, and a practice game looks just like a first game of another picture with the same counts, but for the line that says what a win scores. Two saves from before practice still load, and a new creature isn't practice.
 - **That the house never runs out, and is worth studying.** The tests have it bowl the ten frames and 200 creatures. slow/every_creature.stet, which the gate doesn't run, has it bowl all 65,536 creatures, and none takes more than 15 balls.
 - **Points and watching on the page.** What a win is worth, the strip, the card and the ending are read back, through reloads, second tabs and a save from before points. The house's game of frame 9 is checked count by count against the cat. Watching leaves the save as it was, and ends when it should, even in a tab that's behind.
-- **Room on a phone.** The strip is measured in five windows, and the stage, the notice and Next in four. No test sees the stage's shadow, so they only leave it 8 pixels.
+- **Mirroring on the page.** The marks are read off the canvas after clicks, drags, Space and a hint, and the switch is worked by mouse, finger and keys. It's read back through a reload, a second tab, a tab that's behind and a save from before it. A test can right-click only the middle square, so a mirrored right click was tried by hand. Random clicks, hints and turns of the switch are compared with a plain model.
+- **Room on a phone.** The strip is measured in five windows, and the stage, the notice and Next in four. So are the stage, the switch and Guess, once the page is scrolled to Guess. No test sees the stage's shadow, so they only leave it 8 pixels.
 - **That a hint's search ends soon.** It's run on 40 random games of each frame, on random games of creatures and on five games that were picked for being hard, and compared with a plain search.
 - Which forced square a hint picks, and that a free ball takes the shortest line.
 - That a hint names no roll that it doesn't need, in 40 random games. In a hard game it may name more, since that search gives up after 2,000 steps.
@@ -148,7 +154,7 @@ The house bowls a whole game at once, when it's first needed. Frame 9 is the slo
 
 All of it is in site/src.
 
-- **The rules,** which know nothing of the page: board, lane, marks, deduce, hints, tiebreak, game with its part secrecy, pictures, points, card and progress.
+- **The rules,** which know nothing of the page: board, lane, marks, deduce, hints, tiebreak, game with its part secrecy, mirror, pictures, points, card, and progress with its part mirrored_moves.
 - **The house,** in house/: knowledge is what it knows and what that forces, suspects and tactics choose its move, house plays its game, and replay steps through that for the page.
 - **The page's state:** session makes the moves, show and cues act them out, and pointer and keyboard take the input.
 - **What's shown:** layout, placing and paint/ draw the canvas in stage. desk, sheet, frames, help, words and sound are the rest.
