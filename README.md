@@ -68,7 +68,9 @@ The ? button lists the keys. Games are kept in the browser.
 
 ### Proved
 
-These hold for every arrangement, every size of board and every order of moves.
+These hold for every arrangement, every size of board and every order of moves. The next section says which parts are only tested.
+
+**Rolls and resets**
 
 | Rule | Claims in site/src |
 |-|-|
@@ -76,22 +78,43 @@ These hold for every arrangement, every size of board and every order of moves.
 | Each count, paid or free, is exactly the pins still standing on that line. Those pins fall, and no others do. | lane.stet, game.stet |
 | A pin stands unless a ball has crossed it since the last reset, and a reset restores the original arrangement. | lane.stet, game.stet |
 | The true arrangement fits every recorded count. No move rearranges the pins or changes a recorded count, and none changes a game that's over. | lane.stet, game.stet |
-| The player sees only the number knocked over. Two games that differ only in their hidden pins answer alike to a reset, a mark, a hint or a guess that breaks a count, and to a roll but for its count. | secrecy.stet |
+| Your roll costs one ball. It's refused just when the game is over, no ball is left, or its whole line is already swept. | game.stet |
+| Your reset costs one reset. It's refused just when the game is over, no reset is left, or the rack is fresh. | game.stet |
+| A roll tells you nothing about the hidden pins but its count. A reset, a mark, a hint or a guess that breaks a count tells you nothing that the counts don't. | secrecy.stet |
 | The page is given a picture just when that puzzle's game is over. | progress.stet |
-| A roll costs one ball and is recorded as paid, and a reset costs one reset. Each is refused just when the game is over, none is left, or it would change nothing. | game.stet |
+
+**Marks and hints**
+
+| Rule | Claims in site/src |
+|-|-|
 | Marking a square gives it that mark and, mirroring aside, changes nothing else. It does nothing if the game is over or a hint has marked that square. | game.stet |
+| If your marks break a count, no way of filling in the blanks can mend it. Once all of a roll's squares are marked, its count is broken just when they hold the wrong number of pins. | marks.stet |
 | A hint marks one square, and is recorded. Its mark is so in every arrangement that fits the recorded counts, and stays. | deduce.stet, hints.stet, game.stet |
-| The rolls that a hint names are enough to force its square, along with the forced squares that are already marked if it says that it builds on those. | hints.stet |
+| The rolls that a hint names are enough to force its square. If it also names the squares that you've settled, they're enough together. | hints.stet |
 | While a game is on and a forced square isn't marked rightly, there's a hint. | deduce.stet, hints.stet, game.stet |
+
+**Mirroring**
+
+| Rule | Claims in site/src |
+|-|-|
 | With the switch on, in a creature's game, a mark that you or a hint change goes on its mirror image too, unless a hint has marked that. No other mark changes. With it off, or in a frame, marking and hints do just what the rules above say. | mirrored_moves.stet, mirror.stet |
-| Turning the switch on gives both squares of a pair the mark of the one that a hint has marked, or else the left one's, or the right one's if the left is blank. It rubs no mark out. Turning it off changes no mark. | mirror.stet, progress.stet |
+| Turning the switch on makes each pair match. A hint's mark wins, then the left mark, then the right, so no marked square goes blank. Turning it off changes no mark. | mirror.stet, progress.stet |
 | Mirroring changes only marks, and never a hint's. So it costs no ball, reset or point, and isn't counted as help. | mirror.stet, mirrored_moves.stet, progress.stet |
 | The switch can be turned just while the puzzle in hand is a creature whose game is on. No move, opening or replaying turns it. | progress.stet |
+
+**Guesses**
+
+| Rule | Claims in site/src |
+|-|-|
 | A wrong guess that fits every count is recorded as a near miss, and gets free balls, after which it no longer fits. It costs no ball and no reset. | tiebreak.stet, game.stet |
-| For a near miss, the house resets the pins just when every wrong square has been swept. It then rolls one ball, or two only if no single ball along any line would tell the guess from the truth. | tiebreak.stet, game.stet |
+| A near miss gets a free reset just when every wrong square has been swept. It gets one free ball, or two only if no single ball would tell the guess from the truth. | tiebreak.stet, game.stet |
 | A guess wins just when it's the true arrangement. The win is a strike just when there was no hint and no free roll. | game.stet |
 | A guess that breaks a count changes nothing, and is told the first count that it breaks. | game.stet |
-| When marks break a count, no way of filling in the blanks can fit it. Once all of its squares are marked, it's broken just when they don't fit it. | marks.stet |
+
+**Results and points**
+
+| Rule | Claims in site/src |
+|-|-|
 | Each puzzle is played with its own picture's pins. Playing or restarting one leaves the others alone, and opening one loses no frame's game. | pictures.stet, progress.stet |
 | Opening a puzzle or playing one again never throws away a game that's still on. | progress.stet |
 | Once a frame has a result, no move, and no opening or replaying of a puzzle, changes it. Until the frame is played again, its result is its game's outcome. | progress.stet |
@@ -99,21 +122,34 @@ These hold for every arrangement, every size of board and every order of moves.
 | The next frame has no result, and there's none just when all ten have one. | progress.stet |
 | A win scores 10, plus the balls left, less 2 for each hint and 3 for each near miss, but at least 1. Giving up scores 0, and a game that's on has no points. | points.stet |
 | A frame has points just when it has a result. They're those of its first game, and no move, opening or replaying changes them. The frames' total is their sum. | progress.stet |
-| A creature's points are recorded once, by the move that ends its first game, and are never changed or dropped. A card's total is the sum of its creatures' points, and the best is the highest of the finished cards. | progress.stet, card.stet |
-| The house never peeks. Each of its steps is the move that it chose from the board's size, the mirror rule, its resets and its own rolls, so two games that agree on those get the same move. | house/house.stet |
-| Each of the house's steps is one paid roll or one reset, with no hint or free roll. It makes none once every square is marked. | house/house.stet |
-| After each move, the house has marked just the squares that are the same in every arrangement that fits its counts and the mirror rule. | house/house.stet, house/knowledge.stet |
-| A badge writes one number, which is the count of the roll that it's given. A burst writes just the number that it's given, and a count that's sounded has that many knocks. | paint/tracks.stet, paint/effects.stet, sound.stet |
+| Once a creature's points are recorded, no move, opening or replaying changes or drops them. | progress.stet |
+| A card's total is the sum of its creatures' points, and the best is the highest of the finished cards. | card.stet |
+
+**The house**
+
+| Rule | Claims in site/src |
+|-|-|
+| The house never peeks. It chooses each move from just the board's size, whether the picture is mirrored, its resets and its own rolls. | house/house.stet |
+| Each of the house's steps is one paid roll or one reset, with no hint or free roll. | house/house.stet |
+| After each move, the house has marked just the squares that are forced by the counts that it's given, and by a creature's symmetry. | house/house.stet, house/knowledge.stet |
+
+**Numbers on the stage**
+
+| Rule | Claims in site/src |
+|-|-|
+| The badge on a ball's track, and the number that bursts out after the ball, each show just the count that they're given. A count that's sounded has that many knocks. | paint/tracks.stet, paint/effects.stet, sound.stet |
 
 ### Where the proofs stop
 
-- All but the last are about the rules, and not the page. That a click makes the right move, and that the page shows its result, is only tested.
+- Apart from the numbers on the stage, the proofs are about the rules, and not the page. That a click makes the right move, and that the page shows its result, is only tested.
 - That a badge is given the right roll, and a burst and its knocks the right count, is only tested.
-- They say nothing of a call that panics or never ends. Only the free roll is proved to end without a panic, short of the rack's number overflowing.
+- A rack is fresh until a ball has been rolled at it. Telling whether it is, and so whether you may reset, is only tested.
+- The proofs say nothing of a call that panics or never ends. Only the free roll is proved to end without a panic, short of the rack's number overflowing.
 - They don't say how long a hint takes, and its search has no limit. In Chromium it usually takes about a hundredth of a second. The worst game that a search for hard ones found held the page for 3 seconds.
 - That a move is kept in the saved games, and that the open lane leads back to the kept creature, is only tested.
-- They don't say that the house finds the picture, how many balls it takes, or what it's scored. That it's given the puzzle's own supplies, and the mirror rule just for a creature, is only tested too.
-- Which of the ten creatures is in hand, and the 10 or 0 for a game that an earlier version replaced, are only tested.
+- It's only tested that the house finds the picture and then stops, how many balls it takes, and what it scores. So is what it's given: all of its own counts, the puzzle's balls and resets, and symmetry just for a creature.
+- A creature's points go on the card once, when its first game ends, and never for practice. That's only tested. So is that the card is worked out from those points, and which of the ten creatures is in hand.
+- The 10 or 0 for a frame's game that an earlier version replaced is only tested.
 - The proof of secrecy leaves out mirroring, which is proved to go by the marks and the hinted squares alone.
 - A guess that fits every count is meant to tell the player something, so the proof of secrecy leaves it out.
 - A tab that still runs a version from before points drops them when it saves, as would a rollback. The save is then read as one of that version's. A version from before mirroring turns the switch off in the same way, and keeps the marks.
