@@ -45,3 +45,43 @@ In a scratch copy with these five slips, `stet prove` still passed all 187 claim
 - Every reset is refused.
 - The house forgets the counts of its earlier racks.
 - The house doesn't stop once it has marked every square.
+
+## 2027-01-09, a second look, at 20cf437
+
+Three more small bugs, all on the stage. Nothing that was tried gave a wrong count, hint, free roll or score, lost a game, or panicked. The code hasn't changed since the review above, so its two bugs still stand.
+
+### What was tried
+
+This looked where the review above didn't. All but the search for two-ball near misses was on the released page, in Chromium. Phones were emulated.
+
+- About 3,200 hints, 260 refusals of one and 1,900 near misses, in 694 random games, each checked by a separate solver. Every hint was forced, and named just the rolls that it needed. None was held back, and every free ball took the shortest line that showed the mistake.
+- Every step of the house's game on the ten frames and 30 creatures, by the same solver. Its counts, its number of newly forced squares and its points all agreed.
+- A near miss that takes two balls, which README.md says is never acted out in a test. No frame can have one, and nor can any of the 65,536 creatures.
+- Saves made by playing builds from before practice, points and mirroring, and a save with all ten frames and 5,000 creatures' points.
+- Two fingers, a long press, a pen, a mouse's other buttons, and turning the phone between an aim and its roll.
+- Double presses on Give up and on the buttons that follow it, in six windows, and giving up a creature that another tab has replaced.
+- A full strip in 152 sizes of window, large text, forced colors, a slowed processor, and a restart of the browser's graphics process.
+
+### Bugs
+
+1. **On a touch screen, the player's last aim or square is drawn all through the house's game.**
+   - Input: in frame 1, tap row 5's arrow once, so that it only aims. Give up, choose "Watch the house", and press Next.
+   - Right answer: only the house's ball, tracks and marks. The points ticket says that watching "closes the curtain on a fresh rack", and the aim isn't the house's.
+   - What it did: a ball waits at row 5, with its dotted line and ringed squares, as if that were the house's next roll. It's still there nine moves later, and in the fresh game after "Play it again".
+   - An ordinary win does the like. Tap in the heart, ending on C5, then guess and watch. C5 is outlined on the house's curtain, and the house's box for row 5 is lit on the sheet.
+
+2. **A mouse's Back button changes the mark that's under the pointer.**
+   - Input: in frame 1, mark B2 as a pin. With the pointer over B2, press the mouse's Back button, and then return to the page.
+   - Right answer: B2 is still a pin, since the player only left the page.
+   - What it did: the browser went back, and B2 was saved as empty. The Forward and middle buttons mark a square too.
+
+3. **The stage stays blank after the browser restarts its graphics.**
+   - Input: in frame 1, roll row 2 and let the ball finish. End Chromium's GPU process, as `Browser.crashGpuProcess` does in the DevTools protocol, and keep the pointer off the stage.
+   - Right answer: the stage is drawn again once the browser has restored the canvas.
+   - What it did: the canvas was restored, but was still empty seconds later, with no curtain, arrows or marks. A tap on the empty stage brought it back, and also marked the unseen square under the finger. The saved game was otherwise unharmed.
+   - I saw this only by ending that process on purpose, and don't know how often players would meet it.
+
+### For the owner to decide
+
+- **A pinch on the curtain marks squares.** At 390×844, spreading two fingers from B2 and D4 didn't zoom, and made B2, D4 and E5 pins. There's no undo.
+- **On a slow phone, the house may miss the ticket's "No press waits more than a second for it".** README.md says that it hasn't been timed on one. After a reload, opening a finished frame 9 took 0.25 seconds here, 0.9 to 1.0 with the processor slowed four times, and 1.4 with it slowed six times.
