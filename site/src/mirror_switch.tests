@@ -1,6 +1,6 @@
 // "Mirror my marks" on the page. Its rules are tested in mirror.tests.
 import json
-import test_tabs { BrowserTab, css }
+import test_tabs { BrowserTab, css, wait }
 
 import ./helpers { at }
 import ./player {
@@ -160,6 +160,47 @@ test "a hint's mirror image is marked but isn't gold, and a press on the gold ch
   expect notice(tab) == "A4 must be a pin, because of roll 1." and worth_shown(tab) == 39
   expect marks_in_row(tab, 4) == "P.....P"
   expect color(tab, "A4", down: 0.22).b < 100 and color(tab, "G4", down: 0.22).b > 200
+}
+
+// Rolls only the corner A1, and gives the mark that its count forces.
+fn roll_the_corner(tab: BrowserTab) -> Str {
+  click(tab, "A1", right: -0.82, down: 0.82)
+  match notice(tab) {
+    "Corner A1 knocked over 1 pin." => "P"
+    "Corner A1 knocked over no pins." => "x"
+    else => panic("{notice(tab)}")
+  }
+}
+
+fn is_gold(tab: BrowserTab, name: Str) -> Bool {
+  spot = color(tab, name)
+  spot.r > 235 and spot.g > 190 and spot.b < 100
+}
+
+test "a hint marks only its own square, until the switch is turned on again" {
+  set_time_limit(120s)
+  tab = open_lane(true)
+  forced = roll_the_corner(tab)
+  tab.click("Hint")
+  expect marked(tab) == "A1:{forced}" and is_gold(tab, "A1") and worth_shown(tab) == 39
+  wait(1s)
+  tab.click("Hint")
+  expect notice(tab).starts_with("No hint yet.") and worth_shown(tab) == 39
+  for _ in 0..2 { tab.click(switch) }
+  expect marked(tab) == "A1:{forced} G1:{forced}" and is_gold(tab, "A1") and not is_gold(tab, "G1")
+}
+
+test "a hint mends a wrong mark and leaves its mirror image, which then changes alone" {
+  set_time_limit(120s)
+  tab = open_lane(true)
+  forced = roll_the_corner(tab)
+  (clicks, wrong, next) = if forced == "P" { ("A1 A1", "x", ".") } else { ("A1", "P", "x") }
+  click(tab, clicks)
+  expect marks_in_row(tab, 1) == "{wrong}.....{wrong}"
+  tab.click("Hint")
+  expect marked(tab) == "A1:{forced} G1:{wrong}" and is_gold(tab, "A1")
+  click(tab, "G1 B3")
+  expect marks_in_row(tab, 1) == "{forced}.....{next}" and marks_in_row(tab, 3) == ".P...P."
 }
 
 test "in a tab that's behind, the switch isn't turned, and shows how it stands" {
