@@ -2,8 +2,9 @@
 // the page does, and on a bare game too, and compares them. Nothing calls them.
 part of progress
 
-import ./board { Square }
-import ./marks { Mark }
+import ./board { Pins, Square }
+import ./lane { fits_all }
+import ./marks { Mark, mark_for }
 import ./mirror { image_of, is_only_remarked }
 
 // A move has taken a bare game from before to plain. With the switch on, in a creature's game, a
@@ -43,4 +44,27 @@ pub fn a_hint_is_mirrored(edit progress: Progress, puzzle: Puzzle) -> ProofOnly<
   _ = plain.take_hint() catch _ {}
   _ = progress.play(puzzle, game => game.take_hint()) catch _ {}
   proof_only(is_mirrored(before, plain, progress.game(puzzle), is_on))
+}
+
+// Whatever else happens on the way to the saved games, Hint changes the mark of just the square
+// that it names, and only as the counts force.
+pub fn a_hint_marks_one_forced_square(edit progress: Progress, puzzle: Puzzle) -> ProofOnly<Bool>
+    fails nothing {
+  claim result
+
+  before = progress.game(puzzle)
+  hint = progress.play(puzzle, game => game.take_hint()) catch _ {
+    return proof_only(progress.game(puzzle).marks == before.marks)
+  }
+
+  spec marks = progress.game(puzzle).marks
+  spec is_alone = every square: Square {
+    (marks[square] != before.marks[square]) == (square == hint.square)
+  }
+
+  spec is_forced = every pins: Pins {
+    if fits_all(before.lane.rolls, pins) { marks[hint.square] == mark_for(pins[hint.square]) }
+  }
+
+  proof_only(is_alone and is_forced)
 }
