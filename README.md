@@ -32,12 +32,12 @@ The ? button lists the keys. Games are kept in the browser.
 ## Mirror my marks
 
 - **The switch** is there while a creature's game is on, first game or practice. The ten frames don't have it. Click it, tap it, or tab to it and press Space.
-- **While it's on,** whenever a square's mark changes, its mirror image gets the same mark: a pin, empty or blank. Columns A and G are a pair, as are B and F, and C and E. Column D is its own mirror image.
+- **While it's on,** whenever you change a square's mark, its mirror image gets the same mark: a pin, empty or blank. Columns A and G are a pair, as are B and F, and C and E. Column D is its own mirror image.
 - **Turning it on** makes the halves match. A blank takes its mirror image's mark, and where two marks differ, the right one takes the left one's. Turning it off leaves every mark as it is.
 - **It's free.** It costs no ball, reset or point, and doesn't turn a strike into a spare. The score sheet and Guess go by all the marks on the curtain.
 - **It starts off,** also in an earlier version's save, and then stays as you left it: after a reload, in another tab, and from one creature to the next.
-- **A hint's mark is mirrored too,** as an ordinary mark. The hint itself still marks one square, by the counts alone, and is paid for once.
-- **Mirroring never changes a hint's gold mark.** When you turn it on, a gold mark wins even from the right. You can still change a gold mark's mirror image, which then changes alone, so only such a pair can differ while the switch is on.
+- **A hint isn't mirrored.** It marks just its own square, by the counts alone, and leaves the mirror image as it was.
+- **Mirroring never changes a hint's gold mark.** When you turn it on, a gold mark wins from either side, and its copy isn't gold. You can still change a gold mark's mirror image, which then changes alone, so only such a pair can differ while the switch is on.
 
 ## The house
 
@@ -97,7 +97,8 @@ These hold for every arrangement, every size of board and every order of moves. 
 
 | Rule | Claims in site/src |
 |-|-|
-| With the switch on, in a creature's game, a mark that you or a hint change goes on its mirror image too, unless a hint has marked that. No other mark changes. With it off, or in a frame, marking and hints do just what the rules above say. | mirrored_moves.stet, mirror.stet |
+| With the switch on, in a creature's game, a mark that you change goes on its mirror image too, unless a hint has marked that. No other mark changes. With it off, or in a frame, marking does just what the rules above say. | mirrored_moves.stet, mirror.stet |
+| Whether the switch is on or off, a hint changes just one square's mark, and only as the recorded counts force. A hint that's refused changes none. | mirrored_moves.stet |
 | Turning the switch on makes each pair match. A hint's mark wins, then the left mark, then the right, so no marked square goes blank. Turning it off changes no mark. | mirror.stet, progress.stet |
 | Mirroring changes only marks, and never a hint's. So it costs no ball, reset or point, and isn't counted as help. | mirror.stet, mirrored_moves.stet, progress.stet |
 | The switch can be turned just while the puzzle in hand is a creature whose game is on. No move, opening or replaying turns it. | progress.stet |

@@ -62,7 +62,9 @@ pub view HelpButton() {
       <p>
         "A creature's left mirrors its right, so the open lane has a switch that copies each mark to its mirror image, for free. Turning it on makes the halves match: a blank takes the other side's mark, and where two marks differ, the left one wins. Turning it off leaves every mark as it is."
       </p>
-      <p>"A hint's gold mark is copied too, but is never changed."</p>
+      <p>
+        "A hint marks just its own square, even with the switch on. Its gold mark never changes, so its mirror image changes alone. When you turn the switch on, a gold mark wins from either side."
+      </p>
       <h3>"The house"</h3>
       <p>
         "The house bowls each puzzle blind, with the same balls and resets, and is scored as you are. It knows only the board's size, its own counts, and that a creature's left mirrors its right. It takes no hints or free rolls, and stops as soon as every square is forced."

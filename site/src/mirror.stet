@@ -1,5 +1,5 @@
-// Copies the player's marks from each half of a creature to the other. A hint's mark can't be
-// changed, so it's only ever copied from.
+// Copies the player's marks from each half of a creature to the other. A hint's mark is never
+// changed, and is copied only when the switch is turned on.
 import ./board { Square, column_of, max_side, row_of, square_at, square_count }
 import ./game { Game }
 import ./marks { Mark, Marks }
@@ -24,12 +24,11 @@ pub spec fn is_only_remarked(before: Game, after: Game) -> Bool {
 
 spec fn mark_once_copied(game: Game, before: Marks, square: Square) -> Mark {
   image = image_of(square)
-  game.marks[
-    if game.can_mark(square) and game.marks[image] != before[image] { image } else { square }
-  ]
+  is_copied = game.can_mark(square) and game.can_mark(image) and game.marks[image] != before[image]
+  game.marks[if is_copied { image } else { square }]
 }
 
-// Gives each mark that has changed to its mirror image.
+// Gives each mark that the player has changed to its mirror image.
 pub fn copy_changes(edit game: Game, before: Marks) {
   claim is_only_remarked(old game, game)
   claim every square: Square {
@@ -47,7 +46,9 @@ pub fn copy_changes(edit game: Game, before: Marks) {
         }
     }
 
-    if after[square] != before[square] { game.mark(image_of(square), after[square]) }
+    if after[square] != before[square] and not game.hinted.has(square) {
+      game.mark(image_of(square), after[square])
+    }
   }
 }
 

@@ -33,11 +33,11 @@ fn get_a_hint_for(edit progress: Progress, name: Str) {
   expect progress.play(creature, game => game.take_hint()).square == at(name)
 }
 
-test "a hint's mirror image gets an ordinary mark, and the hint is paid for once" {
+test "a hint's mirror image keeps its mark, and the hint is paid for once" {
   var progress = in_the_lane(true)
   get_a_hint_for(edit progress, "B4")
   game = progress.game(creature)
-  expect marked(progress) == ("B4 F4", "") and game.hinted == [at("B4")]
+  expect marked(progress) == ("B4", "F4") and game.hinted == [at("B4")]
   expect points.worth(game) == 39
 }
 
@@ -45,9 +45,9 @@ test "a hint's mark stays, whether it or its mirror image is marked" {
   var progress = in_the_lane(true)
   get_a_hint_for(edit progress, "B4")
   mark(edit progress, "B4", :gap)
-  expect marked(progress) == ("B4 F4", "")
-  mark(edit progress, "F4", :gap)
   expect marked(progress) == ("B4", "F4")
+  mark(edit progress, "F4", :blank)
+  expect marked(progress) == ("B4", "")
 }
 
 test "when the switch is turned on, a hint's mark wins from either side" {
@@ -122,7 +122,7 @@ test "clicks, hints and the switch, in any order, match a plain model" (steps: L
       }
       :hint => {
         hint = progress.play(creature, game => game.take_hint()) catch :nothing_forced { continue }
-        model.change(hint.square, :pin)
+        model.put(hint.square, :pin)
         model.gold.push(hint.square)
       }
       :switch(is_on) => {

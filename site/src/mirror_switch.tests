@@ -145,7 +145,7 @@ test "Tab goes from the curtain to the switch, where Space turns it and marks no
   expect not tab.is_checked(switch) and marks_in_row(tab, 4) == "..P.P.."
 }
 
-test "a hint's mirror image is marked but isn't gold, and a press on the gold changes neither" {
+test "a press on a gold mark changes neither it nor its mirror image" {
   set_time_limit(120s)
 
   // This creature's row 4 is all pins.
@@ -158,8 +158,7 @@ test "a hint's mirror image is marked but isn't gold, and a press on the gold ch
   tab.click("Hint")
   click(tab, "A4")
   expect notice(tab) == "A4 must be a pin, because of roll 1." and worth_shown(tab) == 39
-  expect marks_in_row(tab, 4) == "P.....P"
-  expect color(tab, "A4", down: 0.22).b < 100 and color(tab, "G4", down: 0.22).b > 200
+  expect marks_in_row(tab, 4) == "P......" and is_gold(tab, "A4")
 }
 
 // Rolls only the corner A1, and gives the mark that its count forces.
@@ -221,4 +220,5 @@ test "the help explains the switch" {
   tab.click("How to play")
   expect tab.texts(css("dialog h3")).has(switch)
   expect tab.has_text(css("dialog"), "copies each mark to its mirror image")
+  expect tab.has_text(css("dialog"), "A hint marks just its own square")
 }

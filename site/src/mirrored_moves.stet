@@ -1,5 +1,5 @@
 // Proves what the switch does to the two moves that change a mark. Each function makes its move as
-// the page does, and on a bare game too, and compares them. Nothing calls them.
+// the page does, and says what comes of it. Nothing calls them.
 part of progress
 
 import ./board { Pins, Square }
@@ -34,16 +34,15 @@ pub fn a_mark_is_mirrored(
   proof_only(is_mirrored(before, plain, progress.game(puzzle), is_on))
 }
 
-pub fn a_hint_is_mirrored(edit progress: Progress, puzzle: Puzzle) -> ProofOnly<Bool>
+pub fn a_hint_is_not_mirrored(edit progress: Progress, puzzle: Puzzle) -> ProofOnly<Bool>
     fails nothing {
   claim result
 
-  spec is_on = progress.is_mirroring and puzzle is not :frame(_)
-  before = progress.game(puzzle)
-  var plain = copy before
+  var plain = progress.game(puzzle)
   _ = plain.take_hint() catch _ {}
   _ = progress.play(puzzle, game => game.take_hint()) catch _ {}
-  proof_only(is_mirrored(before, plain, progress.game(puzzle), is_on))
+  spec played = progress.game(puzzle)
+  proof_only(is_only_remarked(plain, played) and played.marks == plain.marks)
 }
 
 // Whatever else happens on the way to the saved games, Hint changes the mark of just the square
