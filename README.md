@@ -6,6 +6,7 @@ It's a web page that draws on a 2D canvas, written in Stet. Stet's pages are exp
 
     stet run --watch    # serves it at http://127.0.0.1:8080, and needs Node 22.15 or later
     stet test           # the page tests need Chromium
+    stet test --scripts # also runs test/, which needs Python 3
     stet prove
     stet release        # writes the site to site/dist
     stet build slow/every_creature.stet && tmp/every_creature    # after changing the house
@@ -13,7 +14,7 @@ It's a web page that draws on a 2D canvas, written in Stet. Stet's pages are exp
 ## How to play
 
 - **Roll** by clicking an arrow on the wood. With a finger, tap once to aim and again to roll. The second half of a double click on an arrow does nothing. Fallen pins stay down, so a ball counts only the squares that no ball has crossed since the last reset.
-- **Mark** a square by clicking it: once for a pin, and twice if it's empty. Drag to mark several.
+- **Mark** a square by clicking it: once for a pin, and twice if it's empty. Drag to mark several. A right click marks it empty, or rubs that out. A mouse's other buttons mark nothing.
 - **Read the score sheet.** Each box shows the squares that one ball counted, and turns green or red as your marks meet or break the count. Point at a box or press it to see it on the curtain.
 - **Guess** when every pin is marked. A blank square counts as empty. A right guess is a strike, or a spare if it came after a hint or a free roll.
 - **Play it again** for practice, in a frame or the open lane. A frame's result is the strike, spare or miss of its first game, and it stays in the strip. A practice game has the usual balls, resets and rules, and isn't scored. While it's on, the strip hides that frame's picture.
@@ -171,14 +172,14 @@ A saved game is checked against the claims on Lane and Game whenever it's read. 
 - **Practice on the page.** The strip keeps its result through a reload and in a second tab, the ending and the buttons name no score, and a practice game looks just like a first game of another picture with the same counts, but for the line that says what a win scores. Two saves from before practice still load, and a new creature isn't practice.
 - **That the house never runs out, and is worth studying.** The tests have it bowl the ten frames and 200 creatures. slow/every_creature.stet, which the gate doesn't run, has it bowl all 65,536 creatures, and none takes more than 15 balls.
 - **Points and watching on the page.** What a win is worth, the strip, the card and the ending are read back, through reloads, second tabs and a save from before points. The house's game of frame 9 is checked count by count against the cat. Watching leaves the save as it was, and ends when it should, even in a tab that's behind.
-- **Mirroring on the page.** The marks are read off the canvas after clicks, drags, Space and a hint, and the switch is worked by mouse, finger and keys. It's read back through a reload, a second tab, a tab that's behind and a save from before it. A test can right-click only the middle square, so a mirrored right click was tried by hand. Random clicks, hints and turns of the switch are compared with a plain model.
+- **Mirroring on the page.** The marks are read off the canvas after clicks, right clicks, drags, Space and a hint, and the switch is worked by mouse, finger and keys. It's read back through a reload, a second tab, a tab that's behind and a save from before it. Random clicks, hints and turns of the switch are compared with a plain model.
 - **Room on a phone.** The strip is measured in five windows, and the stage, the notice and Next in four. So are the stage, the switch and Guess, once the page is scrolled to Guess. No test sees the stage's shadow, so they only leave it 8 pixels.
 - **That a hint's search ends soon.** It's run on 40 random games of each frame, on random games of creatures and on five games that were picked for being hard, and compared with a plain search.
 - Which forced square a hint picks, and that a free ball takes the shortest line.
 - That a hint names no roll that it doesn't need, in 40 random games. In a hard game it may name more, since that search gives up after 2,000 steps.
 - That each of the ten frames has enough balls and resets for a player who only deduces and never guesses. So have the creatures that are tried, for a player who uses their symmetry.
 - That every count of a rack or a hint can be read on the curtain, in random games.
-- **The pointer and the keys.** On a board of each size, every square is given every mark by clicks and by keys, and is dragged across, and every arrow is rolled. Touch is tried on the 5×5 board and in one corner of a 7×7, and right clicks on the 5×5 alone.
+- **The pointer and the keys.** On a board of each size, every square is given every mark by clicks and by keys, and is dragged across, and every arrow is rolled. Touch is tried on the 5×5 board and in one corner of a 7×7, and a mouse's five buttons on the 5×5, by test/mouse_buttons.py.
 - That a tab that's behind makes no move, that a double press on a dialog doesn't reach the stage, that a double click on an arrow ends just as one click does, and that the stage fits seven sizes of window.
 - What's said of a near miss that takes two balls, but not how it's acted out. No frame can have one, and nor can any of 30,000 creatures that were tried.
 - All else that the page draws and says, which reason it gives for a refusal, and its saving. Sounds are played in the tests, but nothing checks how they sound.

@@ -42,6 +42,7 @@ pub view HelpButton() {
     <dialog.Dialog class="help" aria-label="Help" on.close={@is_open = false}>
       <h2 tabindex="-1" autofocus>"How to play"</h2>
       <Steps/>
+      <p>"A right click marks a square empty at once. A mouse's other buttons mark nothing."</p>
       <h3>"Scoring"</h3>
       <p>
         "In a frame's first game, a right guess is a "

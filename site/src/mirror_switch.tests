@@ -47,9 +47,11 @@ test "clicks and Space are mirrored, for nothing, and column D is its own image"
     expect marked(tab) == expected
   }
 
-  // A test can right-click only the middle of the stage, so G1 gets two clicks.
-  tab.right_click(css("#stage"))
-  click(tab, "G1 G1")
+  for name in ["D4", "G1"] {
+    point(tab, name)
+    tab.right_click(css("#stage"))
+  }
+
   expect marked(tab) == "A1:x G1:x D4:x"
   tab.focus(css("#stage"))
   for key in ["down", "down", "left", "space"] { tab.press(key) }

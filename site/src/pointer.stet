@@ -1,4 +1,6 @@
 // Turns presses and moves on the stage into rolls and marks.
+import browser
+
 import ./board { Square }
 import ./layout { Arrow, Point, arrow_under, point_on_stage, square_under, squares_passed }
 import ./marks { Mark, next_mark }
@@ -16,6 +18,8 @@ type Gesture =
 const double_press_time = 500ms
 const double_press_pixels = 24.0
 
+const left_and_right_buttons = 0b11
+
 data Press { position: Point, time: MonotonicTime }
 
 // The last press, if it's one that mustn't be doubled. Off the stage it may have closed a dialog,
@@ -30,6 +34,16 @@ pub var square: Square? = none
 
 fn point_of(event: PointerEvent) -> Point {
   point_on_stage(event.x / event.width, event.y / event.height, session.side)
+}
+
+// Of a mouse's buttons, only the left and the right one mark.
+fn presses_to_mark(event: PointerEvent) -> Bool { event.button is 0 | 2 or event.pen }
+
+// The stage hears of no release while another button is held, or while the page has been left.
+fn has_let_go(event: PointerEvent) -> Bool {
+  if event.touch or event.pen { return false }
+  held = browser.event_of(event.handle)?.as<MouseEvent>()?.buttons else return false
+  (held & left_and_right_buttons) == 0
 }
 
 fn follow(event: PointerEvent) {
@@ -60,7 +74,7 @@ pub fn press(event: PointerEvent) {
   offered = session.offered
   @gesture = :idle
   follow(event)
-  if @square is some(square) { start_marking(square, event) }
+  if @square is some(square) and presses_to_mark(event) { start_marking(square, event) }
   arrow = @aim else return
   if event.button == 0 and (not event.touch or offered == arrow) { @gesture = :bowling(arrow) }
 }
@@ -83,6 +97,11 @@ pub fn move(event: PointerEvent) {
   follow(event)
   :marking(from, to, pointer, reached) = @gesture else return
   if event.id != pointer { return }
+  if has_let_go(event) {
+    @gesture = :idle
+    return
+  }
+
   @gesture = :marking(from, to, event.id, point_of(event))
   for square in squares_passed(reached, point_of(event), session.side) {
     if session.game.marks[square] == from { session.mark(square, to) }
