@@ -3,7 +3,7 @@ import test_tabs { BrowserTab, css }
 
 import ./helpers { at, line }
 import ./player {
-  click, heart, marks_in_row, notice, open_still, saved_progress, storage_key, supplies,
+  click, heart, marks_in_row, notice, open_still, point, saved_progress, storage_key, supplies,
 }
 import ./progress { Progress }
 
@@ -85,6 +85,19 @@ test "a tab that missed another's change of frame spends no ball in that frame" 
   expect notice(tab).starts_with("Another tab has played since")
   tab.click("Frame 2")
   expect supplies(tab) == ["24", "2"]
+}
+
+test "in a tab that's behind, a click that slips marks nothing" {
+  tab = open_still()
+  var progress = Progress()
+  progress.play(:frame(1), game => game.mark(at("A1"), :gap))
+  tab.store(:local, storage_key, json.encode(progress), is_heard: false)
+  point(tab, "C3")
+  tab.pointer_down()
+  point(tab, "C3", right: 0.02)
+  tab.pointer_up()
+  expect notice(tab).starts_with("Another tab has played since")
+  expect marks_in_row(tab, 3) == "....." and saved_progress(tab) == progress
 }
 
 type Missed = another_frame | a_roll | a_mark | the_ending
