@@ -3,7 +3,8 @@ import test_tabs { BrowserTab, css }
 
 import ./helpers { at, line }
 import ./player {
-  click, heart, marks_in_row, notice, open_still, point, saved_progress, storage_key, supplies,
+  click, heart, marks_in_row, notice, open_still, point, saved_progress, slide, storage_key,
+  supplies, touch,
 }
 import ./progress { Progress }
 
@@ -136,6 +137,35 @@ test "any move in a tab that's behind changes nothing, and brings the tab up to 
     if move == "Give up" { tab.click("Raise the curtain") }
     expect (move, saved_progress(tab) == after) == (move, true)
     expect (move, game_shown(tab)) == (move, expected)
+  }
+}
+
+test "a drag does no more once it meets a save that the tab has missed" {
+  set_time_limit(240s)
+  (missed, is_finger) = (Missed.all[each(0..Missed.all.size)], each(false, true))
+  tab = open_still()
+  for missed_at in 0..2 {
+    tab.store(:local, storage_key, json.encode(Progress()))
+    var after = Progress()
+    for step, name in ["A4", "C4", "E4"] {
+      if step == missed_at {
+        after = saved_progress(tab)
+        miss(edit after, missed)
+        tab.store(:local, storage_key, json.encode(after), is_heard: false)
+      }
+
+      if not is_finger {
+        point(tab, name)
+        if step == 0 { tab.pointer_down() }
+      } else if step == 0 {
+        touch(tab, name)
+      } else {
+        slide(tab, name)
+      }
+    }
+
+    if is_finger { tab.finger_up() } else { tab.pointer_up() }
+    expect (missed_at, saved_progress(tab) == after) == (missed_at, true)
   }
 }
 
