@@ -59,7 +59,7 @@ The ? button lists the keys. Games are kept in the browser.
 - A double click is two presses within half a second and 24 pixels. A finger's tap after a roll aims again, and a key that's pressed twice is dropped only while its ball is seen rolling.
 - A guess that breaks a recorded count is turned back, and costs nothing.
 - The open lane keeps one creature, and there's no new one until that game is over, even if it's practice.
-- All of a browser's tabs show the same game. In a tab that has missed another's moves, the next move or turn of the switch isn't made, and brings the tab up to date.
+- All of a browser's tabs show the same game. In a tab that has missed another's moves, the next move or turn of the switch isn't made, and brings the tab up to date. A drag ends there.
 - Pressing the puzzle that's in hand, in the strip, doesn't end the watching. The curtain rises with the house's last roll, and needs no press of its own. The card is hidden while you watch.
 - A saved creature that the card doesn't take in still gives its points in its ending. The card then says that a new creature starts it.
 - The house always finds this game's pictures, but might run out on a new one. It would then score 0, and a test fails for such a frame.

@@ -57,7 +57,7 @@ pub fn press(event: KeyEvent) {
   match shortcut {
     :step(down, right) => if shown_cursor() is some(square) { @cursor = moved(square, down, right) }
     :mark => if shown_cursor() is some(square) {
-      session.mark(square, next_mark(session.game.marks[square]))
+      _ = session.mark(square, next_mark(session.game.marks[square]))
     }
     :roll(direction) => if shown_cursor() is some(square) {
       session.roll(arrow_for(Line.through(square, direction), session.side))

@@ -89,8 +89,9 @@ fn start_marking(square: Square, event: PointerEvent) {
     Mark.gap
   }
 
-  if session.game.can_mark(square) { @gesture = :marking(from, to, event.id, point_of(event)) }
-  session.mark(square, to)
+  if session.mark(square, to) and session.game.can_mark(square) {
+    @gesture = :marking(from, to, event.id, point_of(event))
+  }
 }
 
 pub fn move(event: PointerEvent) {
@@ -104,7 +105,10 @@ pub fn move(event: PointerEvent) {
 
   @gesture = :marking(from, to, event.id, point_of(event))
   for square in squares_passed(reached, point_of(event), session.side) {
-    if session.game.marks[square] == from { session.mark(square, to) }
+    if session.game.marks[square] == from and not session.mark(square, to) {
+      @gesture = :idle
+      return
+    }
   }
 }
 

@@ -177,8 +177,14 @@ pub fn reset() {
   present(words.after_reset, [:resetting])
 }
 
-pub fn mark(square: Square, mark: Mark) {
-  play(@puzzle, game => game.mark(square, mark)) catch reason { present(words.refusal(reason)) }
+// Returns false if the tab was behind.
+pub fn mark(square: Square, mark: Mark) -> Bool {
+  play(@puzzle, game => game.mark(square, mark)) catch reason {
+    present(words.refusal(reason))
+    return false
+  }
+
+  true
 }
 
 pub fn set_mirroring(is_on: Bool) {
