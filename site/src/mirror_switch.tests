@@ -4,9 +4,9 @@ import test_tabs { BrowserTab, css, wait }
 
 import ./helpers { at }
 import ./player {
-  all_squares, card, click, color, final_score, frame_points, give_up, mark_at, marks_in_row,
-  notice, open_phone, open_still, pins_in_hand, point, saved_progress, slide, storage_key, supplies,
-  total, touch, win, worth_shown,
+  card, click, color, final_score, frame_points, give_up, marked, marks_in_row, notice, open_phone,
+  open_still, pins_in_hand, point, saved_progress, slide, storage_key, supplies, total, touch, win,
+  worth_shown,
 }
 import ./progress { Progress }
 
@@ -19,14 +19,6 @@ fn open_lane(is_mirroring: Bool) -> BrowserTab {
   tab.click("Open lane")
   if is_mirroring { tab.click(switch) }
   tab
-}
-
-// Every mark on the canvas, as in "A1:P C2:x".
-fn marked(tab: BrowserTab) -> Text {
-  all_squares(tab)
-    .map(name => "{name}:{mark_at(tab, name)}")
-    .filter(seen => not seen.ends_with("."))
-    .join(" ")
 }
 
 test "the switch starts off, and a frame doesn't have it" {

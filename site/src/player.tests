@@ -94,9 +94,16 @@ pub fn touch(tab: BrowserTab, name: Str, finger: Int = 1) {
   tab.finger_down(css("#stage"), x, y, finger: finger)
 }
 
-pub fn slide(tab: BrowserTab, name: Str) {
+pub fn slide(tab: BrowserTab, name: Str, finger: Int = 1) {
   (x, y) = pixels(tab, name)
-  tab.finger_move(css("#stage"), x, y)
+  tab.finger_move(css("#stage"), x, y, finger: finger)
+}
+
+pub fn tap(tab: BrowserTab, names: Str) {
+  for name in names.words() {
+    touch(tab, name)
+    tab.finger_up()
+  }
 }
 
 pub fn color(tab: BrowserTab, name: Str, right: F64 = 0.0, down: F64 = 0.0) -> TestColor {
@@ -149,6 +156,14 @@ pub fn marks_in_row(tab: BrowserTab, row: Int) -> Text {
   var marks = ""
   for column in 0..side_of(tab) { marks.add(mark_at(tab, name_at(column, row - 1))) }
   marks
+}
+
+// Every mark on the canvas, as in "A1:P C2:x".
+pub fn marked(tab: BrowserTab) -> Text {
+  all_squares(tab)
+    .map(name => "{name}:{mark_at(tab, name)}")
+    .filter(seen => not seen.ends_with("."))
+    .join(" ")
 }
 
 pub const heart = "B1 D1 A2 B2 C2 D2 E2 A3 B3 C3 D3 E3 B4 C4 D4 C5"
