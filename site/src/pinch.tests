@@ -1,7 +1,15 @@
 // Two fingers on the stage together mark and roll nothing.
+import json
+import random
 import test_tabs { BrowserTab }
 
-import ./player { marked, notice, open_phone, slide, supplies, tap, touch }
+import ./game { Game }
+import ./helpers { at, line }
+import ./pictures { Puzzle }
+import ./player {
+  marked, notice, open_phone, saved_progress, slide, storage_key, supplies, tap, touch,
+}
+import ./progress { Progress }
 
 with test_tabs
 
@@ -46,4 +54,68 @@ test "a drag keeps its marks when a second finger lands, and makes no more" {
   expect marked(tab) == "A2:P B2:P C2:P"
   tap(tab, "D4")
   expect marked(tab) == "A2:P B2:P C2:P D4:P"
+}
+
+const creature = Puzzle.creature(707888721)
+
+// Row 1 has every kind of mark, and A1's is gold.
+fn some_marks(is_mirroring: Bool) -> Progress {
+  var progress = Progress()
+  progress.open(creature)
+  progress.set_mirroring(is_mirroring)
+  progress.play(creature, game => game.roll(line(:rising, "A1")))
+  _ = progress.play(creature, game => game.take_hint())
+  progress.play(creature, game => game.mark(at("B1"), :pin))
+  progress.play(creature, game => game.mark(at("E1"), :gap))
+  progress
+}
+
+fn saved_game(tab: BrowserTab) -> Game { saved_progress(tab).game(creature) }
+
+// Row 1's arrow, and then its squares.
+const places = ["1", "A1", "B1", "C1", "D1", "E1", "F1", "G1"]
+
+test "whatever several fingers do, only a drag that came before the second one counts" {
+  set_time_limit(240s)
+  (is_mirroring, seed) = each((false, 1), (true, 2), (true, 3))
+  (tab, start) = (open_phone(), some_marks(is_mirroring))
+  var rng = random.new(u32(seed))
+  for first in 0..2 * places.size {
+    tab.store(:local, storage_key, json.encode(start))
+    if first % 2 == 0 { tap(tab, "1") }
+
+    // The first finger may wobble, wander off the curtain, or drag away and come back.
+    landing = first / 2
+    var has_dragged = false
+    touch(tab, places[landing])
+    for _ in 0..rng.below(3) {
+      place = if rng.below(2) == 0 { landing } else { rng.below(places.size) }
+      slide(tab, places[place])
+      if max(place, 1) != max(landing, 1) { has_dragged = true }
+    }
+
+    expected = if has_dragged { saved_game(tab) } else { start.game(creature) }
+    touch(tab, places[rng.below(places.size)], finger: 2)
+    var down: List<Int> = [1, 2]
+    while not down.is_empty() {
+      (finger, place) = (1 + rng.below(3), places[rng.below(places.size)])
+      if not down.has(finger) {
+        touch(tab, place, finger: finger)
+        down.push(finger)
+      } else if rng.below(4) == 0 {
+        slide(tab, place, finger: finger)
+      } else if rng.below(12) == 0 {
+        tab.cancel_touch()
+        down.clear()
+      } else {
+        tab.finger_up(finger: finger)
+        down.retain(other => other != finger)
+      }
+
+      expect saved_game(tab) == expected and not notice(tab).starts_with("Tap again")
+    }
+
+    tap(tab, "D5")
+    expect saved_game(tab).marks[at("D5")] == :pin
+  }
 }
