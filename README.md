@@ -15,6 +15,7 @@ It's a web page that draws on a 2D canvas, written in Stet. Stet's pages are exp
 
 - **Roll** by clicking an arrow on the wood. With a finger, tap once to aim and again to roll. The second half of a double click on an arrow does nothing. Fallen pins stay down, so a ball counts only the squares that no ball has crossed since the last reset.
 - **Mark** a square by clicking it: once for a pin, and twice if it's empty. Drag to mark several. A right click marks it empty, or rubs that out. A mouse's other buttons mark nothing.
+- **Two fingers** on the stage together mark and roll nothing, and don't zoom. The first one's mark is taken back when the second lands, unless it had dragged on to other squares, when its marks so far stay. Any aim is dropped, and nothing more happens until every finger is lifted.
 - **Read the score sheet.** Each box shows the squares that one ball counted, and turns green or red as your marks meet or break the count. Point at a box or press it to see it on the curtain.
 - **Guess** when every pin is marked. A blank square counts as empty. A right guess is a strike, or a spare if it came after a hint or a free roll.
 - **Play it again** for practice, in a frame or the open lane. A frame's result is the strike, spare or miss of its first game, and it stays in the strip. A practice game has the usual balls, resets and rules, and isn't scored. While it's on, the strip hides that frame's picture.
@@ -180,6 +181,7 @@ A saved game is checked against the claims on Lane and Game whenever it's read. 
 - That each of the ten frames has enough balls and resets for a player who only deduces and never guesses. So have the creatures that are tried, for a player who uses their symmetry.
 - That every count of a rack or a hint can be read on the curtain, in random games.
 - **The pointer and the keys.** On a board of each size, every square is given every mark by clicks and by keys, and is dragged across, and every arrow is rolled. Touch is tried on the 5×5 board and in one corner of a 7×7, and a mouse's five buttons on the 5×5, by test/mouse_buttons.py.
+- **Several fingers.** Random gestures of two and three are tried on every kind of mark, with the switch on and off.
 - That a tab that's behind makes no move, that a double press on a dialog doesn't reach the stage, that a double click on an arrow ends just as one click does, and that the stage fits seven sizes of window.
 - What's said of a near miss that takes two balls, but not how it's acted out. No frame can have one, and nor can any of 30,000 creatures that were tried.
 - All else that the page draws and says, which reason it gives for a refusal, and its saving. Sounds are played in the tests, but nothing checks how they sound.

@@ -42,7 +42,9 @@ pub view HelpButton() {
     <dialog.Dialog class="help" aria-label="Help" on.close={@is_open = false}>
       <h2 tabindex="-1" autofocus>"How to play"</h2>
       <Steps/>
-      <p>"A right click marks a square empty at once. A mouse's other buttons mark nothing."</p>
+      <p>
+        "A right click marks a square empty at once, and a mouse's other buttons mark nothing. On a touch screen, use one finger, since two together mark and roll nothing."
+      </p>
       <h3>"Scoring"</h3>
       <p>
         "In a frame's first game, a right guess is a "

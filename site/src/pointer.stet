@@ -6,13 +6,12 @@ import ./layout { Arrow, Point, arrow_under, point_on_stage, square_under, squar
 import ./marks { Mark, next_mark }
 import ./session
 
-// A ball only rolls if the pointer is let go over the arrow that it pressed. A drag across the
-// curtain repeats its first change, on just the squares that are marked as the first one was.
-type Gesture =
-  | idle
-  | ignored
-  | bowling(Arrow)
-  | marking(from: Mark, to: Mark, pointer: Int, reached: Point)
+// A drag across the curtain repeats its first change, on just the squares that are marked as the
+// first one was. only_square is that first one, until the drag has reached another.
+data Drag { from: Mark, to: Mark, pointer: Int, reached: Point, only_square: Square? }
+
+// A ball only rolls if the pointer is let go over the arrow that it pressed.
+type Gesture = idle | ignored | bowling(Arrow) | marking(Drag)
 
 // Two presses are a double press if they're this close together.
 const double_press_time = 500ms
@@ -27,6 +26,10 @@ data Press { position: Point, time: MonotonicTime }
 // count.
 var first_half: Press? = none
 var gesture = Gesture.idle
+
+// The fingers that are on the stage. Once there are two, nothing happens until all are lifted.
+var fingers: List<Int> = []
+var is_pinching = false
 
 // What the pointer is over.
 pub var aim: Arrow? = none
@@ -49,7 +52,7 @@ fn has_let_go(event: PointerEvent) -> Bool {
 fn follow(event: PointerEvent) {
   if session.game.is_over() { return cancel() }
   point = point_of(event)
-  @aim = if @gesture is :marking(_, _, _, _) { none } else { arrow_under(point, session.side) }
+  @aim = if @gesture is :marking(_) { none } else { arrow_under(point, session.side) }
   @square = square_under(point, session.side)
   session.offer(if event.touch { @aim } else { none })
 }
@@ -64,7 +67,38 @@ fn is_second_half(event: PointerEvent) -> Bool {
   Clock.monotonic() - first.time < double_press_time and distance < double_press_pixels
 }
 
+fn add_finger(event: PointerEvent) {
+  // The browser knows when a finger is alone, so one whose lifting went unheard can't jam the
+  // stage.
+  if browser.event_of(event.handle)?.as<browser.PointerEvent>()?.is_primary == true {
+    @fingers.clear()
+  }
+
+  @is_pinching = not @fingers.is_empty()
+  if @is_pinching {
+    take_back_tap()
+    cancel()
+  }
+
+  @fingers.push(event.id)
+}
+
+// A finger marks as it lands, before it's known to be half of a pinch.
+fn take_back_tap() {
+  :marking(drag) = @gesture else return
+  if @fingers.has(drag.pointer) and drag.only_square is some(square) {
+    _ = session.mark(square, drag.from)
+  }
+}
+
+fn remove_finger(event: PointerEvent) {
+  @fingers.retain(finger => finger != event.id)
+  if @fingers.is_empty() { @is_pinching = false }
+}
+
 pub fn press(event: PointerEvent) {
+  if event.touch { add_finger(event) }
+  if @is_pinching { return }
   if is_second_half(event) {
     @gesture = :ignored
     return
@@ -90,22 +124,31 @@ fn start_marking(square: Square, event: PointerEvent) {
   }
 
   if session.mark(square, to) and session.game.can_mark(square) {
-    @gesture = :marking(from, to, event.id, point_of(event))
+    @gesture =
+      :marking(Drag { from, to, pointer: event.id, reached: point_of(event), only_square: square })
   }
 }
 
 pub fn move(event: PointerEvent) {
+  if @is_pinching { return }
   follow(event)
-  :marking(from, to, pointer, reached) = @gesture else return
-  if event.id != pointer { return }
+  :marking(drag) = @gesture else return
+  if event.id != drag.pointer { return }
   if has_let_go(event) {
     @gesture = :idle
     return
   }
 
-  @gesture = :marking(from, to, event.id, point_of(event))
-  for square in squares_passed(reached, point_of(event), session.side) {
-    if session.game.marks[square] == from and not session.mark(square, to) {
+  passed = squares_passed(drag.reached, point_of(event), session.side)
+  only_square = if passed.all(square => square == drag.only_square) {
+    drag.only_square
+  } else {
+    none
+  }
+
+  @gesture = :marking(Drag { ..drag, reached: point_of(event), only_square })
+  for square in passed {
+    if session.game.marks[square] == drag.from and not session.mark(square, drag.to) {
       @gesture = :idle
       return
     }
@@ -113,7 +156,8 @@ pub fn move(event: PointerEvent) {
 }
 
 pub fn release(event: PointerEvent) {
-  if @gesture is not :ignored { follow(event) }
+  if @gesture is not :ignored and not @is_pinching { follow(event) }
+  remove_finger(event)
   if @gesture is :bowling(arrow) and @aim == arrow {
     // A finger's next tap only aims.
     if not event.touch { note_first_half(event.client_x, event.client_y) }
@@ -132,7 +176,12 @@ pub fn leave(event: PointerEvent) {
   @square = none
 }
 
-pub fn cancel() {
+pub fn interrupt(event: PointerEvent) {
+  remove_finger(event)
+  cancel()
+}
+
+fn cancel() {
   @gesture = :idle
   @aim = none
   @square = none

@@ -80,7 +80,7 @@ pub view Stage() {
     on.pointerup={pointer.release(event)}
     on.pointerleave={pointer.leave(event)}
     on.contextmenu.prevent={}
-    on.pointercancel={pointer.cancel()}
+    on.pointercancel={pointer.interrupt(event)}
   ></canvas>
   <p id="cursor" class="sr-only" aria-live="polite">{keyboard.description}</p>
 }

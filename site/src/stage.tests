@@ -159,7 +159,7 @@ test "a drag doesn't jump from one finger to another" {
   touch(tab, "A2")
   touch(tab, "E2", finger: 2)
   slide(tab, "A3")
-  expect marks_in_row(tab, 2) == "P...P"
+  expect marks_in_row(tab, 2) == "....." and marks_in_row(tab, 3) == "....."
 }
 
 test "aiming rings just the squares that the ball would count" {
