@@ -26,7 +26,7 @@ class Tab:
         self.session = None
         target = self.call("Target.createTarget", url="about:blank")["targetId"]
         self.session = self.call("Target.attachToTarget", targetId=target, flatten=True)["sessionId"]
-        self.call("Emulation.setDeviceMetricsOverride", width=1280, height=800, deviceScaleFactor=1, mobile=False)
+        self.resize(1280, 800)
         self.call("Emulation.setEmulatedMedia", features=[{"name": "prefers-reduced-motion", "value": "reduce"}])
 
     def call(self, method, **params):
@@ -58,6 +58,10 @@ class Tab:
     def settle(self):
         self.run("new Promise(done => requestAnimationFrame(() => requestAnimationFrame(done)))")
 
+    def resize(self, width, height):
+        self.call("Emulation.setDeviceMetricsOverride", width=width, height=height, deviceScaleFactor=1, mobile=False)
+        self.settle()
+
     def start_afresh(self):
         """Opens frame 1 with nothing saved, and nowhere for Back or Forward to go."""
         self.call("Storage.clearDataForOrigin", origin=self.address, storageTypes="local_storage")
@@ -88,6 +92,12 @@ class Tab:
     def click(self, name, button="left"):
         self.drag(button, name)
 
+    def press(self, label):
+        button = f"[...document.querySelectorAll('button')].find(it => it.textContent.trim() == {label!r})"
+        self.wait_until(button)
+        self.run(f"{button}.click()")
+        self.settle()
+
     def marks(self):
         """Reads the marks off the canvas, as in "A1:P C2:x"."""
         return self.run("""(() => {
@@ -110,7 +120,7 @@ class Tab:
 BITS = {"left": 1, "right": 2, "middle": 4, "back": 8, "forward": 16}
 
 
-def expect(found, expected, case=""):
+def expect(found, expected, case):
     assert found == expected, f"{case}: found {found!r}, but expected {expected!r}"
 
 
