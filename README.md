@@ -182,6 +182,7 @@ A saved game is checked against the claims on Lane and Game whenever it's read. 
 - That every count of a rack or a hint can be read on the curtain, in random games.
 - **The pointer and the keys.** On a board of each size, every square is given every mark by clicks and by keys, and is dragged across, and every arrow is rolled. Touch is tried on the 5×5 board and in one corner of a 7×7, and a mouse's five buttons on the 5×5, by test/mouse_buttons.py.
 - **Several fingers.** Random gestures of two and three are tried on every kind of mark, with the switch on and off.
+- **That the stage comes back by itself** after the browser restarts its graphics. test/lost_canvas.py ends Chromium's GPU process, and compares the canvas before and after.
 - That a tab that's behind makes no move, that a double press on a dialog doesn't reach the stage, that a double click on an arrow ends just as one click does, and that the stage fits seven sizes of window.
 - What's said of a near miss that takes two balls, but not how it's acted out. No frame can have one, and nor can any of 30,000 creatures that were tried.
 - All else that the page draws and says, which reason it gives for a refusal, and its saving. Sounds are played in the tests, but nothing checks how they sound.

@@ -12,6 +12,9 @@ const max_width = 820
 
 var pixels = sharp_size()
 
+// A browser that restarts its graphics gives the canvas back blank.
+var times_restored = 0
+
 pub live cursor = if keyboard.cursor is none { pointer.square } else { keyboard.cursor }
 
 live scene = Scene {
@@ -42,7 +45,7 @@ task follow_window {
 }
 
 task repaint {
-  restart on @scene, @pixels
+  restart on @scene, @pixels, @times_restored
 
   await next_draw()
   canvas = document.element("canvas#stage")
@@ -69,7 +72,10 @@ pub view Stage() {
     tabindex="0"
     aria-label="The curtain. The arrow keys move, Space marks, and 1 to 4 roll a ball."
     class.pointing={pointer.aim is not none or pointer.square is not none}
-    on.mount={hear_presses_elsewhere()}
+    on.mount={
+      hear_presses_elsewhere()
+      element.on_contextrestored(_ => @times_restored += 1)
+    }
     on.keydown={keyboard.press(event)}
     on.blur={keyboard.hide_cursor()}
     on.pointerdown={
