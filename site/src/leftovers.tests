@@ -1,7 +1,10 @@
 // What the player was pointing at doesn't outlast the game.
+import json
 import test_tabs { BrowserTab, TestColor, css }
 
-import ./player { color, heart, notice, open_phone, tap }
+import ./helpers { at, line }
+import ./player { color, heart, notice, open_phone, point, saved_progress, storage_key, tap }
+import ./progress { Progress }
 
 with test_tabs
 
@@ -46,4 +49,90 @@ test "the square that was tapped last isn't outlined in the house's game, and li
     tab.tap("Next")
     expect tab.count(css(".touched")) == 0
   }
+}
+
+// A practice game in which row 3 has been rolled, and the heart is marked.
+fn ready_to_guess() -> Progress {
+  var progress = Progress()
+  progress.play(:frame(1), game => game.concede())
+  progress.start_over(:frame(1))
+  progress.play(:frame(1), game => game.roll(line(:row, "A3")))
+  for name in heart.words() { progress.play(:frame(1), game => game.mark(at(name), :pin)) }
+  progress
+}
+
+type Pointing = aim | tapped_square | picked_box | mouse | keys
+
+fn point_at_row_3(tab: BrowserTab, pointing: Pointing) {
+  match pointing {
+    :aim => tap(tab, "3")
+    :tapped_square => tap(tab, "C3 C3 C3")
+    :picked_box => tab.tap(css(".count-box"))
+    :mouse => point(tab, "C3")
+    :keys => tab.press_in(css("#stage"), "up")
+  }
+}
+
+// All that could show that row 3 is pointed at: the canvas, the boxes that are lit, and what a
+// screen reader is told.
+fn row_3_shown(tab: BrowserTab) -> (List<TestColor>, Int, List<Text>) {
+  (
+    [color(tab, "3", right: -0.2, down: 0.1), color(tab, "C3", right: 0.45)],
+    tab.count(css(`.touched, .count-box[aria-pressed="true"]`)),
+    tab.texts(css("#cursor")),
+  )
+}
+
+fn shown_from_the_ending_on(tab: BrowserTab) -> List<(List<TestColor>, Int, List<Text>)> {
+  var shown = List<(List<TestColor>, Int, List<Text>)>()
+  for label in ["Watch the house", "Next", "Next", "Next", "Back to my game", "Play it again"] {
+    shown.push(row_3_shown(tab))
+    tab.click(label)
+  }
+
+  shown + [row_3_shown(tab)]
+}
+
+type Finish = giving_up | guessing_by_key | in_another_tab
+
+test "however a game ends, what follows looks just as it would after a reload" {
+  set_time_limit(240s)
+  finish = Finish.all[each(0..Finish.all.size)]
+  tab = open_upright_phone()
+  for pointing in Pointing.all {
+    var progress = ready_to_guess()
+    tab.store(:local, storage_key, json.encode(progress))
+    plain = row_3_shown(tab)
+    point_at_row_3(tab, pointing)
+    expect row_3_shown(tab) != plain
+    match finish {
+      :giving_up => for label in ["Give up", "Raise the curtain"] { tab.tap(label) }
+      :guessing_by_key => tab.press_in(css("#stage"), "g")
+      :in_another_tab => {
+        progress.play(:frame(1), game => game.concede())
+        tab.store(:local, storage_key, json.encode(progress))
+      }
+    }
+
+    ending = json.encode(saved_progress(tab))
+    shown = shown_from_the_ending_on(tab)
+    tab.store(:local, storage_key, ending)
+    tab.reload()
+    expect (pointing, shown) == (pointing, shown_from_the_ending_on(tab))
+  }
+}
+
+test "a finger's aim or square is dropped even if the tab never saw the ending" {
+  set_time_limit(120s)
+  (pointing, is_heard) = (each(Pointing.aim, Pointing.tapped_square), each(true, false))
+  tab = open_upright_phone()
+  bare = row_3_shown(tab)
+  var progress = ready_to_guess()
+  tab.store(:local, storage_key, json.encode(progress))
+  point_at_row_3(tab, pointing)
+  progress.play(:frame(1), game => game.concede())
+  progress.start_over(:frame(1))
+  tab.store(:local, storage_key, json.encode(progress), is_heard: is_heard)
+  if not is_heard { tab.tap("Hint") }
+  expect row_3_shown(tab) == bare
 }
