@@ -47,6 +47,7 @@ The ? button lists the keys. Games are kept in the browser.
 - **It aims** by up to 100 arrangements that fit its counts, all taken as equally likely, and picks the line that tells them apart best while sweeping the fewest squares. The ten frames take it 177 balls, and a creature 11.5 on average.
 - **A first game's ending** gives your points, the house's balls and points, and who won.
 - **Watch the house** from any ending. Next acts out one roll or reset, after which the house marks every square that's now forced. Previous goes back a step, and the curtain rises after the last.
+- **Nothing of your game is left on show.** Your aim, the square that you last pointed at and the keys' cursor all go when your game ends.
 - **While you watch,** you can't roll or mark, and nothing of yours changes. "Back to my game", a reload or opening another puzzle ends the watching, and so does playing that puzzle again in another tab.
 
 ## Where the brief was silent
@@ -173,6 +174,7 @@ A saved game is checked against the claims on Lane and Game whenever it's read. 
 - **Practice on the page.** The strip keeps its result through a reload and in a second tab, the ending and the buttons name no score, and a practice game looks just like a first game of another picture with the same counts, but for the line that says what a win scores. Two saves from before practice still load, and a new creature isn't practice.
 - **That the house never runs out, and is worth studying.** The tests have it bowl the ten frames and 200 creatures. slow/every_creature.stet, which the gate doesn't run, has it bowl all 65,536 creatures, and none takes more than 15 balls.
 - **Points and watching on the page.** What a win is worth, the strip, the card and the ending are read back, through reloads, second tabs and a save from before points. The house's game of frame 9 is checked count by count against the cat. Watching leaves the save as it was, and ends when it should, even in a tab that's behind.
+- **That nothing pointed at outlasts a game.** After an aim, a tap, a resting mouse, the keys' cursor or a pressed box, the ending, the house's first steps and practice are compared with how they look after a reload.
 - **Mirroring on the page.** The marks are read off the canvas after clicks, right clicks, drags, Space and a hint, and the switch is worked by mouse, finger and keys. It's read back through a reload, a second tab, a tab that's behind and a save from before it. Random clicks, hints and turns of the switch are compared with a plain model.
 - **Room on a phone.** The strip is measured in five windows, and the stage, the notice and Next in four. So are the stage, the switch and Guess, once the page is scrolled to Guess. No test sees the stage's shadow, so they only leave it 8 pixels.
 - **That a hint's search ends soon.** It's run on 40 random games of each frame, on random games of creatures and on five games that were picked for being hard, and compared with a plain search.

@@ -42,8 +42,8 @@ pub live description = if @cursor is some(square) {
 
 pub fn hide_cursor() { @cursor = none }
 
-task forget_old_board {
-  restart on session.puzzle
+task forget_old_game {
+  restart on session.puzzle, session.game.is_over()
 
   hide_cursor()
 }

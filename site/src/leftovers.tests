@@ -1,6 +1,6 @@
 // What the player was pointing at doesn't outlast the game.
 import json
-import test_tabs { BrowserTab, TestColor, css }
+import test_tabs { BrowserTab, TestColor, css, wait }
 
 import ./helpers { at, line }
 import ./player { color, heart, notice, open_phone, point, saved_progress, storage_key, tap }
@@ -17,6 +17,14 @@ fn along_row_5(tab: BrowserTab) -> List<TestColor> {
 
 fn outline_of_c5(tab: BrowserTab) -> TestColor { color(tab, "C5", right: 0.45) }
 
+// A quick press where another button has just been would be dropped as half of a double one.
+fn choose(tab: BrowserTab, labels: [Str]) {
+  for label in labels {
+    wait(1s)
+    tab.tap(label)
+  }
+}
+
 fn open_upright_phone() -> BrowserTab {
   tab = open_phone()
   tab.resize(390, 844)
@@ -29,21 +37,21 @@ test "an aim that's left at giving up isn't drawn in the house's game, or in pra
   bare = along_row_5(tab)
   tap(tab, "5")
   expect along_row_5(tab) != bare
-  for label in ["Give up", "Raise the curtain", "Watch the house", "Next"] { tab.tap(label) }
+  choose(tab, ["Give up", "Raise the curtain", "Watch the house", "Next"])
   expect notice(tab).starts_with("Row 1 knocked over 2 pins.") and along_row_5(tab) == bare
-  for label in ["Back to my game", "Play it again"] { tab.tap(label) }
+  choose(tab, ["Back to my game", "Play it again"])
   expect along_row_5(tab) == bare
 }
 
 test "the square that was tapped last isn't outlined in the house's game, and lights no box" {
   set_time_limit(120s)
   tab = open_upright_phone()
-  for label in ["Give up", "Raise the curtain", "Play it again"] { tab.tap(label) }
+  choose(tab, ["Give up", "Raise the curtain", "Play it again"])
   tap(tab, "5 5 {heart}")
   expect outline_of_c5(tab).b > 190 and tab.count(css(".touched")) == 1
   tab.tap("Guess")
   expect tab.count(css(".touched")) == 0
-  tab.tap("Watch the house")
+  choose(tab, ["Watch the house"])
   while tab.is_enabled("Next") {
     expect outline_of_c5(tab).b < 190
     tab.tap("Next")
@@ -87,6 +95,7 @@ fn shown_from_the_ending_on(tab: BrowserTab) -> List<(List<TestColor>, Int, List
   var shown = List<(List<TestColor>, Int, List<Text>)>()
   for label in ["Watch the house", "Next", "Next", "Next", "Back to my game", "Play it again"] {
     shown.push(row_3_shown(tab))
+    wait(1s)
     tab.click(label)
   }
 
@@ -106,7 +115,7 @@ test "however a game ends, what follows looks just as it would after a reload" {
     point_at_row_3(tab, pointing)
     expect row_3_shown(tab) != plain
     match finish {
-      :giving_up => for label in ["Give up", "Raise the curtain"] { tab.tap(label) }
+      :giving_up => choose(tab, ["Give up", "Raise the curtain"])
       :guessing_by_key => tab.press_in(css("#stage"), "g")
       :in_another_tab => {
         progress.play(:frame(1), game => game.concede())

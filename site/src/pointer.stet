@@ -188,9 +188,10 @@ fn cancel() {
   session.offer(none)
 }
 
-// An aim or a drag on one board means nothing on the next.
-task forget_old_board {
-  restart on session.puzzle
+// An aim or a drag means nothing once its game is over or has left the stage. Another tab may end
+// one game and start the next before this one hears of it.
+task forget_old_game {
+  restart on session.puzzle, session.game.is_over(), session.times_cleared
 
   cancel()
 }

@@ -117,8 +117,11 @@ fn present(take remark: Text?, cues: List<Cue> = [], spotlit: List<Int> = []) {
   @previewed = none
 }
 
+pub var times_cleared = 0
+
 // Goes back to the player's own game, as it stands.
 pub fn clear_stage(take remark: Text? = none) {
+  @times_cleared += 1
   @house_step = none
   present(remark)
 }
