@@ -3,7 +3,7 @@ import json
 import test_tabs { BoundingBox, BrowserTab, css }
 
 import ./pictures { Puzzle }
-import ./player { click, frame_points, open_still, storage_key, total }
+import ./player { click, frame_points, open_phone, open_still, storage_key, tap, total }
 import ./progress { Progress }
 
 with test_tabs
@@ -74,6 +74,18 @@ test "at every step of the house's game, the stage, the notice and Next are in v
   }
 }
 
+// Scrolls down until the last match is just in view, and sees whether all of them and the whole
+// stage then are.
+fn can_see_with_the_stage(tab: BrowserTab, target: Str, width: Int, height: Int) -> Bool {
+  last = tab.bounding_boxes(target).last() else panic("{target} isn't shown")
+  tab.scroll_by(css("#stage"), 0.0, max(last.y + last.height + 4.0 - F64(height), 0.0))
+  stage = tab.bounding_box(css("#stage"))
+  is_in_view(stage, width, height)
+    and not tab.overflows_horizontally(css("html"))
+    and tab.bounding_boxes(target)
+      .all(box => is_in_view(box, width, height) and not box.overlaps(stage))
+}
+
 test "the whole stage, the mirror's switch and Guess can be in view together" {
   set_time_limit(120s)
   (width, height) = each((390, 844), (844, 390), (320, 640), (667, 375))
@@ -87,11 +99,19 @@ test "the whole stage, the mirror's switch and Guess can be in view together" {
     expect tab.has_text(css(".notice"), "That fits every count")
   }
 
-  guess = tab.bounding_box("Guess")
-  tab.scroll_by(css(".mirror"), 0.0, max(guess.y + guess.height + 4.0 - F64(height), 0.0))
-  stage = tab.bounding_box(css("#stage"))
-  expect is_in_view(stage, width, height) and not tab.overflows_horizontally(css("html"))
-  for box in tab.bounding_boxes(css(".mirror, .moves .primary")) {
-    expect is_in_view(box, width, height) and not box.overlaps(stage)
+  expect can_see_with_the_stage(tab, css(".mirror, .moves .primary"), width, height)
+}
+
+test "on a short phone too, those three fit together, and the score sheet can be read" {
+  set_time_limit(120s)
+  (width, height) =
+    each((375, 629), (375, 553), (360, 560), (320, 568), (360, 640), (390, 844), (844, 390))
+  tab = open_phone()
+  tab.resize(width, height)
+  tab.tap("Open lane")
+  for row in 1..=7 { tap(tab, "{row} {row}") }
+  expect can_see_with_the_stage(tab, css(".mirror, .moves .primary"), width, height)
+  for box in 1..=7 {
+    expect can_see_with_the_stage(tab, css(".rack li:nth-child({box}) button"), width, height)
   }
 }
