@@ -2,9 +2,11 @@
 import json
 import test_tabs { BoundingBox, BrowserTab, css }
 
+import ./helpers { line }
 import ./pictures { Puzzle }
 import ./player { click, frame_points, open_phone, open_still, storage_key, tap, total }
 import ./progress { Progress }
+import ./board
 
 with test_tabs
 
@@ -113,5 +115,36 @@ test "on a short phone too, those three fit together, and the score sheet can be
   expect can_see_with_the_stage(tab, css(".mirror, .moves .primary"), width, height)
   for box in 1..=7 {
     expect can_see_with_the_stage(tab, css(".rack li:nth-child({box}) button"), width, height)
+  }
+}
+
+// Every row has been rolled, and the marks meet each count with its pins pushed to the left.
+fn about_to_miss() -> Progress {
+  creature = Puzzle.creature(707888721)
+  var progress = Progress()
+  progress.open(creature)
+  for row in 0..7 {
+    progress.play(creature, game => game.roll(line(:row, "A{row + 1}")))
+    for column in 0..progress.game(creature).lane.rolls[row].count {
+      progress.play(creature, game => game.mark(board.square_at(row, column), :pin))
+    }
+  }
+
+  progress
+}
+
+test "at any size of upright phone, and with a long notice, it all fits with the stage" {
+  set_time_limit(240s)
+  width = each(320, 360, 375, 412, 440, 500)
+  tab = open_phone()
+  tab.store(:local, storage_key, json.encode(about_to_miss()))
+  tab.tap("Guess")
+  expect tab.has_text(css(".notice"), "after a free reset")
+  for height in 520..=800 by 20 {
+    tab.resize(width, height)
+    tab.scroll_by(css("#stage"), 0.0, -2000.0)
+    for target in [".mirror, .moves .primary", ".rack:last-child li:last-child"] {
+      expect (height, can_see_with_the_stage(tab, css(target), width, height)) == (height, true)
+    }
   }
 }
