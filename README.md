@@ -21,7 +21,7 @@ It's a web page that draws on a 2D canvas, written in Stet. Stet's pages are exp
 - **Play it again** for practice, in a frame or the open lane. A frame's result is the strike, spare or miss of its first game, and it stays in the strip. A practice game has the usual balls, resets and rules, and isn't scored. While it's on, the strip hides that frame's picture.
 - **Next frame** leads only to a frame with no result. Once all ten have one, the creature is offered in its place.
 
-The ? button lists the keys. Games are kept in the browser.
+On a phone the stage stays in view while the rest scrolls, and it's smaller on a short one, so that the switch and Guess fit below it. The ? button lists the keys. Games are kept in the browser.
 
 ## Points
 
@@ -176,7 +176,7 @@ A saved game is checked against the claims on Lane and Game whenever it's read. 
 - **Points and watching on the page.** What a win is worth, the strip, the card and the ending are read back, through reloads, second tabs and a save from before points. The house's game of frame 9 is checked count by count against the cat. Watching leaves the save as it was, and ends when it should, even in a tab that's behind.
 - **That nothing pointed at outlasts a game.** After an aim, a tap, a resting mouse, the keys' cursor or a pressed box, the ending, the house's first steps and practice are compared with how they look after a reload.
 - **Mirroring on the page.** The marks are read off the canvas after clicks, right clicks, drags, Space and a hint, and the switch is worked by mouse, finger and keys. It's read back through a reload, a second tab, a tab that's behind and a save from before it. Random clicks, hints and turns of the switch are compared with a plain model.
-- **Room on a phone.** The strip is measured in five windows, and the stage, the notice and Next in four. So are the stage, the switch and Guess, once the page is scrolled to Guess. No test sees the stage's shadow, so they only leave it 8 pixels.
+- **Room on a phone.** The strip is measured in five windows, and the stage, the notice and Next in four. The stage, the switch and Guess are measured once the page is scrolled to Guess, and so are the score sheet's boxes, on upright phones from 320×520 to 500×800 and on sideways ones. Phones are only emulated. No test sees the stage's shadow, so they only leave it 8 pixels.
 - **That a hint's search ends soon.** It's run on 40 random games of each frame, on random games of creatures and on five games that were picked for being hard, and compared with a plain search.
 - Which forced square a hint picks, and that a free ball takes the shortest line.
 - That a hint names no roll that it doesn't need, in 40 random games. In a hard game it may name more, since that search gives up after 2,000 steps.

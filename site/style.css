@@ -320,18 +320,26 @@ dialog.help {
 }
 
 /* On a phone the stage stays in view, so that a box on the score sheet can be seen on the curtain. */
-@media (max-width: 500px) and (min-height: 640px) {
+@media (max-width: 500px) and (orientation: portrait) {
+  /* A short phone has a smaller stage, which leaves room for the switch, a long notice and Guess. */
+  :root {
+    --stage-size: clamp(200px, 100svh - 260px, 100vw - 20px);
+  }
+
   #stage {
+    --side: calc(50vw - var(--stage-size) / 2 + 18px);
+
     position: sticky;
     top: 4px;
     z-index: 1;
-    /* This hides what scrolls behind the stage, and has to stop short of the strip, 10px above. */
-    box-shadow: 0 0 0 3px #5b3117, 0 0 0 8px #150910;
+    max-width: var(--stage-size);
+    /* This hides what scrolls behind and beside the stage, and has to stop short of the strip, 10px above. */
+    box-shadow: 0 0 0 3px #5b3117, var(--side) 0 0 8px #150910, calc(-1 * var(--side)) 0 0 8px #150910;
   }
 
   /* The focus is scrolled to below the stage, and not under it. */
   html {
-    scroll-padding-top: 100vw;
+    scroll-padding-top: calc(var(--stage-size) + 20px);
   }
 }
 
@@ -386,5 +394,12 @@ dialog.help {
     gap: 4px;
     padding-inline: 6px;
     font-size: 0.85rem;
+  }
+}
+
+/* Without their icons, the buttons fit one row of the narrowest phones. */
+@media (max-width: 359px) {
+  .moves svg {
+    display: none;
   }
 }
