@@ -50,13 +50,20 @@ On a phone the stage stays in view while the rest scrolls, and it's smaller on a
 - **Nothing of your game is left on show.** Your aim, the square that you last pointed at and the keys' cursor all go when your game ends.
 - **While you watch,** you can't roll or mark, and nothing of yours changes. "Back to my game", a reload or opening another puzzle ends the watching, and so does playing that puzzle again in another tab.
 
+## Limits
+
+- **A gold mark's mirror image isn't locked.** It changes alone, even with the switch on. When you turn the switch on, a gold mark wins from either side.
+- **A damaged save starts everything afresh,** since all the games are saved together.
+- **Going back to a version from before points loses the cards.** It drops the recorded points when it saves, as does a tab that still runs it, and the save is then read as one of that version's. A version from before mirroring turns the switch off in the same way, and keeps the marks.
+- **A "Give up" question that's left open ends that puzzle's game,** even a practice game that has been begun since in another tab.
+- **On a slow phone, the house may take a few seconds.**
+
 ## Where the brief was silent
 
 - **A free roll may come with a free reset.** If every wrong square has already been swept, no ball could tell the guess from the truth, so the house stands the pins up first. That's the only time that pins rise without one of the player's resets.
 - **A free roll may take two balls.** Some pairs of arrangements give the same count along every line, with the pins as they stand. Then the house sweeps a row, which lets a column tell them apart.
 - **A free roll's line may tell more than its count.** The house picks the shortest line that shows the mistake, and resets only when it has to. So if a free ball on a fresh rack isn't at a corner, all four corners are right. Hints don't use that.
 - **Near misses have no limit,** so a frame can be won as a spare without rolling a ball.
-- **A save that can't be read starts everything afresh,** since all the games are saved together.
 - Balls are limited as well as resets. A line that's swept from end to end counts 0 and doesn't cost a ball, and a reset can't be spent on a fresh rack.
 - A double click is two presses within half a second and 24 pixels. A finger's tap after a roll aims again, and a key that's pressed twice is dropped only while its ball is seen rolling.
 - A guess that breaks a recorded count is turned back, and costs nothing.
@@ -156,7 +163,6 @@ These hold for every arrangement, every size of board and every order of moves. 
 - The 10 or 0 for a frame's game that an earlier version replaced is only tested.
 - The proof of secrecy leaves out mirroring, which is proved to go by the marks and the hinted squares alone.
 - A guess that fits every count is meant to tell the player something, so the proof of secrecy leaves it out.
-- A tab that still runs a version from before points drops them when it saves, as would a rollback. The save is then read as one of that version's. A version from before mirroring turns the switch off in the same way, and keeps the marks.
 - The pins are hidden from a player, but not from someone who reads the page's code or the browser's storage.
 
 ### Checked by the compiler
@@ -191,7 +197,7 @@ A saved game is checked against the claims on Lane and Game whenever it's read. 
 
 ### Only measured
 
-The house bowls a whole game at once, when it's first needed. Frame 9 is the slowest, at a third of a second in Chromium on a desktop processor. The slowest of 3,000 creatures took 0.06 seconds in Node. It hasn't been timed on a phone.
+The house bowls a whole game at once, when it's first needed. Frame 9 is the slowest, at a third of a second in Chromium on a desktop processor. The slowest of 3,000 creatures took 0.06 seconds in Node. With the processor slowed six times, frame 9 took 1.4 seconds. It hasn't been timed on a real phone.
 
 ## The code
 
