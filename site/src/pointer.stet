@@ -39,7 +39,7 @@ fn point_of(event: PointerEvent) -> Point {
   point_on_stage(event.x / event.width, event.y / event.height, session.side)
 }
 
-// Of a mouse's buttons, only the left and the right one mark.
+// Of a mouse's buttons, only the left and the right one mark. A pen's eraser is a button too.
 fn presses_to_mark(event: PointerEvent) -> Bool { event.button is 0 | 2 or event.pen }
 
 // The stage hears of no release while another button is held, or while the page has been left.
@@ -68,8 +68,7 @@ fn is_second_half(event: PointerEvent) -> Bool {
 }
 
 fn add_finger(event: PointerEvent) {
-  // The browser knows when a finger is alone, so one whose lifting went unheard can't jam the
-  // stage.
+  // The browser knows when a finger is alone, so a lift that went unheard can't jam the stage.
   if browser.event_of(event.handle)?.as<browser.PointerEvent>()?.is_primary == true {
     @fingers.clear()
   }
