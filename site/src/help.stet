@@ -42,6 +42,7 @@ pub view HelpButton() {
     <dialog.Dialog class="help" aria-label="Help" on.close={@is_open = false}>
       <h2 tabindex="-1" autofocus>"How to play"</h2>
       <Steps/>
+      <h3>"Mouse and fingers"</h3>
       <p>
         "A right click marks a square empty at once, and a mouse's other buttons mark nothing. On a touch screen, use one finger, since two together mark and roll nothing."
       </p>
