@@ -15,13 +15,14 @@ It's a web page that draws on a 2D canvas, written in Stet. Stet's pages are exp
 
 - **Roll** by clicking an arrow on the wood. With a finger, tap once to aim and again to roll. The second half of a double click on an arrow does nothing. Fallen pins stay down, so a ball counts only the squares that no ball has crossed since the last reset.
 - **Mark** a square by clicking it: once for a pin, and twice if it's empty. Drag to mark several. A right click marks it empty, or rubs that out. A mouse's other buttons mark nothing.
+- **A pen** works as a mouse does, so one tap rolls. Its side button and its eraser mark as a right click does.
 - **Two fingers** on the stage together mark and roll nothing, and don't zoom. The first one's mark is taken back when the second lands, unless it had dragged on to other squares, when its marks so far stay. Any aim is dropped, and nothing more happens until every finger is lifted.
 - **Read the score sheet.** Each box shows the squares that one ball counted, and turns green or red as your marks meet or break the count. Point at a box or press it to see it on the curtain.
 - **Guess** when every pin is marked. A blank square counts as empty. A right guess is a strike, or a spare if it came after a hint or a free roll.
 - **Play it again** for practice, in a frame or the open lane. A frame's result is the strike, spare or miss of its first game, and it stays in the strip. A practice game has the usual balls, resets and rules, and isn't scored. While it's on, the strip hides that frame's picture.
 - **Next frame** leads only to a frame with no result. Once all ten have one, the creature is offered in its place.
 
-On a phone the stage stays in view while the rest scrolls, and it's smaller on a short one, so that the switch and Guess fit below it. The ? button lists the keys. Games are kept in the browser.
+On a phone the stage stays in view while the rest scrolls, and it's smaller on a short one, so that the switch and Guess fit below it. In a window under 360 pixels wide, the buttons for the moves lose their icons, so that they fit one row. The ? button lists the keys. Games are kept in the browser.
 
 ## Points
 
@@ -68,7 +69,7 @@ On a phone the stage stays in view while the rest scrolls, and it's smaller on a
 - A double click is two presses within half a second and 24 pixels. A finger's tap after a roll aims again, and a key that's pressed twice is dropped only while its ball is seen rolling.
 - A guess that breaks a recorded count is turned back, and costs nothing.
 - The open lane keeps one creature, and there's no new one until that game is over, even if it's practice.
-- All of a browser's tabs show the same game. In a tab that has missed another's moves, the next move or turn of the switch isn't made, and brings the tab up to date. A drag ends there.
+- All of a browser's tabs show the same game. Another tab's save drops this tab's aim and ends its drag. In a tab that has missed another's moves, the next move or turn of the switch isn't made, and brings the tab up to date. A drag ends there.
 - Pressing the puzzle that's in hand, in the strip, doesn't end the watching. The curtain rises with the house's last roll, and needs no press of its own. The card is hidden while you watch.
 - A saved creature that the card doesn't take in still gives its points in its ending. The card then says that a new creature starts it.
 - The house always finds this game's pictures, but might run out on a new one. It would then score 0, and a test fails for such a frame.
