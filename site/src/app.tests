@@ -1,6 +1,6 @@
 import test_tabs { css, open_tab }
 
-import ./player { click, open_still }
+import ./player { click, counts, open_still }
 
 with test_tabs
 
@@ -17,7 +17,7 @@ test "the page fits a phone, and is still played by the same places" {
   tab = open_still()
   tab.resize(each(320, 390, 880), 800)
   click(tab, "2 A")
-  expect tab.texts(css(".count-box b")) == ["5", "1"]
+  expect counts(tab) == ["5", "1"]
   expect not tab.overflows_horizontally(css("html"))
 }
 

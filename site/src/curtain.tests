@@ -4,7 +4,7 @@ import json
 import test_tabs { BrowserTab, css, open_blank_tab, wait }
 
 import ./pictures { Puzzle }
-import ./player { all_squares, click, color, heading, notice, point }
+import ./player { all_squares, click, color, counts, heading, notice, point, store }
 import ./progress { Progress }
 
 with test_tabs
@@ -21,7 +21,7 @@ fn open_puzzle(puzzle: Puzzle, is_still: Bool = true, is_practice: Bool = false)
   tab.set_reduced_motion(is_still)
   tab.set_frame_rate(10)
   tab.visit("/")
-  tab.store(:local, "bowling-behind-the-curtain", json.encode(progress))
+  store(tab, progress)
   tab.reload()
   tab
 }
@@ -101,7 +101,7 @@ test "two pictures that give the same counts look alike until the curtain rises"
     tab.click("Hint")
   })
 
-  expect twins.one.texts(css(".count-box b")) == ["5", "4", "3", "3", "5", "2"]
+  expect counts(twins.one) == ["5", "4", "3", "3", "5", "2"]
   expect notice(twins.one).contains("must be")
   expect twins.differences(squares) == []
 

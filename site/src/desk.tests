@@ -2,7 +2,8 @@
 import test_tabs { css, wait }
 
 import ./player {
-  all_squares, click, color, heart, marks_in_row, notice, open_frame, open_still, point, supplies,
+  all_squares, boxes, click, color, counts, heart, marks_in_row, notice, open_frame, open_still,
+  point, saved_text, scores, supplies,
 }
 
 with test_tabs
@@ -24,8 +25,8 @@ test "a guess that breaks a count is turned back, and can still become a strike"
   tab.click("Guess")
   expect notice(tab)
     == "That can't be it. Roll 2, along row 2, knocked over 5, but your guess has 2 there."
-  expect tab.count(css(".count-box")) == 2
-  expect tab.texts(css(".count-box[aria-pressed=true] b")) == ["5"]
+  expect boxes(tab) == 2
+  expect counts(tab, "[aria-pressed=true]") == ["5"]
   click(tab, "C5 C5 A2 A2 B2 B2 {heart}")
   tab.click("Guess")
   expect notice(tab).starts_with("Strike!")
@@ -38,12 +39,12 @@ test "a guess that fits but is wrong earns one free roll, however often it's mad
   expect notice(tab)
     == "That fits every count, but it's wrong. On the house: corner E5 knocked over no pins."
   tab.click("Guess")
-  expect tab.texts(css(".count-box.free.broken b")) == ["0"] and tab.count(css(".count-box")) == 2
+  expect counts(tab, ".free.broken") == ["0"] and boxes(tab) == 2
   expect supplies(tab) == ["25", "3"]
   click(tab, "E5")
   tab.click("Guess")
   expect notice(tab) == "Spare! A heart, found with 1 ball and 1 near miss."
-  expect tab.texts(css(".frames b")) == ["/"]
+  expect scores(tab) == ["/"]
 }
 
 test "the house resets the pins at its own cost, if the free roll needs them" {
@@ -111,7 +112,7 @@ test "when the balls and resets are spent, the page says so and a guess can stil
   expect notice(tab) == "Row 4 knocked over 3 pins. That was your last ball."
   expect supplies(tab) == ["0", "0"] and tab.is_disabled("Reset pins")
   click(tab, "5")
-  expect notice(tab).starts_with("You're out of balls.") and tab.count(css(".count-box")) == 22
+  expect notice(tab).starts_with("You're out of balls.") and boxes(tab) == 22
   click(tab, "C1 D1 C2 E2 C3 A4 B4 C4 A5 B5 C5")
   tab.click("Guess")
   expect notice(tab) == "Strike! A musical note, found with 22 balls."
@@ -170,7 +171,7 @@ test "however a dialog is closed by a double press, the game is left as it was" 
   is_button = way_out.size > 2
   tab = open_still()
   click(tab, "2")
-  saved = tab.stored(:local, "bowling-behind-the-curtain")
+  saved = saved_text(tab)
   if not is_button { point(tab, way_out) }
   tab.press_in(opener, "enter")
   if is_button { tab.hover(way_out) }
@@ -180,9 +181,9 @@ test "however a dialog is closed by a double press, the game is left as it was" 
   }
 
   expect tab.count(css("dialog")) == 0
-  expect tab.stored(:local, "bowling-behind-the-curtain") == saved
+  expect saved_text(tab) == saved
 
   // A press that's meant for the stage still counts.
   click(tab, if is_button { "4" } else { "E1" })
-  expect tab.stored(:local, "bowling-behind-the-curtain") != saved
+  expect saved_text(tab) != saved
 }

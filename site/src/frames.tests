@@ -1,16 +1,13 @@
-import json
 import test_tabs { BrowserTab, css }
 
 import ./helpers { at, line }
 import ./player {
-  click, heart, marks_in_row, notice, open_still, point, saved_progress, slide, storage_key,
-  supplies, touch,
+  click, counts, heart, marks_in_row, notice, open_still, point, saved_progress, saved_text, scores,
+  slide, store, store_text, supplies, thumbnails, touch,
 }
 import ./progress { Progress }
 
 with test_tabs
-
-fn counts(tab: BrowserTab) -> List<Text> { tab.texts(css(".count-box b")) }
 
 test "each frame keeps its own game, even after a reload" {
   tab = open_still()
@@ -27,16 +24,16 @@ test "each frame keeps its own game, even after a reload" {
 
 test "the strip scores a frame and shows its picture only once it's over" {
   tab = open_still()
-  expect tab.count(css(".frames svg.face")) == 0
+  expect thumbnails(tab) == 0
   click(tab, heart)
   tab.click("Guess")
   tab.click("Next frame")
   tab.click("Give up")
   tab.click("Raise the curtain")
-  expect tab.texts(css(".frames b")) == ["X", "–"]
+  expect scores(tab) == ["X", "–"]
   expect tab.count(css("[aria-label='Frame 1, strike'] rect")) == 16
   tab.click("Play it again")
-  expect tab.texts(css(".frames b")) == ["X", "–"] and supplies(tab) == ["24", "2"]
+  expect scores(tab) == ["X", "–"] and supplies(tab) == ["24", "2"]
 }
 
 test "the open lane keeps its creature until a new one is asked for" {
@@ -56,7 +53,7 @@ test "once every frame is over, a frame leads on to the creature that's half pla
   var progress = Progress()
   for number in 1..=10 { progress.play(:frame(number), game => game.concede()) }
   tab = open_still()
-  tab.store(:local, storage_key, json.encode(progress))
+  store(tab, progress)
   tab.click("Open lane")
   click(tab, "1 2 3")
   tab.click("Frame 3, conceded")
@@ -71,7 +68,7 @@ test "a tab that missed another's moves can't wipe that game by playing its own 
   var progress = saved_progress(tab)
   progress.open(:frame(2))
   progress.play(:frame(2), game => game.roll(line(:row, "A1")))
-  tab.store(:local, storage_key, json.encode(progress), is_heard: false)
+  store(tab, progress, is_heard: false)
   tab.click("Play it again")
   tab.click("Frame 2")
   expect counts(tab) == ["1"]
@@ -81,7 +78,7 @@ test "a tab that missed another's change of frame spends no ball in that frame" 
   tab = open_still()
   var progress = Progress()
   progress.open(:frame(2))
-  tab.store(:local, storage_key, json.encode(progress), is_heard: false)
+  store(tab, progress, is_heard: false)
   click(tab, "3")
   expect notice(tab).starts_with("Another tab has played since")
   tab.click("Frame 2")
@@ -92,7 +89,7 @@ test "in a tab that's behind, a click that slips marks nothing" {
   tab = open_still()
   var progress = Progress()
   progress.play(:frame(1), game => game.mark(at("A1"), :gap))
-  tab.store(:local, storage_key, json.encode(progress), is_heard: false)
+  store(tab, progress, is_heard: false)
   point(tab, "C3")
   tab.pointer_down()
   point(tab, "C3", right: 0.02)
@@ -128,11 +125,11 @@ test "any move in a tab that's behind changes nothing, and brings the tab up to 
   before = saved_progress(tab)
   var after = copy before
   miss(edit after, missed)
-  tab.store(:local, storage_key, json.encode(after))
+  store(tab, after)
   expected = game_shown(tab)
   for move in ["4", "C1", "Reset pins", "Hint", "Guess", "Give up"] {
-    tab.store(:local, storage_key, json.encode(before))
-    tab.store(:local, storage_key, json.encode(after), is_heard: false)
+    store(tab, before)
+    store(tab, after, is_heard: false)
     if move.size <= 2 { click(tab, move) } else { tab.click(move) }
     if move == "Give up" { tab.click("Raise the curtain") }
     expect (move, saved_progress(tab) == after) == (move, true)
@@ -145,13 +142,13 @@ test "a drag does no more once it meets a save that the tab has missed" {
   (missed, is_finger) = (Missed.all[each(0..Missed.all.size)], each(false, true))
   tab = open_still()
   for missed_at in 0..2 {
-    tab.store(:local, storage_key, json.encode(Progress()))
+    store(tab, Progress())
     var after = Progress()
     for step, name in ["A4", "C4", "E4"] {
       if step == missed_at {
         after = saved_progress(tab)
         miss(edit after, missed)
-        tab.store(:local, storage_key, json.encode(after), is_heard: false)
+        store(tab, after, is_heard: false)
       }
 
       if not is_finger {
@@ -181,9 +178,9 @@ test "two tabs spend from the same balls" {
 test "a saved count that the picture doesn't fit is never shown" {
   tab = open_still()
   click(tab, "2")
-  saved = tab.stored(:local, storage_key) else panic("nothing was saved")
+  saved = saved_text(tab) else panic("nothing was saved")
   expect saved.contains(`"count":5`)
-  tab.store(:local, storage_key, saved.replace(`"count":5`, `"count":4`))
+  store_text(tab, saved.replace(`"count":5`, `"count":4`))
   expect counts(tab) == ["5"]
   tab.reload()
   expect counts(tab).is_empty() and supplies(tab) == ["26", "3"]
@@ -210,7 +207,7 @@ test "no move is lost while the storage is full for a time" {
 test "the game goes on after something unreadable is saved over it" {
   tab = open_still()
   click(tab, "2")
-  tab.store(:local, storage_key, "nonsense", is_heard: each(true, false))
+  store_text(tab, "nonsense", is_heard: each(true, false))
   click(tab, "C")
   expect counts(tab) == ["5", "3"]
 }

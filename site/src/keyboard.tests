@@ -2,7 +2,7 @@
 import test_tabs { BrowserTab, css }
 
 import ./player {
-  all_squares, click, marks_in_row, notice, open_frame, open_still, side_of, supplies,
+  all_squares, click, counts, marks_in_row, notice, open_frame, open_still, side_of, supplies,
 }
 
 with test_tabs
@@ -22,7 +22,7 @@ test "the first key only brings the cursor out, and the rest roll through its sq
   type_keys(tab, "1")
   expect supplies(tab) == ["26", "3"] and tab.texts(css("#cursor")) == ["C3, blank"]
   type_keys(tab, "down 1 2 3 4")
-  expect tab.texts(css(".count-box b")) == ["3", "3", "2", "2"]
+  expect counts(tab) == ["3", "3", "2", "2"]
   expect notice(tab) == "Diagonal B5–E2 knocked over 2 pins."
 }
 

@@ -1,9 +1,8 @@
 // What the player was pointing at doesn't outlast the game.
-import json
 import test_tabs { BrowserTab, TestColor, css, wait }
 
 import ./helpers { at, line }
-import ./player { color, heart, notice, open_phone, point, saved_progress, storage_key, tap }
+import ./player { color, heart, notice, open_phone, point, saved_progress, store, tap }
 import ./progress { Progress }
 
 with test_tabs
@@ -110,7 +109,7 @@ test "however a game ends, what follows looks just as it would after a reload" {
   tab = open_upright_phone()
   for pointing in Pointing.all {
     var progress = ready_to_guess()
-    tab.store(:local, storage_key, json.encode(progress))
+    store(tab, progress)
     plain = row_3_shown(tab)
     point_at_row_3(tab, pointing)
     expect row_3_shown(tab) != plain
@@ -119,13 +118,13 @@ test "however a game ends, what follows looks just as it would after a reload" {
       :guessing_by_key => tab.press_in(css("#stage"), "g")
       :in_another_tab => {
         progress.play(:frame(1), game => game.concede())
-        tab.store(:local, storage_key, json.encode(progress))
+        store(tab, progress)
       }
     }
 
-    ending = json.encode(saved_progress(tab))
+    ending = saved_progress(tab)
     shown = shown_from_the_ending_on(tab)
-    tab.store(:local, storage_key, ending)
+    store(tab, ending)
     tab.reload()
     expect (pointing, shown) == (pointing, shown_from_the_ending_on(tab))
   }
@@ -137,11 +136,11 @@ test "a finger's aim or square is dropped even if the tab never saw the ending" 
   tab = open_upright_phone()
   bare = row_3_shown(tab)
   var progress = ready_to_guess()
-  tab.store(:local, storage_key, json.encode(progress))
+  store(tab, progress)
   point_at_row_3(tab, pointing)
   progress.play(:frame(1), game => game.concede())
   progress.start_over(:frame(1))
-  tab.store(:local, storage_key, json.encode(progress), is_heard: is_heard)
+  store(tab, progress, is_heard: is_heard)
   if not is_heard { tab.tap("Hint") }
   expect row_3_shown(tab) == bare
 }

@@ -1,11 +1,10 @@
 // "Mirror my marks" on the page. Its rules are tested in mirror.tests.
-import json
 import test_tabs { BrowserTab, css, wait }
 
 import ./helpers { at }
 import ./player {
   card, click, color, final_score, frame_points, give_up, marked, marks_in_row, notice, open_phone,
-  open_still, pins_in_hand, point, saved_progress, slide, storage_key, supplies, total, touch, win,
+  open_save, open_still, pins_in_hand, point, saved_progress, slide, store, supplies, total, touch,
   worth_shown,
 }
 import ./progress { Progress }
@@ -121,9 +120,7 @@ const earlier_save: Str = embed "golden/before-mirroring.json"
 
 test "an earlier version's save opens as it was, with the switch off" {
   set_time_limit(120s)
-  tab = open_still()
-  tab.store(:local, storage_key, earlier_save)
-  tab.reload()
+  tab = open_save(earlier_save)
   expect not tab.is_checked(switch) and marked(tab) == "A1:P"
   expect card(tab) == "Creature 2 of 10, Card total 40"
   expect frame_points(tab) == ["35"] and total(tab) == "35"
@@ -146,7 +143,7 @@ test "a press on a gold mark changes neither it nor its mirror image" {
   var progress = Progress()
   progress.open(:creature(707888721))
   tab = open_still()
-  tab.store(:local, storage_key, json.encode(progress))
+  store(tab, progress)
   tab.click(switch)
   click(tab, "4")
   tab.click("Hint")
@@ -203,7 +200,7 @@ test "in a tab that's behind, the switch isn't turned, and shows how it stands" 
   creature = progress.current
   progress.play(creature, game => game.mark(at("A1"), :pin))
   progress.set_mirroring(each(false, true))
-  tab.store(:local, storage_key, json.encode(progress), is_heard: false)
+  store(tab, progress, is_heard: false)
   tab.click(switch)
   expect notice(tab).starts_with("Another tab has played since")
   expect saved_progress(tab) == progress and tab.is_checked(switch) == progress.is_mirroring

@@ -1,12 +1,11 @@
 // Every number that's shown for a roll is its count. These tests read the canvas by its pixels.
-import json
 import test_tabs { BrowserTab, becomes_true, css, wait }
 
 import ./helpers { random_game }
 import ./pictures { Puzzle }
 import ./placing { placed }
 import ./player {
-  click, heart, name_at, notice, open_moving, open_still, pixels, side_of, storage_key,
+  click, counts, heart, name_at, notice, open_moving, open_still, pixels, side_of, store,
 }
 import ./progress { Progress }
 
@@ -70,12 +69,12 @@ test "each badge of any rack shows its roll's count, and so does the score sheet
   var progress = Progress()
   progress.open(puzzle)
   progress.play(puzzle, (edit it) => it = copy game)
-  tab.store(:local, storage_key, json.encode(progress))
+  store(tab, progress)
   for rack in 1..=game.lane.rack {
     rolls = game.lane.rolls.filter(roll => roll.rack == rack)
     if rolls.is_empty() { continue }
     tab.click("Show all of rack {rack}")
-    expect tab.texts(css(".count-box[aria-pressed=true] b")) == rolls.map(roll => "{roll.count}")
+    expect counts(tab, "[aria-pressed=true]") == rolls.map(roll => "{roll.count}")
     for shown in placed(rolls) {
       expect badge(tab, "A1", shown.badge.x - 0.5, shown.badge.y - 0.5) == shown.roll.count
     }
@@ -123,6 +122,6 @@ test "whatever a ball's count, its burst, its badge, the notice and the sheet al
     expect badge(tab, "A{row}", -0.31, 0.0) == count
     fallen = if count == 0 { "no" } else { "{count}" }
     expect notice(tab).starts_with("Row {row} knocked over {fallen} pin")
-    expect tab.texts(css(".count-box b")).last() == "{count}"
+    expect counts(tab).last() == "{count}"
   }
 }

@@ -1,11 +1,10 @@
 // The open lane's card, as the page shows it.
-import json
-import test_tabs { BrowserTab, css, wait }
+import test_tabs { BrowserTab, wait }
 
 import ./pictures { Puzzle }
 import ./player {
-  card, click, give_up, heading, open_moving, open_still, pins_in_hand, saved_progress, storage_key,
-  total, win,
+  card, click, give_up, heading, open_moving, open_save, open_still, pins_in_hand, saved_progress,
+  store, total, win,
 }
 import ./progress { Progress }
 
@@ -66,7 +65,7 @@ fn at_the_tenth() -> Progress {
 test "the card's total and its best wait for the curtain" {
   set_time_limit(120s)
   tab = open_moving()
-  tab.store(:local, storage_key, json.encode(at_the_tenth()))
+  store(tab, at_the_tenth())
   win(tab, pins_in_hand(tab))
   always(() => card(tab) == "Creature 10 of 10, Card total 378", () => wait(1500ms))
   wait(1s)
@@ -77,9 +76,7 @@ test "the card's total and its best wait for the curtain" {
 const earlier_save: Str = embed "golden/before-points.json"
 
 test "an earlier version's creature isn't on the card if its first game is over" {
-  tab = open_still()
-  tab.store(:local, storage_key, earlier_save)
-  tab.reload()
+  tab = open_save(earlier_save)
   expect card(tab) == "A new creature starts the card, Card total 0"
   if each(false, true) {
     tab.click("Play it again")
@@ -92,9 +89,7 @@ test "an earlier version's creature isn't on the card if its first game is over"
 }
 
 test "an earlier version's creature is the first of ten if its first game is on" {
-  tab = open_still()
-  tab.store(:local, storage_key, earlier_save.replace(`,"outcome":"conceded"}]]`, "}]]"))
-  tab.reload()
+  tab = open_save(earlier_save.replace(`,"outcome":"conceded"}]]`, "}]]"))
   expect card(tab) == "Creature 1 of 10, Card total 0"
   win(tab, pins_in_hand(tab))
   expect card(tab) == "Creature 1 of 10, Card total 41"
@@ -116,13 +111,13 @@ test "a tab that's behind doesn't bring back a creature that has been scored and
   var progress = at_the_tenth()
   progress.open(:frame(1))
   tab = open_still()
-  tab.store(:local, storage_key, json.encode(progress))
+  store(tab, progress)
   for seed in [1, 2] {
     progress.open(:creature(u32(seed)))
     progress.play(:creature(u32(seed)), game => game.concede())
   }
 
-  tab.store(:local, storage_key, json.encode(progress), is_heard: false)
+  store(tab, progress, is_heard: false)
   tab.click("Open lane")
   expect saved_progress(tab) == progress and heading(tab) == "Open lane"
   expect card(tab) == "Creature 1 of 10, Card total 0, Best card 378"

@@ -1,14 +1,11 @@
 // Two fingers on the stage together mark and roll nothing.
-import json
 import random
 import test_tabs { BrowserTab }
 
 import ./game { Game }
 import ./helpers { at, line }
 import ./pictures { Puzzle }
-import ./player {
-  marked, notice, open_phone, saved_progress, slide, storage_key, supplies, tap, touch,
-}
+import ./player { marked, notice, open_phone, saved_progress, slide, store, supplies, tap, touch }
 import ./progress { Progress }
 
 with test_tabs
@@ -81,7 +78,7 @@ test "whatever several fingers do, only a drag that came before the second one c
   (tab, start) = (open_phone(), some_marks(is_mirroring))
   var rng = random.new(u32(seed))
   for first in 0..2 * places.size {
-    tab.store(:local, storage_key, json.encode(start))
+    store(tab, start)
     if first % 2 == 0 { tap(tab, "1") }
 
     // The first finger may wobble, wander off the curtain, or drag away and come back.

@@ -5,7 +5,7 @@ import test_tabs { BrowserTab, TestColor, css, open_blank_tab, open_tab }
 import ./board { square_name }
 import ./progress { Progress }
 
-pub const storage_key = "bowling-behind-the-curtain"
+const storage_key = "bowling-behind-the-curtain"
 
 // Most tests turn the animations off, so that each move shows its result at once.
 pub fn open_still() -> BrowserTab {
@@ -35,8 +35,27 @@ pub fn open_frame(number: Int) -> BrowserTab {
   tab
 }
 
+// Opens the page on a save that's already there.
+pub fn open_save(text: Str) -> BrowserTab {
+  tab = open_still()
+  store_text(tab, text)
+  tab.reload()
+  tab
+}
+
+// Saves as another tab would. A tab that doesn't hear of it is then behind.
+pub fn store(tab: BrowserTab, progress: Progress, is_heard: Bool = true) {
+  store_text(tab, json.encode(progress), is_heard: is_heard)
+}
+
+pub fn store_text(tab: BrowserTab, text: Str?, is_heard: Bool = true) {
+  tab.store(:local, storage_key, text, is_heard: is_heard)
+}
+
+pub fn saved_text(tab: BrowserTab) -> Text? { tab.stored(:local, storage_key) }
+
 pub fn saved_progress(tab: BrowserTab) -> Progress {
-  json.decode<Progress>(tab.stored(:local, storage_key) else panic("nothing was saved"))
+  json.decode<Progress>(saved_text(tab) else panic("nothing was saved"))
 }
 
 pub fn heading(tab: BrowserTab) -> Text { tab.texts(css(".desk h2")).join("") }
@@ -115,6 +134,13 @@ pub fn notice(tab: BrowserTab) -> Text { tab.texts(css(".notice p")).join("") }
 
 pub fn supplies(tab: BrowserTab) -> List<Text> { tab.texts(css(".supplies dd")) }
 
+// The counts on the score sheet, newest rack first. `which` narrows the boxes down, as ".met" does.
+pub fn counts(tab: BrowserTab, which: Str = "") -> List<Text> {
+  tab.texts(css(".count-box{which} b"))
+}
+
+pub fn boxes(tab: BrowserTab) -> Int { tab.count(css(".count-box")) }
+
 // What the page says that a win would score, if it does.
 pub fn worth_shown(tab: BrowserTab) -> Int? {
   said = try tab.texts(css(".worth b")).first()
@@ -122,6 +148,11 @@ pub fn worth_shown(tab: BrowserTab) -> Int? {
 }
 
 pub fn final_score(tab: BrowserTab) -> Text { tab.texts(css(".final-score")).join("") }
+
+// The strip's marks for strikes, spares and misses.
+pub fn scores(tab: BrowserTab) -> List<Text> { tab.texts(css(".frames b")) }
+
+pub fn thumbnails(tab: BrowserTab) -> Int { tab.count(css(".frames svg.face")) }
 
 pub fn frame_points(tab: BrowserTab) -> List<Text> { tab.texts(css(".frames .points")) }
 

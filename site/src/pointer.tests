@@ -1,11 +1,11 @@
 // These try every square and every arrow, on a board of each size.
-import json
 import test_tabs { BrowserTab, wait }
 
 import ./helpers { line }
 import ./pictures { Puzzle }
 import ./player {
-  all_squares, click, color, mark_at, name_at, notice, open_frame, point, side_of, storage_key,
+  all_squares, click, color, mark_at, name_at, notice, open_frame, point, saved_text, side_of,
+  store, store_text,
 }
 import ./progress { Progress }
 
@@ -131,14 +131,14 @@ fn set_up(tab: BrowserTab, situation: Situation) {
     progress.play(:frame(1), game => game.roll(next))
   }
 
-  tab.store(:local, storage_key, none)
+  store_text(tab, none)
   tab.reload()
-  tab.store(:local, storage_key, json.encode(progress), is_heard: situation != :missed_a_save)
+  store(tab, progress, is_heard: situation != :missed_a_save)
 }
 
 // The page's text, what it has saved, and the canvas's color where a ball would be aimed.
 fn outcome(tab: BrowserTab) -> (Text, Text?, Int) {
-  (tab.screen(), tab.stored(:local, storage_key), color(tab, "3", right: -0.2, down: 0.1).g)
+  (tab.screen(), saved_text(tab), color(tab, "3", right: -0.2, down: 0.1).g)
 }
 
 test "a double click on an arrow ends just as one click does, whatever that click met" {

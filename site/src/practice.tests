@@ -2,15 +2,11 @@
 import test_tabs { BrowserTab, css, wait }
 
 import ./player {
-  click, color, cottage, give_up, heading, notice, open_moving, open_still, storage_key, supplies,
-  win,
+  click, color, cottage, counts, give_up, heading, notice, open_moving, open_save, open_still,
+  scores, supplies, thumbnails, win,
 }
 
 with test_tabs
-
-fn scores(tab: BrowserTab) -> List<Text> { tab.texts(css(".frames b")) }
-
-fn pictures(tab: BrowserTab) -> Int { tab.count(css(".frames svg.face")) }
 
 test "playing a frame again leaves its strike in the strip, through reloads and in every tab" {
   (tab, other) = (open_still(), open_still())
@@ -18,7 +14,7 @@ test "playing a frame again leaves its strike in the strip, through reloads and 
   tab.click("Play it again")
   for _ in 0..2 {
     for each_tab in [tab, other] {
-      expect scores(each_tab) == ["X"] and pictures(each_tab) == 0
+      expect scores(each_tab) == ["X"] and thumbnails(each_tab) == 0
       expect each_tab.is_visible("Frame 1, strike") and supplies(each_tab) == ["26", "3"]
       expect heading(each_tab) == "Frame 1, practice"
     }
@@ -28,8 +24,8 @@ test "playing a frame again leaves its strike in the strip, through reloads and 
 
   give_up(tab)
   expect notice(tab) == "Practice is over. It was a heart. Any marks that were wrong are ringed."
-  expect scores(tab) == ["X"] and pictures(tab) == 1
-  expect scores(other) == ["X"] and pictures(other) == 1
+  expect scores(tab) == ["X"] and thumbnails(tab) == 1
+  expect scores(other) == ["X"] and thumbnails(other) == 1
 }
 
 test "copying the picture after giving up leaves the miss in the strip" {
@@ -48,7 +44,7 @@ test "the result stays in the strip while practice is acted out, and the picture
   wait(3s)
   tab.click("Play it again")
   always(
-    () => scores(tab) == ["–"] and pictures(tab) == 0,
+    () => scores(tab) == ["–"] and thumbnails(tab) == 0,
     () => {
       click(tab, "2")
       wait(1s)
@@ -58,7 +54,7 @@ test "the result stays in the strip while practice is acted out, and the picture
   )
 
   wait(2s)
-  expect scores(tab) == ["–"] and pictures(tab) == 1
+  expect scores(tab) == ["–"] and thumbnails(tab) == 1
 }
 
 test "the next frame passes over one that's being practiced" {
@@ -133,11 +129,9 @@ test "however practice ends, nothing speaks of a score as it does in a first gam
 const earlier_save: Str = embed "golden/before-practice.json"
 
 test "in an earlier version's save, a finished game is a result and any other is a first game" {
-  tab = open_still()
-  tab.store(:local, storage_key, earlier_save)
-  tab.reload()
+  tab = open_save(earlier_save)
   expect scores(tab) == ["/"] and heading(tab) == "Frame 2"
-  expect supplies(tab) == ["23", "2"] and tab.texts(css(".count-box b")) == ["3"]
+  expect supplies(tab) == ["23", "2"] and counts(tab) == ["3"]
   win(tab, cottage)
   expect scores(tab) == ["/", "X"]
   tab.click("Frame 1, spare")

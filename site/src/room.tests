@@ -1,10 +1,9 @@
 // The strip, the stage, the mirror's switch and the house's buttons all have room on a phone.
-import json
 import test_tabs { BoundingBox, BrowserTab, css }
 
 import ./helpers { line }
 import ./pictures { Puzzle }
-import ./player { click, frame_points, open_phone, open_still, storage_key, tap, total }
+import ./player { click, frame_points, open_phone, open_still, store, tap, total }
 import ./progress { Progress }
 import ./board
 
@@ -25,7 +24,7 @@ fn open_perfect_game(width: Int, height: Int) -> BrowserTab {
 
   tab = open_still()
   tab.resize(width, height)
-  tab.store(:local, storage_key, json.encode(progress))
+  store(tab, progress)
   tab
 }
 
@@ -137,7 +136,7 @@ test "at any size of upright phone, and with a long notice, it all fits with the
   set_time_limit(240s)
   width = each(320, 360, 375, 412, 440, 500)
   tab = open_phone()
-  tab.store(:local, storage_key, json.encode(about_to_miss()))
+  store(tab, about_to_miss())
   tab.tap("Guess")
   expect tab.has_text(css(".notice"), "after a free reset")
   for height in 520..=800 by 20 {

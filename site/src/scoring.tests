@@ -2,8 +2,8 @@
 import test_tabs { css, wait }
 
 import ./player {
-  click, cottage, frame_points, give_up, heart, note, notice, open_moving, open_still, storage_key,
-  total, final_score, win, worth_shown,
+  click, cottage, final_score, frame_points, give_up, heart, note, notice, open_moving, open_save,
+  open_still, total, win, worth_shown,
 }
 
 with test_tabs
@@ -126,9 +126,7 @@ test "a frame's points wait for the curtain, and the others' stay" {
 const earlier_save: Str = embed "golden/before-points.json"
 
 test "an earlier version's frames get their points, or 10 for a win that practice has replaced" {
-  tab = open_still()
-  tab.store(:local, storage_key, earlier_save)
-  tab.reload()
+  tab = open_save(earlier_save)
   expect frame_points(tab) == ["33", "10", "0"] and total(tab) == "43"
   for frame in ["Frame 1, spare", "Frame 2, strike"] {
     tab.click(frame)

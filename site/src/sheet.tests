@@ -1,11 +1,9 @@
 // These play the first frame, whose heart is drawn in stage.tests.
-import test_tabs { BrowserTab, css }
+import test_tabs { css }
 
-import ./player { click, color, open_still, point }
+import ./player { click, color, counts, open_still, point }
 
 with test_tabs
-
-fn counts(tab: BrowserTab, which: Str = "") -> List<Text> { tab.texts(css(".count-box{which} b")) }
 
 test "the sheet keeps every count, with the newest rack on top" {
   tab = open_still()

@@ -1,7 +1,7 @@
 // These play the first frame, whose heart is drawn in stage.tests.
 import test_tabs { css, wait }
 
-import ./player { click, color, heart, notice, open_moving, supplies }
+import ./player { boxes, click, color, counts, heart, notice, open_moving, supplies }
 
 with test_tabs
 
@@ -9,9 +9,9 @@ test "a count is kept back until its ball has come out" {
   tab = open_moving()
   click(tab, "4")
   wait(400ms)
-  expect notice(tab) == "…" and tab.count(css(".count-box")) == 0
+  expect notice(tab) == "…" and boxes(tab) == 0
   wait(600ms)
-  expect notice(tab) == "Row 4 knocked over 3 pins." and tab.texts(css(".count-box b")) == ["3"]
+  expect notice(tab) == "Row 4 knocked over 3 pins." and counts(tab) == ["3"]
 }
 
 test "moves that are made in a hurry are all kept" {
@@ -20,7 +20,7 @@ test "moves that are made in a hurry are all kept" {
   tab.click("Reset pins")
   click(tab, "C C A1")
   wait(2s)
-  expect tab.texts(css(".count-box b")) == ["4", "5", "3"] and supplies(tab) == ["23", "2"]
+  expect counts(tab) == ["4", "5", "3"] and supplies(tab) == ["23", "2"]
 }
 
 test "a free reset is acted out before its free roll" {
@@ -29,9 +29,9 @@ test "a free reset is acted out before its free roll" {
   tab.click("Guess")
   expect tab.count(css(".rack")) == 1
   wait(1200ms)
-  expect tab.count(css(".rack")) == 2 and tab.count(css(".count-box")) == 1
+  expect tab.count(css(".rack")) == 2 and boxes(tab) == 1
   wait(1200ms)
-  expect tab.count(css(".count-box")) == 2
+  expect boxes(tab) == 2
 }
 
 test "the curtain rises from the bottom" {
@@ -50,9 +50,9 @@ test "changing frames in the middle of a roll leaves both games whole" {
   tab = open_moving()
   click(tab, "2")
   tab.click("Frame 10")
-  expect tab.count(css(".count-box")) == 0 and supplies(tab) == ["40", "2"]
+  expect boxes(tab) == 0 and supplies(tab) == ["40", "2"]
   tab.click("Frame 1")
-  expect tab.texts(css(".count-box b")) == ["5"]
+  expect counts(tab) == ["5"]
 }
 
 test "a double click on an arrow still shows the first ball's count" {

@@ -9,7 +9,7 @@
 import test_tabs { BrowserTab, css, wait }
 
 import ./player {
-  click, color, marks_in_row, notice, open_phone, open_still, point, slide, supplies, touch,
+  click, color, counts, marks_in_row, notice, open_phone, open_still, point, slide, supplies, touch,
 }
 
 with test_tabs
@@ -230,5 +230,5 @@ test "a finger can roll and mark in the far corner of the largest board, on a sm
     tab.finger_up()
   }
 
-  expect tab.texts(css(".count-box b")) == ["5", "4"] and marks_in_row(tab, 7) == ".....xP"
+  expect counts(tab) == ["5", "4"] and marks_in_row(tab, 7) == ".....xP"
 }

@@ -1,11 +1,10 @@
 // Watching the house. These go by what the page shows, and by pictures that were copied by hand.
-import json
 import test_tabs { BrowserTab, css, wait }
 
 import ./player {
-  all_squares, cat, click, color, final_score, frame_points, give_up, heading, heart, mark_at,
-  marks_in_row, name_at, notice, open_frame, open_moving, open_still, saved_progress, storage_key,
-  supplies, total, win,
+  all_squares, boxes, cat, click, color, final_score, frame_points, give_up, heading, heart,
+  mark_at, marks_in_row, name_at, notice, open_frame, open_moving, open_still, saved_progress,
+  saved_text, store, supplies, total, win,
 }
 
 with test_tabs
@@ -16,8 +15,6 @@ fn watch(tab: BrowserTab) {
 }
 
 fn marks(tab: BrowserTab) -> List<Text> { List.filled_by(7, row => marks_in_row(tab, row + 1)) }
-
-fn boxes(tab: BrowserTab) -> Int { tab.count(css(".count-box")) }
 
 // What the notice says at each step, to the end.
 fn story(tab: BrowserTab) -> List<Text> {
@@ -48,7 +45,7 @@ test "each of the house's counts is the pins then standing, and it ends on the p
   tab = open_frame(9)
   click(tab, "1 B2")
   give_up(tab)
-  (ending, saved) = (tab.screen(), tab.stored(:local, storage_key))
+  (ending, saved) = (tab.screen(), saved_text(tab))
   expect final_score(tab).contains("The house took 28 balls, for 24 points.")
   tab.click("Watch the house")
   expect heading(tab) == "Frame 9, the house's game" and tab.is_disabled("Previous")
@@ -94,7 +91,7 @@ test "each of the house's counts is the pins then standing, and it ends on the p
   tab.click("Next")
   expect tab.screen() == last
   tab.click("Back to my game")
-  expect tab.screen() == ending and boxes(tab) == 1 and tab.stored(:local, storage_key) == saved
+  expect tab.screen() == ending and boxes(tab) == 1 and saved_text(tab) == saved
 
   tab.click("Play it again")
   click(tab, "A 4")
@@ -106,11 +103,11 @@ test "while watching, no press or key rolls or marks" {
   tab = open_still()
   watch(tab)
   tab.click("Next")
-  (seen, saved) = (tab.screen(), tab.stored(:local, storage_key))
+  (seen, saved) = (tab.screen(), saved_text(tab))
   click(tab, "1 E A1")
   tab.right_click(css("#stage"))
   for key in "up up space 1 2 r h g".words() { tab.press_in(css("#stage"), key) }
-  expect tab.screen() == seen and tab.stored(:local, storage_key) == saved
+  expect tab.screen() == seen and saved_text(tab) == saved
   expect mark_at(tab, "A1") == "."
 }
 
@@ -210,7 +207,7 @@ test "a tab that missed the start of a practice game shows no more of the house'
 
   var progress = saved_progress(tab)
   progress.start_over(:frame(1))
-  tab.store(:local, storage_key, json.encode(progress), is_heard: false)
+  store(tab, progress, is_heard: false)
   tab.click(press)
   expect heading(tab) == "Frame 1, practice" and boxes(tab) == 0
   expect notice(tab).starts_with("Another tab has played since")
