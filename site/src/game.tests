@@ -1,4 +1,4 @@
-import ./helpers { at, line, pins_at }
+import ./helpers { at, line, pins_at, small_arrangement, small_arrangements }
 
 fn small_game() -> Game { Game(Lane(3, pins_at("A1 B1 C1 B2")), 3, 1) }
 
@@ -57,15 +57,9 @@ test "a wrong guess earns a roll only while it fits the counts" {
   expect game.outcome == :spare
 }
 
-fn tiny_arrangement(bits: Int) -> Pins {
-  var pins = pins_at("")
-  for index, square in board.squares(3) { pins[square] = (bits >> index) % 2 == 1 }
-  pins
-}
-
 test "with no balls or resets at all, guessing whatever fits still wins in the end" (bits: u16) {
-  var game = Game(Lane(3, tiny_arrangement(bits)), 0, 0)
-  for pins in List.filled_by(512, tiny_arrangement) {
+  var game = Game(Lane(3, small_arrangement(bits)), 0, 0)
+  for pins in small_arrangements() {
     if game.is_over() or not fits_all(game.lane.rolls, pins) { continue }
     for square in board.squares(3) { game.mark(square, mark_for(pins[square])) }
     _ = game.guess()

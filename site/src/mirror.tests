@@ -1,29 +1,16 @@
 import ./board { column_of, square_name }
-import ./helpers { at, line, names }
+import ./helpers { at, creature, in_the_lane, line, squares_with }
 import ./marks { next_mark }
-import ./pictures { Puzzle }
 import ./progress { Progress }
 import ./points
-
-// This creature's row 1 is empty, and its row 4 is all pins.
-const creature = Puzzle.creature(707888721)
-
-fn in_the_lane(is_mirroring: Bool) -> Progress {
-  var progress = Progress()
-  progress.open(creature)
-  progress.set_mirroring(is_mirroring)
-  progress
-}
 
 fn mark(edit progress: Progress, squares: Str, mark: Mark) {
   for name in squares.words() { progress.play(creature, game => game.mark(at(name), mark)) }
 }
 
-// The pins, and then the gaps.
-fn marked(progress: Progress) -> (Text, Text) {
+fn pins_and_gaps(progress: Progress) -> (Text, Text) {
   marks = progress.game(creature).marks
-  squares = board.squares(7)
-  (names(squares.filter(it => marks[it] == :pin)), names(squares.filter(it => marks[it] == :gap)))
+  (squares_with(marks, :pin), squares_with(marks, :gap))
 }
 
 // Row 4's count forces all of its squares, and a hint mends a mistake before it fills a blank.
@@ -34,33 +21,33 @@ fn get_a_hint_for(edit progress: Progress, name: Str) {
 }
 
 test "a hint's mirror image keeps its mark, and the hint is paid for once" {
-  var progress = in_the_lane(true)
+  var progress = in_the_lane(is_mirroring: true)
   get_a_hint_for(edit progress, "B4")
   game = progress.game(creature)
-  expect marked(progress) == ("B4", "F4") and game.hinted == [at("B4")]
+  expect pins_and_gaps(progress) == ("B4", "F4") and game.hinted == [at("B4")]
   expect points.worth(game) == 39
 }
 
 test "a hint's mark stays, whether it or its mirror image is marked" {
-  var progress = in_the_lane(true)
+  var progress = in_the_lane(is_mirroring: true)
   get_a_hint_for(edit progress, "B4")
   mark(edit progress, "B4", :gap)
-  expect marked(progress) == ("B4", "F4")
+  expect pins_and_gaps(progress) == ("B4", "F4")
   mark(edit progress, "F4", :blank)
-  expect marked(progress) == ("B4", "")
+  expect pins_and_gaps(progress) == ("B4", "")
 }
 
 test "when the switch is turned on, a hint's mark wins from either side" {
   (hinted, image) = each(("B4", "F4"), ("F4", "B4"))
-  var progress = in_the_lane(false)
+  var progress = in_the_lane()
   get_a_hint_for(edit progress, hinted)
   mark(edit progress, image, each(Mark.blank, Mark.gap))
   progress.set_mirroring(true)
-  expect marked(progress) == ("B4 F4", "")
+  expect pins_and_gaps(progress) == ("B4 F4", "")
 }
 
 test "the switch can't be worked from a frame, or once the creature's game is over" {
-  var progress = in_the_lane(false)
+  var progress = in_the_lane()
   mark(edit progress, "A1", :pin)
   if each(true, false) {
     progress.open(:frame(7))
@@ -111,7 +98,7 @@ fn Model.turn(edit self, is_on: Bool) {
 }
 
 test "clicks, hints and the switch, in any order, match a plain model" (steps: List<Step>) {
-  var progress = in_the_lane(false), model = Model {}
+  var progress = in_the_lane(), model = Model {}
   progress.play(creature, game => game.roll(line(:row, "A4")))
   for step in steps {
     match step {

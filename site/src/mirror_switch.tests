@@ -1,13 +1,12 @@
 // "Mirror my marks" on the page. Its rules are tested in mirror.tests.
 import test_tabs { BrowserTab, css, wait }
 
-import ./helpers { at }
+import ./helpers { at, in_the_lane }
 import ./player {
   card, click, color, final_score, frame_points, give_up, marked, marks_in_row, notice, open_phone,
   open_save, open_still, pins_in_hand, point, saved_progress, slide, store, supplies, total, touch,
   worth_shown,
 }
-import ./progress { Progress }
 
 with test_tabs
 
@@ -138,12 +137,8 @@ test "Tab goes from the curtain to the switch, where Space turns it and marks no
 
 test "a press on a gold mark changes neither it nor its mirror image" {
   set_time_limit(120s)
-
-  // This creature's row 4 is all pins.
-  var progress = Progress()
-  progress.open(:creature(707888721))
   tab = open_still()
-  store(tab, progress)
+  store(tab, in_the_lane())
   tab.click(switch)
   click(tab, "4")
   tab.click("Hint")

@@ -1,7 +1,7 @@
 // The open lane's card, as the page shows it.
 import test_tabs { BrowserTab, wait }
 
-import ./pictures { Puzzle }
+import ./helpers { win_at_once }
 import ./player {
   card, click, give_up, heading, open_moving, open_save, open_still, pins_in_hand, saved_progress,
   store, total, win,
@@ -48,16 +48,7 @@ test "ten creatures make a card, practice adds nothing to it, and the best one i
 // Nine creatures have scored 42 each, and the tenth is in hand.
 fn at_the_tenth() -> Progress {
   var progress = Progress()
-  for seed in 11..=19 {
-    creature = Puzzle.creature(u32(seed))
-    progress.open(creature)
-    for square, has_pin in creature.picture().pins() {
-      if has_pin { progress.play(creature, game => game.mark(square, :pin)) }
-    }
-
-    _ = progress.play(creature, game => game.guess())
-  }
-
+  for seed in 11..=19 { win_at_once(edit progress, :creature(u32(seed))) }
   progress.open(:creature(1))
   progress
 }

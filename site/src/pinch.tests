@@ -3,8 +3,7 @@ import random
 import test_tabs { BrowserTab }
 
 import ./game { Game }
-import ./helpers { at, line }
-import ./pictures { Puzzle }
+import ./helpers { at, creature, in_the_lane, line }
 import ./player { marked, notice, open_phone, saved_progress, slide, store, supplies, tap, touch }
 import ./progress { Progress }
 
@@ -53,13 +52,9 @@ test "a drag keeps its marks when a second finger lands, and makes no more" {
   expect marked(tab) == "A2:P B2:P C2:P D4:P"
 }
 
-const creature = Puzzle.creature(707888721)
-
 // Row 1 has every kind of mark, and A1's is gold.
 fn some_marks(is_mirroring: Bool) -> Progress {
-  var progress = Progress()
-  progress.open(creature)
-  progress.set_mirroring(is_mirroring)
+  var progress = in_the_lane(is_mirroring: is_mirroring)
   progress.play(creature, game => game.roll(line(:rising, "A1")))
   _ = progress.play(creature, game => game.take_hint())
   progress.play(creature, game => game.mark(at("B1"), :pin))

@@ -1,8 +1,7 @@
 // The strip, the stage, the mirror's switch and the house's buttons all have room on a phone.
 import test_tabs { BoundingBox, BrowserTab, css }
 
-import ./helpers { line }
-import ./pictures { Puzzle }
+import ./helpers { creature, in_the_lane, line, win_at_once }
 import ./player { click, frame_points, open_phone, open_still, store, tap, total }
 import ./progress { Progress }
 import ./board
@@ -12,16 +11,7 @@ with test_tabs
 // Every frame is a strike with no ball, which makes the widest numbers. Frame 10 is in hand.
 fn open_perfect_game(width: Int, height: Int) -> BrowserTab {
   var progress = Progress()
-  for number in 1..=10 {
-    frame = Puzzle.frame(number)
-    progress.open(frame)
-    for square, has_pin in frame.picture().pins() {
-      if has_pin { progress.play(frame, game => game.mark(square, :pin)) }
-    }
-
-    _ = progress.play(frame, game => game.guess())
-  }
-
+  for number in 1..=10 { win_at_once(edit progress, :frame(number)) }
   tab = open_still()
   tab.resize(width, height)
   store(tab, progress)
@@ -119,9 +109,7 @@ test "on a short phone too, those three fit together, and the score sheet can be
 
 // Every row has been rolled, and the marks meet each count with its pins pushed to the left.
 fn about_to_miss() -> Progress {
-  creature = Puzzle.creature(707888721)
-  var progress = Progress()
-  progress.open(creature)
+  var progress = in_the_lane()
   for row in 0..7 {
     progress.play(creature, game => game.roll(line(:row, "A{row + 1}")))
     for column in 0..progress.game(creature).lane.rolls[row].count {

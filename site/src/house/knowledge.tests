@@ -1,5 +1,4 @@
-import ../board { Direction, Line }
-import ../helpers { line, names, pins_at }
+import ../helpers { Ball, line, names, pins_at, small_arrangements, small_lane }
 import ../lane { Lane }
 
 pub fn known_from(lane: Lane, is_mirrored: Bool) -> Knowledge {
@@ -16,40 +15,12 @@ test "an odd count across a mirrored row forces its middle, and a column forces 
   }
 }
 
-type Small = Int where 0 <= it < 3
-pub data Ball { row: Small, column: Small, direction: Direction }
-
-// Every arrangement of a 3×3 board, or just those whose first column is like their third.
-pub fn small_arrangements(is_mirrored: Bool) -> List<Pins> {
-  var found = List<Pins>()
-  for bits in 0..512 {
-    var pins = pins_at("")
-    for index, square in board.squares(3) { pins[square] = (bits >> index) % 2 == 1 }
-    if not is_mirrored or [0, 7, 14].all(left => pins[left] == pins[left + 2]) { found.push(pins) }
-  }
-
-  found
-}
-
-pub fn small_lane(pins: Pins, racks: [[Ball; 2]; 2]) -> Lane {
-  var lane = Lane(3, pins)
-  for rack in racks {
-    for ball in rack {
-      lane.roll(Line.through(square_at(ball.row, ball.column), ball.direction))
-    }
-
-    lane.reset()
-  }
-
-  lane
-}
-
 test "it marks just the squares on which all the possible arrangements agree" (
   pick: u16,
   is_mirrored: Bool,
   racks: [[Ball; 2]; 2],
 ) {
-  all = small_arrangements(is_mirrored)
+  all = small_arrangements(is_mirrored: is_mirrored)
   lane = small_lane(all[Int(pick) % all.size], racks)
   possible = all.filter(pins => fits_all(lane.rolls, pins))
   forced = known_from(lane, is_mirrored).forced()
