@@ -4,7 +4,7 @@ import json
 import test_tabs { BrowserTab, css, open_blank_tab, wait }
 
 import ./pictures { Puzzle }
-import ./player { all_squares, click, color, counts, heading, notice, point, store }
+import ./player { all_squares, click, color, counts, heading, notice, point, store, type_keys }
 import ./progress { Progress }
 
 with test_tabs
@@ -112,7 +112,7 @@ test "two pictures that give the same counts look alike until the curtain rises"
   // The keyboard's cursor is read out on each square of the top row.
   twins.both(tab => {
     tab.focus(css("#stage"))
-    for key in "up up up up left left left".words() { tab.press(key) }
+    type_keys(tab, "up up up up left left left")
   })
 
   for name in squares[..7] {

@@ -1,9 +1,9 @@
-// Most of these play the first frame, whose heart is drawn in stage.tests.
+// Most of these play the first frame, whose heart is drawn in player.tests.
 import test_tabs { css, wait }
 
 import ./player {
-  all_squares, boxes, click, color, counts, heart, marks_in_row, notice, open_frame, open_still,
-  point, saved_text, scores, supplies,
+  all_squares, boxes, cat, click, color, counts, duck, give_up, heart, marks_in_row, note, notice,
+  open_frame, open_still, point, saved_text, scores, supplies, win,
 }
 
 with test_tabs
@@ -65,8 +65,7 @@ test "a hint marks nothing until a count forces it, and then its mark stays" {
   expect notice(tab) == "D3 must be a pin, because of roll 2."
   click(tab, "D3")
   expect marks_in_row(tab, 3) == "...P."
-  click(tab, heart)
-  tab.click("Guess")
+  win(tab)
   expect notice(tab) == "Spare! A heart, found with 2 balls and 1 hint."
 }
 
@@ -76,8 +75,7 @@ test "giving up asks first, and then shows the picture with the wrong marks ring
   tab.click("Give up")
   tab.click("Keep playing")
   expect color(tab, "C3").r < 200 and tab.is_enabled("Guess")
-  tab.click("Give up")
-  tab.click("Raise the curtain")
+  give_up(tab)
   expect notice(tab) == "It was a heart. Any marks that were wrong are ringed."
   expect color(tab, "A1", right: 0.45).b > 240 and color(tab, "B1", right: 0.45).b < 100
 }
@@ -113,8 +111,7 @@ test "when the balls and resets are spent, the page says so and a guess can stil
   expect supplies(tab) == ["0", "0"] and tab.is_disabled("Reset pins")
   click(tab, "5")
   expect notice(tab).starts_with("You're out of balls.") and boxes(tab) == 22
-  click(tab, "C1 D1 C2 E2 C3 A4 B4 C4 A5 B5 C5")
-  tab.click("Guess")
+  win(tab, note)
   expect notice(tab) == "Strike! A musical note, found with 22 balls."
 }
 
@@ -128,16 +125,10 @@ test "a hint is gold, and names all the rolls that it takes" {
   expect color(tab, "A1").b == 0x40
 }
 
-// The rubber duck and the cat, copied by hand.
-table pins_in_frame(number: Int) -> Str {
-  4 => "B1 C1 A2 B2 C2 C3 F3 B4 C4 D4 E4 F4 B5 C5 D5 E5 F5 C6 D6 E6"
-  _ => "A1 C1 A2 B2 C2 F2 G2 A3 B3 C3 G3 B4 C4 D4 G4 B5 C5 D5 E5 G5 B6 C6 D6 E6 G6 B7 D7 E7 F7"
-}
-
 test "a larger frame is won only once its far corner is right, and then shows just its pins" {
   set_time_limit(120s)
-  (number, corner) = each((4, "F6"), (9, "G7"))
-  (tab, pins) = (open_frame(number), pins_in_frame(number))
+  (number, pins, corner) = each((4, duck, "F6"), (9, cat, "G7"))
+  tab = open_frame(number)
   click(tab, "{pins} {corner}")
   tab.click("Guess")
   expect notice(tab).ends_with("On the house: corner {corner} knocked over no pins.")

@@ -2,8 +2,8 @@ import test_tabs { BrowserTab, css }
 
 import ./helpers { at, line }
 import ./player {
-  click, counts, heart, marks_in_row, notice, open_still, point, saved_progress, saved_text, scores,
-  slide, store, store_text, supplies, thumbnails, touch,
+  click, counts, give_up, marks_in_row, notice, open_still, point, saved_progress, saved_text,
+  scores, slide, store, store_text, supplies, thumbnails, touch, win,
 }
 import ./progress { Progress }
 
@@ -25,11 +25,9 @@ test "each frame keeps its own game, even after a reload" {
 test "the strip scores a frame and shows its picture only once it's over" {
   tab = open_still()
   expect thumbnails(tab) == 0
-  click(tab, heart)
-  tab.click("Guess")
+  win(tab)
   tab.click("Next frame")
-  tab.click("Give up")
-  tab.click("Raise the curtain")
+  give_up(tab)
   expect scores(tab) == ["X", "–"]
   expect tab.count(css("[aria-label='Frame 1, strike'] rect")) == 16
   tab.click("Play it again")
@@ -43,8 +41,7 @@ test "the open lane keeps its creature until a new one is asked for" {
   tab.click("Frame 1")
   tab.click("Open lane")
   expect tab.texts(css("h2")) == ["Open lane"] and tab.is_enabled("Guess")
-  tab.click("Give up")
-  tab.click("Raise the curtain")
+  give_up(tab)
   tab.click("New creature")
   expect tab.is_disabled("Guess")
 }
@@ -63,8 +60,7 @@ test "once every frame is over, a frame leads on to the creature that's half pla
 
 test "a tab that missed another's moves can't wipe that game by playing its own again" {
   tab = open_still()
-  click(tab, heart)
-  tab.click("Guess")
+  win(tab)
   var progress = saved_progress(tab)
   progress.open(:frame(2))
   progress.play(:frame(2), game => game.roll(line(:row, "A1")))

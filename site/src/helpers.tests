@@ -36,8 +36,7 @@ pub fn small_arrangement(bits: Int) -> Pins {
 
 // Every arrangement of a 3×3 board, or just those whose first column is like their third.
 pub fn small_arrangements(is_mirrored: Bool = false) -> List<Pins> {
-  List
-    .filled_by(512, small_arrangement)
+  List.filled_by(512, small_arrangement)
     .filter(pins => not is_mirrored or [0, 7, 14].all(left => pins[left] == pins[left + 2]))
 }
 

@@ -1,8 +1,9 @@
-// These play the first frame, whose heart is drawn in stage.tests.
+// These play the first frame, whose heart is drawn in player.tests.
 import test_tabs { BrowserTab, css }
 
 import ./player {
   all_squares, click, counts, marks_in_row, notice, open_frame, open_still, side_of, supplies,
+  type_keys,
 }
 
 with test_tabs
@@ -11,10 +12,6 @@ fn open_focused() -> BrowserTab {
   tab = open_still()
   tab.focus(css("#stage"))
   tab
-}
-
-fn type_keys(tab: BrowserTab, keys: Str) {
-  for key in keys.words() { tab.press(key) }
 }
 
 test "the first key only brings the cursor out, and the rest roll through its square" {

@@ -2,7 +2,7 @@
 import test_tabs { BrowserTab, TestColor, css, wait }
 
 import ./helpers { at, line }
-import ./player { color, heart, notice, open_phone, point, saved_progress, store, tap }
+import ./player { color, heart, notice, open_upright_phone, point, saved_progress, store, tap }
 import ./progress { Progress }
 
 with test_tabs
@@ -22,12 +22,6 @@ fn choose(tab: BrowserTab, labels: [Str]) {
     wait(1s)
     tab.tap(label)
   }
-}
-
-fn open_upright_phone() -> BrowserTab {
-  tab = open_phone()
-  tab.resize(390, 844)
-  tab
 }
 
 test "an aim that's left at giving up isn't drawn in the house's game, or in practice" {

@@ -5,7 +5,7 @@ import ./helpers { at, in_the_lane }
 import ./player {
   card, click, color, final_score, frame_points, give_up, marked, marks_in_row, notice, open_phone,
   open_save, open_still, pins_in_hand, point, saved_progress, slide, store, supplies, total, touch,
-  worth_shown,
+  type_keys, worth_shown,
 }
 
 with test_tabs
@@ -44,7 +44,7 @@ test "clicks and Space are mirrored, for nothing, and column D is its own image"
 
   expect marked(tab) == "A1:x G1:x D4:x"
   tab.focus(css("#stage"))
-  for key in ["down", "down", "left", "space"] { tab.press(key) }
+  type_keys(tab, "down down left space")
   expect marked(tab) == "A1:x G1:x D4:x C5:P E5:P"
   expect worth_shown(tab) == 42 and supplies(tab) == ["32", "2"]
 }
@@ -129,7 +129,7 @@ test "Tab goes from the curtain to the switch, where Space turns it and marks no
   set_time_limit(120s)
   tab = open_lane(false)
   tab.focus(css("#stage"))
-  for key in ["left", "left", "space", "tab", "space"] { tab.press(key) }
+  type_keys(tab, "left left space tab space")
   expect tab.is_checked(switch) and marks_in_row(tab, 4) == "..P.P.."
   tab.press("space")
   expect not tab.is_checked(switch) and marks_in_row(tab, 4) == "..P.P.."

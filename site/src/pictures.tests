@@ -3,6 +3,7 @@ import ./deduce { forced_marks }
 import ./helpers { names }
 import ./lane { Roll }
 import ./marks { Marks }
+import ./player { note }
 
 test "every frame is square, and uses only letters that have a color" {
   picture = Puzzle.frame(each(1..=frame_count)).picture()
@@ -12,8 +13,7 @@ test "every frame is square, and uses only letters that have a color" {
 
 test "a picture's letters become its pins" {
   pins = Puzzle.frame(3).picture().pins()
-  expect names(board.squares(7).filter(square => pins[square]))
-    == "C1 D1 C2 E2 C3 A4 B4 C4 A5 B5 C5"
+  expect names(board.squares(7).filter(square => pins[square])) == note
 }
 
 test "a creature's left mirrors its right" (seed: u32) {

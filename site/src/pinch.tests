@@ -4,7 +4,10 @@ import test_tabs { BrowserTab }
 
 import ./game { Game }
 import ./helpers { at, creature, in_the_lane, line }
-import ./player { marked, notice, open_phone, saved_progress, slide, store, supplies, tap, touch }
+import ./player {
+  marked, notice, open_phone, open_upright_phone, saved_progress, slide, store, supplies, tap,
+  touch,
+}
 import ./progress { Progress }
 
 with test_tabs
@@ -20,8 +23,7 @@ fn pinch(tab: BrowserTab, from: (Str, Str), to: (Str, Str)) {
 
 test "a pinch leaves the marks as they were, and rolls no ball" {
   set_time_limit(120s)
-  tab = open_phone()
-  tab.resize(390, 844)
+  tab = open_upright_phone()
   tap(tab, "A3")
   pinch(tab, ("B2", "D4"), ("A1", "E5"))
   expect marked(tab) == "A3:P"
@@ -39,8 +41,7 @@ test "a pinch leaves the marks as they were, and rolls no ball" {
 
 test "a drag keeps its marks when a second finger lands, and makes no more" {
   set_time_limit(120s)
-  tab = open_phone()
-  tab.resize(390, 844)
+  tab = open_upright_phone()
   touch(tab, "A2")
   slide(tab, "C2")
   touch(tab, "E5", finger: 2)

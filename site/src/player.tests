@@ -29,6 +29,12 @@ pub fn open_phone() -> BrowserTab {
   tab
 }
 
+pub fn open_upright_phone() -> BrowserTab {
+  tab = open_phone()
+  tab.resize(390, 844)
+  tab
+}
+
 pub fn open_frame(number: Int) -> BrowserTab {
   tab = open_still()
   tab.click("Frame {number}")
@@ -125,6 +131,10 @@ pub fn tap(tab: BrowserTab, names: Str) {
   }
 }
 
+pub fn type_keys(tab: BrowserTab, keys: Str) {
+  for key in keys.words() { tab.press(key) }
+}
+
 pub fn color(tab: BrowserTab, name: Str, right: F64 = 0.0, down: F64 = 0.0) -> TestColor {
   (x, y) = pixels(tab, name, right: right, down: down)
   tab.color_at(css("#stage"), x, y)
@@ -197,9 +207,19 @@ pub fn marked(tab: BrowserTab) -> Text {
     .join(" ")
 }
 
+// These pictures' pins were copied by hand, and not from the program. The first frame is this
+// heart.
+//
+//       A B C D E
+//     1 . x . x .
+//     2 x x x x x
+//     3 x x x x x
+//     4 . x x x .
+//     5 . . x . .
 pub const heart = "B1 D1 A2 B2 C2 D2 E2 A3 B3 C3 D3 E3 B4 C4 D4 C5"
 pub const cottage = "C1 B2 C2 D2 A3 B3 C3 D3 E3 A4 B4 D4 E4 A5 B5 D5 E5"
 pub const note = "C1 D1 C2 E2 C3 A4 B4 C4 A5 B5 C5"
+pub const duck = "B1 C1 A2 B2 C2 C3 F3 B4 C4 D4 E4 F4 B5 C5 D5 E5 F5 C6 D6 E6"
 
 pub const cat =
   "A1 C1 A2 B2 C2 F2 G2 A3 B3 C3 G3 B4 C4 D4 G4 B5 C5 D5 E5 G5 B6 C6 D6 E6 G6 B7 D7 E7 F7"

@@ -4,8 +4,8 @@ import test_tabs { BrowserTab, wait }
 import ./helpers { line }
 import ./pictures { Puzzle }
 import ./player {
-  all_squares, click, color, mark_at, name_at, notice, open_frame, point, saved_text, side_of,
-  store, store_text,
+  all_squares, click, color, give_up, mark_at, name_at, notice, open_frame, point, saved_text,
+  side_of, store, store_text,
 }
 import ./progress { Progress }
 
@@ -103,8 +103,7 @@ test "each arrow rolls along the line that it points down" {
         expect notice(tab) == walked(rows, entry, right, down)
       }
 
-      tab.click("Give up")
-      tab.click("Raise the curtain")
+      give_up(tab)
       tab.click("Play it again")
     }
   }

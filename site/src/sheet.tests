@@ -1,4 +1,4 @@
-// These play the first frame, whose heart is drawn in stage.tests.
+// These play the first frame, whose heart is drawn in player.tests.
 import test_tabs { css }
 
 import ./player { click, color, counts, open_still, point }

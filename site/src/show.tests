@@ -1,7 +1,9 @@
-// These play the first frame, whose heart is drawn in stage.tests.
+// These play the first frame, whose heart is drawn in player.tests.
 import test_tabs { css, wait }
 
-import ./player { boxes, click, color, counts, heart, notice, open_moving, supplies }
+import ./player {
+  boxes, click, color, counts, heart, notice, open_moving, supplies, type_keys, win,
+}
 
 with test_tabs
 
@@ -36,8 +38,7 @@ test "a free reset is acted out before its free roll" {
 
 test "the curtain rises from the bottom" {
   tab = open_moving()
-  click(tab, heart)
-  tab.click("Guess")
+  win(tab)
   wait(900ms)
   expect color(tab, "C5", right: 0.35).r == 0xf0 and color(tab, "B1", right: 0.35).r < 0xc0
   expect tab.count(css(".frames b")) == 0
@@ -65,7 +66,7 @@ test "a double click on an arrow still shows the first ball's count" {
 test "a key that's pressed again while its ball rolls still shows that ball's count" {
   tab = open_moving()
   tab.focus(css("#stage"))
-  for key in ["down", "1", "1"] { tab.press(key) }
+  type_keys(tab, "down 1 1")
   wait(1s)
   expect notice(tab) == "Row 3 knocked over 5 pins."
 }

@@ -1,15 +1,9 @@
-// The first frame is this heart.
-//
-//       A B C D E
-//     1 . x . x .
-//     2 x x x x x
-//     3 x x x x x
-//     4 . x x x .
-//     5 . . x . .
+// These play the first frame, whose heart is drawn in player.tests.
 import test_tabs { BrowserTab, css, wait }
 
 import ./player {
-  click, color, counts, marks_in_row, notice, open_phone, open_still, point, slide, supplies, touch,
+  click, color, counts, marks_in_row, notice, open_phone, open_still, point, slide, supplies, tap,
+  touch,
 }
 
 with test_tabs
@@ -73,16 +67,13 @@ test "a press that slides off its arrow rolls nothing" {
 
 test "a finger aims with one tap and rolls with the next, unless it's interrupted" {
   tab = open_phone()
-  touch(tab, "4")
-  tab.finger_up()
+  tap(tab, "4")
   expect notice(tab) == "Tap again to roll along row 4."
   touch(tab, "4")
   tab.cancel_touch()
-  touch(tab, "4")
-  tab.finger_up()
+  tap(tab, "4")
   expect supplies(tab) == ["26", "3"]
-  touch(tab, "4")
-  tab.finger_up()
+  tap(tab, "4")
   expect notice(tab) == "Row 4 knocked over 3 pins."
 }
 
@@ -112,8 +103,7 @@ test "whatever a finger has done, a tap rolls a ball just when the page has said
       }
 
       is_promised = notice(tab) == "Tap again to roll along row {row}."
-      touch(tab, row)
-      tab.finger_up()
+      tap(tab, row)
       has_rolled = not notice(tab).starts_with("Tap again")
       expect (before, row, has_rolled) == (before, row, is_promised)
     }
@@ -225,10 +215,6 @@ test "a finger can roll and mark in the far corner of the largest board, on a sm
   tab = open_phone()
   tab.resize(320, 568)
   tab.tap("Frame 9")
-  for name in ["G", "G", "7", "7", "G7", "F7", "F7"] {
-    touch(tab, name)
-    tab.finger_up()
-  }
-
+  tap(tab, "G G 7 7 G7 F7 F7")
   expect counts(tab) == ["5", "4"] and marks_in_row(tab, 7) == ".....xP"
 }
