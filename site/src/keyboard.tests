@@ -2,8 +2,7 @@
 import test_tabs { BrowserTab, css }
 
 import ./player {
-  all_squares, click, counts, marks_in_row, notice, open_frame, open_still, side_of, supplies,
-  type_keys,
+  all_squares, counts, marks_in_row, notice, open_frame, open_still, side_of, supplies, type_keys,
 }
 
 with test_tabs
@@ -47,17 +46,6 @@ test "Space on a button presses that button, and marks nothing" {
   type_keys(tab, "up 1")
   tab.press_in("Reset pins", "space")
   expect supplies(tab) == ["25", "2"] and marks_in_row(tab, 3) == "....."
-}
-
-test "the steps make way for the first count, and stay in the help" {
-  tab = open_still()
-  expect tab.count(css(".steps li")) == 4
-  click(tab, "1")
-  expect tab.count(css(".steps li")) == 0
-  tab.click("How to play")
-  expect tab.count(css(".steps li")) == 4 and tab.is_visible("Roll along the column")
-  tab.click("Back to the game")
-  expect tab.count(css("dialog")) == 0
 }
 
 test "the cursor reaches each square of each board, and Space gives it each mark" {

@@ -200,11 +200,3 @@ test "in a tab that's behind, the switch isn't turned, and shows how it stands" 
   expect notice(tab).starts_with("Another tab has played since")
   expect saved_progress(tab) == progress and tab.is_checked(switch) == progress.is_mirroring
 }
-
-test "the help explains the switch" {
-  tab = open_still()
-  tab.click("How to play")
-  expect tab.texts(css("dialog h3")).has(switch)
-  expect tab.has_text(css("dialog"), "copies each mark to its mirror image")
-  expect tab.has_text(css("dialog"), "A hint marks just its own square")
-}

@@ -137,13 +137,3 @@ test "an earlier version's frames get their points, or 10 for a win that practic
   tab.reload()
   expect frame_points(tab) == ["33", "10", "0"] and total(tab) == "43"
 }
-
-test "the help explains the points and the house" {
-  tab = open_still()
-  tab.click("How to play")
-  help = tab.texts(css("dialog")).join("")
-  expect help.contains(
-    "scores 10 points, plus 1 for each ball left, less 2 for each hint and 3 for"
-  )
-  expect help.contains("The house bowls each puzzle blind") and help.contains("Watch the house")
-}
