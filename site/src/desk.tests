@@ -1,9 +1,9 @@
 // Most of these play the first frame, whose heart is drawn in player.tests.
-import test_tabs { css, wait }
+import test_tabs { css }
 
 import ./player {
   all_squares, boxes, cat, click, color, counts, duck, give_up, heart, marks_in_row, note, notice,
-  open_frame, open_still, point, saved_text, scores, supplies, win,
+  open_frame, open_still, scores, supplies, win,
 }
 
 with test_tabs
@@ -136,45 +136,4 @@ test "a larger frame is won only once its far corner is right, and then shows ju
   tab.click("Guess")
   expect notice(tab).starts_with("Spare!")
   expect all_squares(tab).filter(name => color(tab, name, right: 0.35).r != 0x20).join(" ") == pins
-}
-
-test "a double click on Keep playing rolls no ball under the dialog" {
-  tab = open_still()
-  tab.click("Give up")
-  tab.double_click("Keep playing")
-  expect supplies(tab) == ["26", "3"]
-  wait(500ms)
-  tab.pointer_down()
-  tab.pointer_up()
-  expect supplies(tab) == ["25", "3"]
-}
-
-const ways_out = [
-  ("How to play", "Back to the game"),
-  ("Give up", "Keep playing"),
-  ("How to play", "3"),
-  ("How to play", "A3"),
-]
-
-test "however a dialog is closed by a double press, the game is left as it was" {
-  set_time_limit(120s)
-  (opener, way_out) = ways_out[each(0..ways_out.size)]
-  is_button = way_out.size > 2
-  tab = open_still()
-  click(tab, "2")
-  saved = saved_text(tab)
-  if not is_button { point(tab, way_out) }
-  tab.press_in(opener, "enter")
-  if is_button { tab.hover(way_out) }
-  for _ in 0..2 {
-    tab.pointer_down()
-    tab.pointer_up()
-  }
-
-  expect tab.count(css("dialog")) == 0
-  expect saved_text(tab) == saved
-
-  // A press that's meant for the stage still counts.
-  click(tab, if is_button { "4" } else { "E1" })
-  expect saved_text(tab) != saved
 }

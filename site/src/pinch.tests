@@ -5,8 +5,8 @@ import test_tabs { BrowserTab }
 import ./game { Game }
 import ./helpers { at, creature, in_the_lane, line }
 import ./player {
-  marked, notice, open_phone, open_upright_phone, saved_progress, slide, store, supplies, tap,
-  touch,
+  marked, marks_in_row, notice, open_phone, open_upright_phone, saved_progress, slide, store,
+  supplies, tap, touch,
 }
 import ./progress { Progress }
 
@@ -37,6 +37,14 @@ test "a pinch leaves the marks as they were, and rolls no ball" {
   touch(tab, "C5", finger: 2)
   for finger in each([1, 2], [2, 1]) { tab.finger_up(finger: finger) }
   expect marked(tab) == "A3:P" and supplies(tab) == ["26", "3"]
+}
+
+test "a tap is taken back when a second finger lands, and its finger marks no more" {
+  tab = open_phone()
+  touch(tab, "A2")
+  touch(tab, "E2", finger: 2)
+  slide(tab, "A3")
+  expect marks_in_row(tab, 2) == "....." and marks_in_row(tab, 3) == "....."
 }
 
 test "a drag keeps its marks when a second finger lands, and makes no more" {

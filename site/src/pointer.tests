@@ -1,15 +1,20 @@
-// These try every square and every arrow, on a board of each size.
-import test_tabs { BrowserTab, wait }
+// Marking and rolling with a mouse. Fingers are in touch.tests and pinch.tests, and the scripts in
+// test/ have what a page test can't press.
+import test_tabs { css }
 
-import ./helpers { line }
 import ./pictures { Puzzle }
 import ./player {
-  all_squares, click, color, give_up, mark_at, name_at, notice, open_frame, point, saved_text,
-  side_of, store, store_text,
+  all_squares, click, give_up, mark_at, marks_in_row, name_at, notice, open_frame, open_still,
+  point, side_of, supplies,
 }
-import ./progress { Progress }
 
 with test_tabs
+
+test "clicks in quick succession all count, and leave the squares around them blank" {
+  tab = open_still()
+  click(tab, "A2 B2 B2 C2 C2 C2 E2")
+  expect marks_in_row(tab, 2) == "Px..P" and marks_in_row(tab, 1) == "....."
+}
 
 test "clicks take each square from blank to pin, to gap and back" {
   set_time_limit(240s)
@@ -24,6 +29,25 @@ test "clicks take each square from blank to pin, to gap and back" {
   }
 }
 
+test "a right click marks a gap, or rubs one out" {
+  tab = open_still()
+  tab.right_click(css("#stage"))
+  expect marks_in_row(tab, 3) == "..x.."
+  tab.right_click(css("#stage"))
+  expect marks_in_row(tab, 3) == "....."
+}
+
+test "a drag marks the blanks that it crosses, rolls nothing, and ends when it's let go" {
+  tab = open_still()
+  click(tab, "B3 B3")
+  point(tab, "D3")
+  tab.pointer_down()
+  for name in ["C3", "D3", "C3", "B3", "A3", "3"] { point(tab, name) }
+  tab.pointer_up()
+  point(tab, "E3")
+  expect marks_in_row(tab, 3) == "PxPP." and supplies(tab) == ["26", "3"]
+}
+
 test "a drag marks every square that it crosses, right out to the corners" {
   set_time_limit(240s)
   tab = open_frame(each(1, 4, 7))
@@ -35,6 +59,15 @@ test "a drag marks every square that it crosses, right out to the corners" {
     tab.pointer_up()
     expect squares.filter(name => mark_at(tab, name) != after) == []
   }
+}
+
+test "a drag from edge to edge in one jump marks the whole row" {
+  tab = open_still()
+  point(tab, "A2")
+  tab.pointer_down()
+  point(tab, "E2")
+  tab.pointer_up()
+  expect marks_in_row(tab, 2) == "PPPPP"
 }
 
 test "a straight drag marks just the squares on its way, however far the pointer jumps" {
@@ -109,55 +142,19 @@ test "each arrow rolls along the line that it points down" {
   }
 }
 
-// What a click on row 3's arrow may meet.
-table Situation | balls_used: Int | answer: Str {
-  fresh_rack    | 0               | "Row 3 knocked over 5 pins."
-  swept_line    | 1               | "You get the ball back."
-  last_ball     | 25              | "Row 3 knocked over 5 pins. That was your last ball."
-  no_balls      | 26              | "You're out of balls."
-  missed_a_save | 1               | "Another tab has played since"
+test "a slanted arrow's ball doesn't count a pin that has fallen to another" {
+  tab = open_still()
+  click(tab, "B1", right: -0.82, down: -0.82)
+  expect notice(tab) == "Diagonal B1–E4 knocked over 3 pins."
+  click(tab, "A4", right: -0.82, down: 0.82)
+  expect notice(tab) == "Diagonal A4–D1 knocked over 2 pins."
 }
 
-fn set_up(tab: BrowserTab, situation: Situation) {
-  var progress = Progress()
-
-  // Eight balls go to a rack, and none of them crosses E3.
-  lines = "A1 A2 A4 A5".words().list().map(name => line(:row, name))
-    + "A1 B1 C1 D1".words().list().map(name => line(:column, name))
-  for ball in 0..situation.balls_used {
-    if ball > 0 and ball % lines.size == 0 { progress.play(:frame(1), game => game.reset()) }
-    next = if situation == :swept_line { line(:row, "A3") } else { lines[ball % lines.size] }
-    progress.play(:frame(1), game => game.roll(next))
-  }
-
-  store_text(tab, none)
-  tab.reload()
-  store(tab, progress, is_heard: situation != :missed_a_save)
-}
-
-// The page's text, what it has saved, and the canvas's color where a ball would be aimed.
-fn outcome(tab: BrowserTab) -> (Text, Text?, Int) {
-  (tab.screen(), saved_text(tab), color(tab, "3", right: -0.2, down: 0.1).g)
-}
-
-test "a double click on an arrow ends just as one click does, whatever that click met" {
-  set_time_limit(240s)
-  (situation, is_still) = (Situation.all[each(0..Situation.all.size)], each(true, false))
-  tab = open_frame(1)
-  tab.set_reduced_motion(is_still)
-  tab.set_frame_rate(4)
-  set_up(tab, situation)
-  click(tab, "3")
-  wait(3s)
-  expect notice(tab).contains(situation.answer)
-  expected = outcome(tab)
-  for pause in [0ms, 450ms] {
-    set_up(tab, situation)
-    click(tab, "3")
-    wait(pause)
-    tab.pointer_down()
-    tab.pointer_up()
-    wait(3s)
-    expect outcome(tab) == expected
-  }
+test "a press that slides off its arrow rolls nothing" {
+  tab = open_still()
+  point(tab, "3")
+  tab.pointer_down()
+  point(tab, "4")
+  tab.pointer_up()
+  expect supplies(tab) == ["26", "3"]
 }

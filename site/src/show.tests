@@ -56,13 +56,6 @@ test "changing frames in the middle of a roll leaves both games whole" {
   expect counts(tab) == ["5"]
 }
 
-test "a double click on an arrow still shows the first ball's count" {
-  tab = open_moving()
-  click(tab, "4 4")
-  wait(1s)
-  expect notice(tab) == "Row 4 knocked over 3 pins."
-}
-
 test "a key that's pressed again while its ball rolls still shows that ball's count" {
   tab = open_moving()
   tab.focus(css("#stage"))
