@@ -4,7 +4,7 @@ import json
 import test_tabs { BrowserTab, css, open_blank_tab, wait }
 
 import ./pictures { Puzzle }
-import ./player { all_squares, click, color, counts, heading, notice, point, store, type_keys }
+import ./player { all_squares, click, color, counts, notice, point, store, type_keys }
 import ./progress { Progress }
 
 with test_tabs
@@ -32,15 +32,15 @@ fn colors_of(tab: BrowserTab, name: Str) -> Text {
   spots.map(spot => "{spot.r},{spot.g},{spot.b},{spot.a}").join(" ")
 }
 
-// What the stage does while the pointer is over a square. Its class sets the pointer's shape.
-fn under_pointer(tab: BrowserTab, name: Str) -> Text {
+// What the stage does while the pointer is over a square. Its class sets the pointer's shape. The
+// page's elements are counted, less those that every puzzle of its kind has in addition.
+fn under_pointer(tab: BrowserTab, name: Str, extras: Int = 0) -> Text {
   point(tab, name)
   attributes = ["class", "style", "title", "data-tip", "aria-label"].map(
     attribute => tab.attribute(css("#stage"), attribute) else "-"
   )
 
-  // The open lane has seven more elements than a frame: five for its card, and two for its switch.
-  elements = tab.count(css("*")) - (if heading(tab) == "Open lane" { 7 } else { 0 })
+  elements = tab.count(css("*")) - extras
   "{name}: {attributes.join(" ")} {colors_of(tab, name)} {elements} {notice(tab)}"
 }
 
@@ -50,10 +50,18 @@ test "pointing at a square shows the same, whichever picture is behind it" {
   expected = all_squares(first).map(name => under_pointer(first, name))
   expect expected.size == 49 and expected.all(seen => seen.contains(": pointing "))
 
+  // The open lane adds its card and its switch. They're counted on another creature, so that they
+  // can't give this one away either.
+  lane_extras =
+    open_puzzle(:creature(381)).count(css(".lane-card, .lane-card *, .mirror, .mirror *"))
+
   // Every square but C2 and D5 has a pin in some of these five pictures, and none in others.
   for puzzle in [Puzzle.frame(8), :frame(9), :frame(10), :creature(21)] {
     tab = open_puzzle(puzzle)
-    for index, name in all_squares(tab) { expect under_pointer(tab, name) == expected[index] }
+    extras = if puzzle is :creature(_) { lane_extras } else { 0 }
+    for index, name in all_squares(tab) {
+      expect under_pointer(tab, name, extras: extras) == expected[index]
+    }
   }
 }
 

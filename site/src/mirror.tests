@@ -66,7 +66,7 @@ type Step = click(NearSquare) | hint | switch(Bool)
 
 const pairs = [("A", "G"), ("B", "F"), ("C", "E")]
 
-// The ticket's rules in its own words, going by the squares' names.
+// The rules of "Mirror my marks" as README.md words them, going by the squares' names.
 type Model { marks: Marks = marks.no_marks, gold: List<Square> = [], is_on: Bool = false }
 
 fn Model.put(edit self, square: Square, mark: Mark) {
