@@ -24,6 +24,7 @@ class Tab:
     def __init__(self, browser, address):
         self.browser, self.address, self.last_id, self.unread = browser, address, 0, b""
         self.session = None
+        self.device = "mouse"  # A script sets this to "pen" to press with one.
         target = self.call("Target.createTarget", url="about:blank")["targetId"]
         self.session = self.call("Target.attachToTarget", targetId=target, flatten=True)["sessionId"]
         self.resize(1280, 800)
@@ -78,7 +79,7 @@ class Tab:
         scale = box["width"] / 7.44
         self.call(
             "Input.dispatchMouseEvent", type=kind, button=button, buttons=held, clickCount=1,
-            x=box["x"] + (x + 1.22) * scale, y=box["y"] + (y + 1.22) * scale,
+            pointerType=self.device, x=box["x"] + (x + 1.22) * scale, y=box["y"] + (y + 1.22) * scale,
         )
         self.settle()
 

@@ -1,9 +1,9 @@
 // Most of these play the first frame, whose heart is drawn in player.tests.
-import test_tabs { css }
+import test_tabs { BrowserTab, css }
 
 import ./player {
-  all_squares, boxes, cat, click, color, counts, duck, give_up, heart, marks_in_row, note, notice,
-  open_frame, open_still, scores, supplies, win,
+  all_squares, boxes, cat, click, color, counts, duck, final_score, give_up, heart, marks_in_row,
+  note, notice, open_frame, open_still, scores, supplies, win,
 }
 
 with test_tabs
@@ -99,20 +99,37 @@ test "a hint's rolls take over the curtain, until the player goes back to the ra
   expect color(tab, "C4", down: 0.2).g > 80
 }
 
-test "when the balls and resets are spent, the page says so and a guess can still win" {
-  tab = open_still()
-  tab.click("Frame 3")
+fn spend_all_of_frame_3() -> BrowserTab {
+  tab = open_frame(3)
   for rack in 1..=3 {
     click(tab, if rack < 3 { "1 2 3 4 A B C D E" } else { "1 2 3 4" })
     if rack < 3 { tab.click("Reset pins") }
   }
 
+  tab
+}
+
+test "when the balls and resets are spent, the page says so and a guess can still win" {
+  tab = spend_all_of_frame_3()
   expect notice(tab) == "Row 4 knocked over 3 pins. That was your last ball."
   expect supplies(tab) == ["0", "0"] and tab.is_disabled("Reset pins")
   click(tab, "5")
   expect notice(tab).starts_with("You're out of balls.") and boxes(tab) == 22
   win(tab, note)
   expect notice(tab) == "Strike! A musical note, found with 22 balls."
+}
+
+test "with no ball or reset left, a near miss still gets a free reset and a free roll" {
+  set_time_limit(120s)
+  tab = spend_all_of_frame_3()
+  click(tab, "C1 E1 C2 E2 C3 A4 B4 C4 A5 B5 C5")
+  tab.click("Guess")
+  expect notice(tab)
+    == "That fits every count, but it's wrong. On the house, after a free reset: corner E1 knocked over no pins."
+  win(tab, "E1 D1")
+  expect notice(tab).starts_with("Spare!")
+  expect final_score(tab)
+    == "You scored 7 points. The house took 14 balls, for 18 points. The house won."
 }
 
 test "a hint is gold, and names all the rolls that it takes" {

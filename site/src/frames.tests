@@ -1,8 +1,9 @@
 // The strip of frames, and going from one puzzle to another.
-import test_tabs { css }
+import test_tabs { css, wait }
 
 import ./player {
-  click, counts, give_up, marks_in_row, open_still, scores, store, supplies, thumbnails, win,
+  click, counts, give_up, heading, marks_in_row, open_still, saved_progress, scores, store,
+  supplies, thumbnails, win,
 }
 import ./progress { Progress }
 
@@ -55,4 +56,23 @@ test "once every frame is over, a frame leads on to the creature that's half pla
   tab.click("Frame 3, conceded")
   tab.click(css(".moves .primary"))
   expect tab.texts(css("h2")) == ["Open lane"] and supplies(tab) == ["29", "2"]
+}
+
+test "nine endings lead to the next frame, and the tenth back to the creature that was begun" {
+  set_time_limit(120s)
+  tab = open_still()
+  tab.click("Open lane")
+  click(tab, "1")
+  begun = saved_progress(tab).current
+  tab.click("Frame 1")
+  for number in 1..=10 {
+    expect heading(tab) == "Frame {number}"
+    give_up(tab)
+    wait(1s)
+    tab.click(if number < 10 { "Next frame" } else { "Back to your creature" })
+    wait(1s)
+  }
+
+  expect saved_progress(tab).current == begun
+  expect heading(tab) == "Open lane" and supplies(tab) == ["31", "2"]
 }

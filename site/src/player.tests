@@ -185,6 +185,9 @@ pub fn give_up(tab: BrowserTab) {
   tab.click("Raise the curtain")
 }
 
+// An aim rings each square that its ball would count.
+pub fn is_ringed(tab: BrowserTab, name: Str) -> Bool { color(tab, name, right: 0.4).b > 240 }
+
 // Reads a mark off the canvas, with P for a pin, x for a gap and a dot for a blank.
 pub fn mark_at(tab: BrowserTab, name: Str) -> Str {
   if is_chalk(color(tab, name, down: 0.22)) { return "P" }

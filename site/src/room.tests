@@ -122,6 +122,25 @@ test "at every step of the house's game, the stage, the notice and Next are in v
   }
 }
 
+test "the stage is sized to the phone, and the buttons keep to one row, with icons if they fit" {
+  set_time_limit(120s)
+  (width, height, stage, icons) = each(
+    (375, 553, 293.0, 4),
+    (359, 640, 339.0, 0),
+    (360, 640, 340.0, 4),
+    (390, 844, 370.0, 4),
+    (844, 390, 374.0, 4),
+  )
+  tab = open_phone()
+  tab.resize(width, height)
+  tab.tap("Open lane")
+  expect tab.bounding_box(css("#stage")).width == stage
+  tops = ["Reset pins", "Hint", "Give up", "Guess"].map(label => tab.bounding_box(label).y)
+  expect tops.all(top => top == tops[0])
+  expect [1, 2, 3, 4].count(place => tab.is_visible(css(".moves button:nth-child({place}) svg")))
+    == icons
+}
+
 // Scrolls down until the last match is just in view, and sees whether all of them and the whole
 // stage then are.
 fn can_see_with_the_stage(tab: BrowserTab, target: Str, width: Int, height: Int) -> Bool {

@@ -1,7 +1,9 @@
 // What the page does when its save is damaged, or its storage is full.
 import test_tabs
 
-import ./player { click, counts, notice, open_still, saved_text, store_text, supplies }
+import ./player {
+  click, counts, heading, notice, open_still, saved_text, scores, store_text, supplies, total, win,
+}
 
 with test_tabs
 
@@ -14,6 +16,20 @@ test "a saved count that the picture doesn't fit is never shown" {
   expect counts(tab) == ["5"]
   tab.reload()
   expect counts(tab).is_empty() and supplies(tab) == ["26", "3"]
+}
+
+test "one damaged game starts them all afresh" {
+  tab = open_still()
+  win(tab)
+  expect total(tab) == "36"
+  tab.click("Frame 2")
+  click(tab, "2")
+  expect counts(tab) == ["3"]
+  saved = saved_text(tab) else panic("nothing was saved")
+  store_text(tab, saved.replace(`"count":3`, `"count":2`))
+  tab.reload()
+  expect heading(tab) == "Frame 1" and supplies(tab) == ["26", "3"]
+  expect scores(tab) == [] and total(tab) == "0"
 }
 
 test "the game goes on when nothing can be saved" {

@@ -2,7 +2,7 @@
 // player.tests.
 import test_tabs { BrowserTab }
 
-import ./player { click, color, notice, open_still, point, supplies }
+import ./player { click, color, is_ringed, notice, open_still, point, supplies }
 
 with test_tabs
 
@@ -35,7 +35,7 @@ test "aiming rings just the squares that the ball would count" {
   tab = open_still()
   click(tab, "2")
   point(tab, "D")
-  rings = ["D1", "D2", "D3", "C3"].map(square => color(tab, square, right: 0.4).b > 240)
+  rings = ["D1", "D2", "D3", "C3"].map(square => is_ringed(tab, square))
   expect rings == [true, false, true, false]
 }
 

@@ -1,10 +1,10 @@
 // All of a browser's tabs show the same game, and one that has missed a save makes no move.
-import test_tabs { BrowserTab, css }
+import test_tabs { BrowserTab, css, wait }
 
 import ./helpers { at, line }
 import ./player {
-  click, counts, marks_in_row, notice, open_still, point, saved_progress, slide, store, supplies,
-  touch, win,
+  click, counts, frame_points, is_ringed, marked, marks_in_row, notice, open_still,
+  open_upright_phone, point, saved_progress, scores, slide, store, supplies, tap, touch, win,
 }
 import ./progress { Progress }
 
@@ -17,6 +17,51 @@ test "two tabs spend from the same balls" {
   click(first, "3")
   expect counts(first) == ["5", "3", "4"] and counts(second) == ["5", "3", "4"]
   expect supplies(second) == ["23", "3"]
+}
+
+test "another tab's save drops this tab's aim" {
+  (tab, other) = (open_upright_phone(), open_still())
+  tap(tab, "5")
+  expect is_ringed(tab, "C5")
+  click(other, "A1")
+  expect marked(tab) == "A1:P" and not is_ringed(tab, "C5")
+  tap(tab, "5")
+  expect notice(tab) == "Tap again to roll along row 5." and supplies(tab) == ["26", "3"]
+}
+
+test "another tab's save ends this tab's drag" {
+  (tab, other) = (open_still(), open_still())
+  point(tab, "A4")
+  tab.pointer_down()
+  point(tab, "B4")
+  click(other, "A1")
+  point(tab, "E4")
+  tab.pointer_up()
+  expect marked(tab) == "A1:P A4:P B4:P"
+}
+
+test "another tab's save leaves the keys' cursor, unless it opens another puzzle" {
+  tab = open_still()
+  tab.press_in(css("#stage"), "up")
+  var progress = Progress()
+  progress.play(:frame(1), game => game.mark(at("C3"), :pin))
+  store(tab, progress)
+  expect tab.texts(css("#cursor")) == ["C3, a pin"]
+  progress.open(:frame(2))
+  store(tab, progress)
+  expect tab.texts(css("#cursor")).join("") == ""
+}
+
+test "a question about giving up that's left open ends the practice that another tab began" {
+  (tab, other) = (open_still(), open_still())
+  tab.click("Give up")
+  win(other)
+  wait(1s)
+  other.click("Play it again")
+  click(other, "2")
+  tab.click("Raise the curtain")
+  expect notice(tab).starts_with("Practice is over.")
+  expect scores(tab) == ["X"] and frame_points(tab) == ["36"]
 }
 
 test "a tab that missed another's moves can't wipe that game by playing its own again" {

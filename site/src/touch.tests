@@ -1,7 +1,10 @@
 // One finger on the stage. Several are in pinch.tests.
-import test_tabs
+import test_tabs { wait }
 
-import ./player { counts, marks_in_row, notice, open_phone, slide, supplies, tap, touch }
+import ./player {
+  counts, is_ringed, marked, marks_in_row, notice, open_phone, open_still, open_upright_phone,
+  point, slide, supplies, tap, touch,
+}
 
 with test_tabs
 
@@ -23,6 +26,40 @@ test "a finger that slides to another arrow is told of that one" {
   slide(tab, "3")
   tab.finger_up()
   expect notice(tab) == "Tap again to roll along row 3."
+}
+
+test "after a hint, a finger's aim is still drawn, but its next tap only aims again" {
+  tab = open_upright_phone()
+  tap(tab, "2 2")
+  expect not is_ringed(tab, "C5")
+  tap(tab, "5")
+  tab.tap("Hint")
+  expect notice(tab) == "A2 must be a pin, because of roll 1." and is_ringed(tab, "C5")
+  wait(1s)
+  tap(tab, "5")
+  expect notice(tab) == "Tap again to roll along row 5." and supplies(tab) == ["25", "3"]
+  tap(tab, "5")
+  expect notice(tab) == "Row 5 knocked over 1 pin." and supplies(tab) == ["24", "3"]
+}
+
+test "a mouse that leaves the stage hides a finger's aim, and the promised tap still rolls" {
+  tab = open_still()
+  point(tab, "C3")
+  tap(tab, "5")
+  expect is_ringed(tab, "C5")
+  tab.hover("Hint")
+  expect not is_ringed(tab, "C5") and notice(tab) == "Tap again to roll along row 5."
+  tap(tab, "5")
+  expect counts(tab) == ["1"]
+}
+
+test "a mouse that moves during a finger's drag marks nothing, and the drag goes on" {
+  tab = open_still()
+  touch(tab, "A2")
+  point(tab, "E4")
+  slide(tab, "B2")
+  tab.finger_up()
+  expect marked(tab) == "A2:P B2:P"
 }
 
 test "whatever a finger has done, a tap rolls a ball just when the page has said that it will" {
