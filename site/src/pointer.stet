@@ -2,6 +2,7 @@
 import browser
 
 import ./board { Square }
+import ./double_press
 import ./layout { Arrow, Point, arrow_under, point_on_stage, square_under, squares_passed }
 import ./marks { Mark, next_mark }
 import ./session
@@ -13,18 +14,8 @@ data Drag { from: Mark, to: Mark, pointer: Int, reached: Point, only_square: Squ
 // A ball only rolls if the pointer is let go over the arrow that it pressed.
 type Gesture = idle | ignored | bowling(Arrow) | marking(Drag)
 
-// Two presses are a double press if they're this close together.
-const double_press_time = 500ms
-const double_press_pixels = 24.0
-
 const left_and_right_buttons = 0b11
 
-data Press { position: Point, time: MonotonicTime }
-
-// The last press, if it's one that mustn't be doubled. Off the stage it may have closed a dialog,
-// so that the second half lands here. On an arrow, the second half would hide the first one's
-// count.
-var first_half: Press? = none
 var gesture = Gesture.idle
 
 // The fingers that are on the stage. Once there are two, nothing happens until all are lifted.
@@ -55,16 +46,6 @@ fn follow(event: PointerEvent) {
   @aim = if @gesture is :marking(_) { none } else { arrow_under(point, session.side) }
   @square = square_under(point, session.side)
   session.offer(if event.touch { @aim } else { none })
-}
-
-pub fn note_first_half(client_x: F64, client_y: F64) {
-  @first_half = Press { position: Point { x: client_x, y: client_y }, time: Clock.monotonic() }
-}
-
-fn is_second_half(event: PointerEvent) -> Bool {
-  first = @first_half else return false
-  distance = first.position.distance_to(Point { x: event.client_x, y: event.client_y })
-  Clock.monotonic() - first.time < double_press_time and distance < double_press_pixels
 }
 
 fn add_finger(event: PointerEvent) {
@@ -98,12 +79,12 @@ fn remove_finger(event: PointerEvent) {
 pub fn press(event: PointerEvent) {
   if event.touch { add_finger(event) }
   if @is_pinching { return }
-  if is_second_half(event) {
+  if double_press.is_second_half(event) {
     @gesture = :ignored
     return
   }
 
-  @first_half = none
+  double_press.forget_first_half()
   offered = session.offered
   @gesture = :idle
   follow(event)
@@ -159,7 +140,7 @@ pub fn release(event: PointerEvent) {
   remove_finger(event)
   if @gesture is :bowling(arrow) and @aim == arrow {
     // A finger's next tap only aims.
-    if not event.touch { note_first_half(event.client_x, event.client_y) }
+    if not event.touch { double_press.note_first_half(event.client_x, event.client_y) }
     session.offer(none)
     session.roll(arrow)
     @aim = none

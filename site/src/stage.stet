@@ -1,6 +1,7 @@
 // The canvas, which is painted again whenever what it shows changes.
 import browser
 
+import ./double_press
 import ./keyboard
 import ./paint/scene { Scene, paint }
 import ./pointer
@@ -53,16 +54,6 @@ task repaint {
   paint(pen, @scene, @pixels)
 }
 
-// A dialog keeps its presses from bubbling, so this hears them on the way down.
-fn hear_presses_elsewhere() {
-  document.on_pointerdown(
-    press => if press.target?.as<HTMLCanvasElement>() is none {
-      pointer.note_first_half(press.client_x, press.client_y)
-    },
-    capture: true,
-  )
-}
-
 pub view Stage() {
   <canvas
     id="stage"
@@ -73,7 +64,7 @@ pub view Stage() {
     aria-label="The curtain. The arrow keys move, Space marks, and 1 to 4 roll a ball."
     class.pointing={pointer.aim is not none or pointer.square is not none}
     on.mount={
-      hear_presses_elsewhere()
+      double_press.hear_presses_off_stage()
       element.on_contextrestored(_ => @times_restored += 1)
     }
     on.keydown={keyboard.press(event)}
