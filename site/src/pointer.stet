@@ -5,130 +5,110 @@ import ./board { Square }
 import ./double_press
 import ./layout { Arrow, Point, arrow_under, point_on_stage, square_under, squares_passed }
 import ./marks { Mark, next_mark }
+import ./pointing
 import ./session
 
-// A drag across the curtain repeats its first change, on just the squares that are marked as the
-// first one was. only_square is that first one, until the drag has reached another.
-data Drag { from: Mark, to: Mark, pointer: Int, reached: Point, only_square: Square? }
+// A stroke across the curtain repeats its first change, on just the squares that are marked as the
+// first one was.
+data Stroke { from: Mark, to: Mark, pointer: Int, reached: Point }
 
-// A ball only rolls if the pointer is let go over the arrow that it pressed.
-type Gesture = idle | ignored | bowling(Arrow) | marking(Drag)
-
-const left_and_right_buttons = 0b11
+// What the press that's under way is doing.
+type Gesture =
+  | idle
+  // It's the second half of a double press, and does nothing.
+  | doubled
+  // It rolls a ball if it's let go over the arrow that it pressed.
+  | bowling(Arrow)
+  // It has marked this square, and reached no other.
+  | tapping(Square, Stroke)
+  | dragging(Stroke)
+  // Two fingers have been on the stage together, so nothing happens until all are lifted.
+  | pinching
 
 var gesture = Gesture.idle
 
-// The fingers that are on the stage. Once there are two, nothing happens until all are lifted.
+// The fingers that are on the stage.
 var fingers: List<Int> = []
-var is_pinching = false
 
-// What the pointer is over.
-pub var aim: Arrow? = none
-pub var square: Square? = none
+// A finger and a pen's tip count as the left button, and the rest of a pen's as the right one.
+type Button = left | right | other
+
+// A browser has one number for the button that was just pressed, and a bit for each that's held.
+const left_button = 0
+const right_button = 2
+const left_and_right_bits = 0b11
+
+fn button_of(event: PointerEvent) -> Button {
+  if event.button == left_button { return :left }
+  if event.button == right_button or event.pen { :right } else { :other }
+}
+
+table mark_after(button: Button, mark: Mark) -> Mark? {
+  :left  | _    => next_mark(mark)
+  :right | :gap => Mark.blank
+  :right | _    => Mark.gap
+  :other | _    => none
+}
 
 fn point_of(event: PointerEvent) -> Point {
   point_on_stage(event.x / event.width, event.y / event.height, session.side)
 }
 
-// Of a mouse's buttons, only the left and the right one mark. A pen's eraser is a button too.
-fn presses_to_mark(event: PointerEvent) -> Bool { event.button is 0 | 2 or event.pen }
+pub fn press(event: PointerEvent) {
+  if event.touch { add_finger(event) }
+  @gesture = gesture_begun_by(event)
+  if @gesture is :doubled | :pinching { return }
+  double_press.forget_first_half()
+  follow(event)
+  if @gesture is :tapping(square, stroke) { mark_first(square, stroke.to) }
+}
+
+fn gesture_begun_by(event: PointerEvent) -> Gesture {
+  if @gesture is :pinching { return :pinching }
+  if double_press.is_second_half(event) { return :doubled }
+  (point, button) = (point_of(event), button_of(event))
+  if square_under(point, session.side) is some(square) {
+    from = session.game.marks[square]
+    to = mark_after(button, from) else return :idle
+    return :tapping(square, Stroke { from, to, pointer: event.id, reached: point })
+  }
+
+  arrow = arrow_under(point, session.side) else return :idle
+  only_aims = event.touch and pointing.offered != arrow
+  if button == :left and not only_aims { :bowling(arrow) } else { :idle }
+}
+
+// No drag starts from a mark that was refused, or from a hint's.
+fn mark_first(square: Square, mark: Mark) {
+  if not (session.mark(square, mark) and session.game.can_mark(square)) { @gesture = :idle }
+}
+
+pub fn move(event: PointerEvent) {
+  if @gesture is :pinching { return }
+  follow(event)
+  if @gesture is :tapping(_, stroke) | :dragging(stroke) and stroke.pointer == event.id {
+    if has_let_go(event) { @gesture = :idle } else { extend(stroke, point_of(event)) }
+  }
+}
 
 // The stage hears of no release while another button is held, or while the page has been left.
 fn has_let_go(event: PointerEvent) -> Bool {
   if event.touch or event.pen { return false }
   held = browser.event_of(event.handle)?.as<MouseEvent>()?.buttons else return false
-  (held & left_and_right_buttons) == 0
+  (held & left_and_right_bits) == 0
 }
 
-fn follow(event: PointerEvent) {
-  if session.game.is_over() { return cancel() }
-  point = point_of(event)
-  @aim = if @gesture is :marking(_) { none } else { arrow_under(point, session.side) }
-  @square = square_under(point, session.side)
-  session.offer(if event.touch { @aim } else { none })
-}
-
-fn add_finger(event: PointerEvent) {
-  // The browser knows when a finger is alone, so a lift that went unheard can't jam the stage.
-  if browser.event_of(event.handle)?.as<browser.PointerEvent>()?.is_primary == true {
-    @fingers.clear()
-  }
-
-  @is_pinching = not @fingers.is_empty()
-  if @is_pinching {
-    take_back_tap()
-    cancel()
-  }
-
-  @fingers.push(event.id)
-}
-
-// A finger marks as it lands, before it's known to be half of a pinch.
-fn take_back_tap() {
-  :marking(drag) = @gesture else return
-  if @fingers.has(drag.pointer) and drag.only_square is some(square) {
-    _ = session.mark(square, drag.from)
-  }
-}
-
-fn remove_finger(event: PointerEvent) {
-  @fingers.retain(finger => finger != event.id)
-  if @fingers.is_empty() { @is_pinching = false }
-}
-
-pub fn press(event: PointerEvent) {
-  if event.touch { add_finger(event) }
-  if @is_pinching { return }
-  if double_press.is_second_half(event) {
-    @gesture = :ignored
-    return
-  }
-
-  double_press.forget_first_half()
-  offered = session.offered
-  @gesture = :idle
-  follow(event)
-  if @square is some(square) and presses_to_mark(event) { start_marking(square, event) }
-  arrow = @aim else return
-  if event.button == 0 and (not event.touch or offered == arrow) { @gesture = :bowling(arrow) }
-}
-
-fn start_marking(square: Square, event: PointerEvent) {
-  from = session.game.marks[square]
-  to = if event.button == 0 {
-    next_mark(from)
-  } else if from == :gap {
-    Mark.blank
+fn extend(stroke: Stroke, point: Point) {
+  passed = squares_passed(stroke.reached, point, session.side)
+  longer = Stroke { ..stroke, reached: point }
+  @gesture = if @gesture is :tapping(first, _) and passed.all(square => square == first) {
+    :tapping(first, longer)
   } else {
-    Mark.gap
+    :dragging(longer)
   }
 
-  if session.mark(square, to) and session.game.can_mark(square) {
-    @gesture =
-      :marking(Drag { from, to, pointer: event.id, reached: point_of(event), only_square: square })
-  }
-}
-
-pub fn move(event: PointerEvent) {
-  if @is_pinching { return }
-  follow(event)
-  :marking(drag) = @gesture else return
-  if event.id != drag.pointer { return }
-  if has_let_go(event) {
-    @gesture = :idle
-    return
-  }
-
-  passed = squares_passed(drag.reached, point_of(event), session.side)
-  only_square = if passed.all(square => square == drag.only_square) {
-    drag.only_square
-  } else {
-    none
-  }
-
-  @gesture = :marking(Drag { ..drag, reached: point_of(event), only_square })
   for square in passed {
-    if session.game.marks[square] == drag.from and not session.mark(square, drag.to) {
+    if session.game.marks[square] == stroke.from and not session.mark(square, stroke.to) {
       @gesture = :idle
       return
     }
@@ -136,36 +116,69 @@ pub fn move(event: PointerEvent) {
 }
 
 pub fn release(event: PointerEvent) {
-  if @gesture is not :ignored and not @is_pinching { follow(event) }
-  remove_finger(event)
-  if @gesture is :bowling(arrow) and @aim == arrow {
-    // A finger's next tap only aims.
-    if not event.touch { double_press.note_first_half(event.client_x, event.client_y) }
-    session.offer(none)
-    session.roll(arrow)
-    @aim = none
-  }
+  if @gesture is not :doubled | :pinching { follow(event) }
+  if @gesture is :bowling(arrow) and pointing.aim == arrow { bowl(arrow, event) }
+  lift(event)
+}
 
-  @gesture = :idle
+fn bowl(arrow: Arrow, event: PointerEvent) {
+  // A finger's next tap only aims, so it needs no guarding.
+  if not event.touch { double_press.note_first_half(event.client_x, event.client_y) }
+  pointing.clear()
+  session.roll(arrow)
+}
+
+// The browser has taken the press away, as it does for an incoming call.
+pub fn interrupt(event: PointerEvent) {
+  lift(event)
+  pointing.clear()
 }
 
 // A finger leaves whenever it's lifted, and its aim has to outlast that.
 pub fn leave(event: PointerEvent) {
-  if event.touch { return }
-  @aim = none
-  @square = none
+  if not event.touch { pointing.hide() }
 }
 
-pub fn interrupt(event: PointerEvent) {
-  remove_finger(event)
-  cancel()
-}
-
+// Drops the aim, and ends any drag. A pinch still has to wait for its fingers.
 fn cancel() {
-  @gesture = :idle
-  @aim = none
-  @square = none
-  session.offer(none)
+  if @gesture is not :pinching { @gesture = :idle }
+  pointing.clear()
+}
+
+// A stroke that runs over an arrow doesn't aim.
+fn follow(event: PointerEvent) {
+  if session.game.is_over() { return cancel() }
+  point = point_of(event)
+  is_marking = @gesture is :tapping(_, _) | :dragging(_)
+  arrow = if is_marking { none } else { arrow_under(point, session.side) }
+  pointing.point_at(arrow, square_under(point, session.side), is_finger: event.touch)
+}
+
+fn add_finger(event: PointerEvent) {
+  // The browser knows when a finger is alone, so a lift that went unheard can't jam the stage.
+  if browser.event_of(event.handle)?.as<browser.PointerEvent>()?.is_primary == true {
+    @fingers.clear()
+    @gesture = :idle
+  }
+
+  if not @fingers.is_empty() { start_pinch() }
+  @fingers.push(event.id)
+}
+
+// A finger marks as it lands, before it's known to be half of a pinch, so its tap is taken back.
+fn start_pinch() {
+  if @gesture is :tapping(square, stroke) and @fingers.has(stroke.pointer) {
+    _ = session.mark(square, stroke.from)
+  }
+
+  @gesture = :pinching
+  pointing.clear()
+}
+
+// Any pointer that's lifted ends the gesture, but only the last finger ends a pinch.
+fn lift(event: PointerEvent) {
+  @fingers.retain(finger => finger != event.id)
+  if @gesture is not :pinching or @fingers.is_empty() { @gesture = :idle }
 }
 
 // An aim or a drag means nothing once its game is over or has left the stage. Another tab may end

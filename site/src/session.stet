@@ -10,6 +10,7 @@ import ./lane { Lane, RackNumber, Roll }
 import ./layout { Arrow, arrow_for }
 import ./marks { Mark }
 import ./pictures { Puzzle }
+import ./pointing
 import ./points { scored }
 import ./progress { Progress }
 import ./show
@@ -83,10 +84,7 @@ pub live final_score: Text? = if @replay is some(replay) {
 
 var remark: Text? = none
 
-// A finger can't hover, so its first tap only aims. This is the arrow that its next tap would roll.
-pub var offered: Arrow? = none
-
-pub live notice = if @offered is some(arrow) {
+pub live notice = if pointing.offered is some(arrow) {
   words.tap_again(arrow.line, @side)
 } else if @replay is some(replay) {
   words.house_move(replay)
@@ -100,8 +98,6 @@ var previewed: Int? = none
 
 pub live featured: List<Int> = if @previewed is some(index) { [index] } else { @spotlit }
 
-pub fn offer(arrow: Arrow?) { @offered = arrow }
-
 pub fn toggle_spotlight(rolls: [Int]) {
   @spotlit = if @spotlit == rolls { [] } else { rolls }
 }
@@ -112,7 +108,7 @@ pub fn preview(roll: Int?) { @previewed = roll }
 fn present(take remark: Text?, cues: List<Cue> = [], spotlit: List<Int> = []) {
   show.perform(cues)
   @remark = remark
-  @offered = none
+  pointing.withdraw_offer()
   @spotlit = spotlit
   @previewed = none
 }

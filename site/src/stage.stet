@@ -5,6 +5,7 @@ import ./double_press
 import ./keyboard
 import ./paint/scene { Scene, paint }
 import ./pointer
+import ./pointing
 import ./session
 import ./show
 
@@ -16,7 +17,7 @@ var pixels = sharp_size()
 // A browser that restarts its graphics gives the canvas back blank.
 var times_restored = 0
 
-pub live cursor = if keyboard.cursor is none { pointer.square } else { keyboard.cursor }
+pub live cursor = if keyboard.cursor is none { pointing.square } else { keyboard.cursor }
 
 live scene = Scene {
   side: session.side,
@@ -25,7 +26,7 @@ live scene = Scene {
   featured: session.featured.filter_map(index => copy session.seen_rolls.get(index)),
   marks: session.seen_marks,
   hinted: session.staged.hinted,
-  aim: pointer.aim,
+  aim: pointing.aim,
   cursor: @cursor,
   cue: show.cue,
   progress: show.progress,
@@ -62,7 +63,7 @@ pub view Stage() {
     role="application"
     tabindex="0"
     aria-label="The curtain. The arrow keys move, Space marks, and 1 to 4 roll a ball."
-    class.pointing={pointer.aim is not none or pointer.square is not none}
+    class.pointing={pointing.aim is not none or pointing.square is not none}
     on.mount={
       double_press.hear_presses_off_stage()
       element.on_contextrestored(_ => @times_restored += 1)
