@@ -42,12 +42,6 @@ pub live description = if @cursor is some(square) {
 
 pub fn hide_cursor() { @cursor = none }
 
-task forget_old_game {
-  restart on session.puzzle, session.game.is_over()
-
-  hide_cursor()
-}
-
 pub fn press(event: KeyEvent) {
   if session.game.is_over() { return }
   shortcut = @listener.press(event, commands) else return

@@ -140,7 +140,7 @@ pub fn leave(event: PointerEvent) {
 }
 
 // Drops the aim, and ends any drag. A pinch still has to wait for its fingers.
-fn cancel() {
+pub fn cancel() {
   if @gesture is not :pinching { @gesture = :idle }
   pointing.clear()
 }
@@ -179,12 +179,4 @@ fn start_pinch() {
 fn lift(event: PointerEvent) {
   @fingers.retain(finger => finger != event.id)
   if @gesture is not :pinching or @fingers.is_empty() { @gesture = :idle }
-}
-
-// An aim or a drag means nothing once its game is over or has left the stage. Another tab may end
-// one game and start the next before this one hears of it.
-task forget_old_game {
-  restart on session.puzzle, session.game.is_over(), session.times_cleared
-
-  cancel()
 }

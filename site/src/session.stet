@@ -10,6 +10,7 @@ import ./lane { Lane, RackNumber, Roll }
 import ./layout { Arrow, arrow_for }
 import ./marks { Mark }
 import ./pictures { Puzzle }
+import ./pointer
 import ./pointing
 import ./points { scored }
 import ./progress { Progress }
@@ -113,11 +114,10 @@ fn present(take remark: Text?, cues: List<Cue> = [], spotlit: List<Int> = []) {
   @previewed = none
 }
 
-pub var times_cleared = 0
-
-// Goes back to the player's own game, as it stands.
+// Goes back to the player's own game, as it stands. That may not be the one that an aim or a drag
+// was meant for. The keys' cursor can stay, since it only says where the next key will act.
 pub fn clear_stage(take remark: Text? = none) {
-  @times_cleared += 1
+  pointer.cancel()
   @house_step = none
   present(remark)
 }

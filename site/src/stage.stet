@@ -46,6 +46,14 @@ task follow_window {
   }
 }
 
+// Nothing stays pointed at once its game is over, or has left the stage.
+task forget_old_game {
+  restart on session.puzzle, session.game.is_over()
+
+  pointer.cancel()
+  keyboard.hide_cursor()
+}
+
 task repaint {
   restart on @scene, @pixels, @times_restored
 
