@@ -4,9 +4,11 @@ import widgets/dialog
 
 import ./card { card_size }
 import ./points
+import ./seen
 import ./session
 import ./sheet { Sheet }
 import ./show
+import ./watching
 import ./words
 
 pub view Desk() {
@@ -15,20 +17,16 @@ pub view Desk() {
       <hgroup>
         <h2>
           if session.puzzle is :frame(number) { "Frame {number}" } else { "Open lane" }
-          if session.is_watching {
-            ", the house's game"
-          } else if session.is_practice {
-            ", practice"
-          }
+          if watching.is_on { ", the house's game" } else if session.is_practice { ", practice" }
         </h2>
         <p>{session.puzzle.teaser()}</p>
       </hgroup>
       <dl class="supplies">
-        <div><dt>"Balls"</dt><dd>{session.staged.balls_left}</dd></div>
-        <div><dt>"Resets"</dt><dd>{session.staged.resets_left}</dd></div>
+        <div><dt>"Balls"</dt><dd>{seen.game.balls_left}</dd></div>
+        <div><dt>"Resets"</dt><dd>{seen.game.resets_left}</dd></div>
       </dl>
     </header>
-    if session.puzzle is :creature(_) and not session.is_watching { <LaneCard/> }
+    if session.puzzle is :creature(_) and not watching.is_on { <LaneCard/> }
     <div class="in-play">
       if not session.game.is_over() and not session.is_practice {
         <p class="worth">
@@ -38,7 +36,7 @@ pub view Desk() {
       if session.progress.has_mirror_switch() { <MirrorSwitch/> }
     </div>
     <Notice/>
-    if session.replay is some(replay) {
+    if watching.replay is some(replay) {
       <Watching step={replay.step} is_at_the_end={replay.is_at_the_end()}/>
     } else if session.game.is_over() {
       <Encore/>
@@ -50,7 +48,7 @@ pub view Desk() {
 }
 
 view LaneCard() {
-  live card = session.seen_progress.card()
+  live card = seen.progress.card()
 
   <ul class="lane-card" aria-label="The open lane's card">
     <li>
@@ -83,13 +81,13 @@ view Notice() {
       <p>
         if show.is_in_suspense { "…" } else { {session.notice} }
       </p>
-      if not show.is_in_suspense and session.final_score is some(final_score) {
+      if seen.final_score is some(final_score) {
         <div class="final-score">{final_score}</div>
       }
     </div>
-    if not session.spotlit.is_empty() and not show.is_in_suspense and session.seen_ending is none {
+    if not session.spotlit.is_empty() and not show.is_in_suspense and seen.ending is none {
       <button class="small ghost" on.click={session.toggle_spotlight([])}>
-        "Back to rack {session.seen_rack}"
+        "Back to rack {seen.rack}"
       </button>
     }
   </div>

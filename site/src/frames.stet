@@ -5,6 +5,7 @@ import ./board
 import ./game { Outcome }
 import ./layout { center_of }
 import ./pictures { FrameNumber, Picture, Puzzle, frame_count }
+import ./seen
 import ./session
 import ./words
 
@@ -27,16 +28,16 @@ pub view Frames() {
       <small>"∞"</small>
       <span class="face"><Icon name={icons.ghost}/></span>
     </button>
-    <p class="total">"Total " <strong>{session.seen_progress.frames_total()}</strong></p>
+    <p class="total">"Total " <strong>{seen.progress.frames_total()}</strong></p>
   </nav>
 }
 
 view Frame(number: FrameNumber) {
   live puzzle = Puzzle.frame(number)
   live is_current = session.puzzle == @puzzle
-  live ending = session.seen_progress.ending(@puzzle)
-  live score = session.seen_progress.result_of(@puzzle)
-  live points = session.seen_progress.points_of(number)
+  live ending = seen.progress.ending(@puzzle)
+  live score = seen.progress.result_of(@puzzle)
+  live points = seen.progress.points_of(number)
 
   <button
     class="plain"

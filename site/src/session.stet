@@ -4,17 +4,16 @@ import storage
 import ./board { Square }
 import ./cues { Cue, for_roll }
 import ./game { Game, Refusal }
-import ./house/house { HouseGame }
-import ./house/replay { Replay }
-import ./lane { Lane, RackNumber, Roll }
+import ./lane { Lane }
 import ./layout { Arrow, arrow_for }
 import ./marks { Mark }
 import ./pictures { Puzzle }
 import ./pointer
 import ./pointing
-import ./points { scored }
 import ./progress { Progress }
+import ./seen
 import ./show
+import ./watching
 import ./words
 
 live saved =
@@ -28,69 +27,15 @@ pub live is_practice = @progress.is_practice(@puzzle)
 pub live side = @game.lane.side
 pub live can_guess = @game.marks.has(:pin)
 
-// The house is given a picture, and so has no game of it until the player's is over.
-live house_game =
-  @ending.map(ending => HouseGame(ending.picture.new_game(), ending.picture.is_mirrored))
-
-// How many of the house's moves have been shown, while the player is watching its game.
-var house_step: Int? = none
-
-pub live replay: Replay? = if @house_step is some(step) and @house_game is some(house) {
-  Replay { house, step }
-} else {
-  none
-}
-
-pub live is_watching = @replay is not none
-
-// The game that's on the stage. Moves are only ever made in the player's own.
-pub live staged = if @replay is some(replay) { replay.game() } else { @game }
-
-// The page shows a roll or a reset only once it's been acted out.
-pub live seen_rolls: List<Roll> =
-  @staged.lane.rolls[..max(@staged.lane.rolls.size - show.unseen_rolls, 0)]
-
-pub live seen_rack: RackNumber = max(@staged.lane.rack - show.unseen_resets, 1)
-
-// The house makes its marks once its ball is out, and only then can the curtain rise.
-pub live seen_marks = if @replay is some(replay) and show.unseen_rolls > 0 {
-  replay.before().marks
-} else {
-  @staged.marks
-}
-
-pub live seen_ending = if @replay is some(replay)
-    and (not replay.is_at_the_end() or (show.is_in_suspense and show.cue is not :raising)) {
-  none
-} else {
-  @ending
-}
-
-// Results, points and pictures wait for the player's curtain.
-var before_last_move = Progress()
-
-pub live seen_progress = if show.is_in_suspense and not @is_watching {
-  @before_last_move
-} else {
-  @progress
-}
-
-pub live final_score: Text? = if @replay is some(replay) {
-  if replay.is_at_the_end() { words.house_score(replay.house) } else { none }
-} else if not @is_practice and scored(@game) is some(points) and @house_game is some(house) {
-  words.final_score(points, house)
-} else {
-  none
-}
+// The page goes on showing this while a move is acted out.
+pub var before_last_move = Progress()
 
 var remark: Text? = none
 
 pub live notice = if pointing.offered is some(arrow) {
   words.tap_again(arrow.line, @side)
-} else if @replay is some(replay) {
-  words.house_move(replay)
 } else {
-  @remark else words.between_moves(@game, @ending)
+  @remark else seen.caption
 }
 
 // The positions of the rolls that have been picked out, and of one that's only being pointed at.
@@ -118,14 +63,14 @@ fn present(take remark: Text?, cues: List<Cue> = [], spotlit: List<Int> = []) {
 // was meant for. The keys' cursor can stay, since it only says where the next key will act.
 pub fn clear_stage(take remark: Text? = none) {
   pointer.cancel()
-  @house_step = none
+  watching.stop()
   present(remark)
 }
 
 pub fn open(puzzle: Puzzle) {
   before = copy @progress
   @saved.change(it => it.open(puzzle))
-  if not @is_watching or @progress != before { clear_stage() }
+  if not watching.is_on or @progress != before { clear_stage() }
 }
 
 fn new_creature() -> Puzzle { :creature(u32(Random.below(1_000_000_000))) }
@@ -147,14 +92,13 @@ pub fn start_over() {
 // A tab that was frozen may have missed another's saves. Its next move then only brings it up to
 // date, so that nothing is spent on a game that the player hasn't seen.
 fn catch_up() {
-  shown = copy @progress
+  @before_last_move = @progress
   @saved.read_again()
-  if @progress != shown { fail Refusal.out_of_date }
+  if @progress != @before_last_move { fail Refusal.out_of_date }
 }
 
 fn play<R: Owned>(puzzle: Puzzle, move: pure fn(edit Game) -> R fails Refusal) -> R fails Refusal {
   catch_up()
-  @before_last_move = @progress
   @saved.change(it => it.play(puzzle, move))
 }
 
@@ -231,7 +175,5 @@ pub fn concede(puzzle: Puzzle) {
 // Shows the house's game after this many of its moves. A step forward is acted out.
 pub fn watch(step: Int) {
   catch_up() catch reason { return clear_stage(words.refusal(reason)) }
-  is_forward = @house_step == step - 1
-  @house_step = step
-  present(none, if is_forward and @replay is some(replay) { replay.cues() } else { [] })
+  present(none, watching.go_to(step))
 }

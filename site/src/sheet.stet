@@ -4,21 +4,23 @@ import ./help { Steps }
 import ./lane { Roll }
 import ./layout { center_of }
 import ./marks { Tally, tally }
+import ./seen
 import ./session
 import ./stage
+import ./watching
 import ./words
 
 pub view Sheet() {
   <section class="sheet" aria-label="Score sheet">
-    for rack in reverse 1..=session.seen_rack {
+    for rack in reverse 1..=seen.rack {
       <Rack number={rack}/>
     }
-    if session.seen_rolls.is_empty() and not session.game.is_over() { <Steps/> }
+    if seen.rolls.is_empty() and not session.game.is_over() { <Steps/> }
   </section>
 }
 
 view Rack(number: Int) {
-  live rolls = session.seen_rolls
+  live rolls = seen.rolls
   live indexes =
     List.filled_by(@rolls.size, index => index).filter(index => @rolls[index].rack == number)
 
@@ -62,8 +64,9 @@ fn status_of(left: Tally) -> Status {
 }
 
 view CountBox(index: Int, roll: Roll) {
-  live status = status_of(tally(roll, session.seen_marks))
-  live summary = "Roll {index + 1}: {words.result_of(roll, session.side)}, {remark(@status, session.is_watching)}"
+  live status = status_of(tally(roll, seen.marks))
+  live summary =
+    "Roll {index + 1}: {words.result_of(roll, session.side)}, {remark(@status, watching.is_on)}"
 
   <button
     class="plain count-box {@status.name} along-{roll.line.direction.name}"
@@ -93,7 +96,7 @@ view Diagram(roll: Roll, side: Side) {
     <polyline class="way" points={@ends.map(end => "{end.x},{end.y}").join(" ")}/>
     for square in roll.squares {
       center = center_of(square)
-      <circle class="is-{session.seen_marks[square].name}" cx={center.x} cy={center.y} r="0.36"/>
+      <circle class="is-{seen.marks[square].name}" cx={center.x} cy={center.y} r="0.36"/>
     }
   </svg>
 }

@@ -6,8 +6,10 @@ import ./keyboard
 import ./paint/scene { Scene, paint }
 import ./pointer
 import ./pointing
+import ./seen
 import ./session
 import ./show
+import ./watching
 
 // The style sheet never makes the stage wider than this.
 const max_width = 820
@@ -21,17 +23,17 @@ pub live cursor = if keyboard.cursor is none { pointing.square } else { keyboard
 
 live scene = Scene {
   side: session.side,
-  rack: session.seen_rack,
-  rolls: session.seen_rolls,
-  featured: session.featured.filter_map(index => copy session.seen_rolls.get(index)),
-  marks: session.seen_marks,
-  hinted: session.staged.hinted,
+  rack: seen.rack,
+  rolls: seen.rolls,
+  featured: session.featured.filter_map(index => copy seen.rolls.get(index)),
+  marks: seen.marks,
+  hinted: seen.game.hinted,
   aim: pointing.aim,
   cursor: @cursor,
   cue: show.cue,
   progress: show.progress,
-  ending: session.seen_ending,
-  is_the_house: session.is_watching,
+  ending: seen.ending,
+  is_the_house: watching.is_on,
 }
 
 fn sharp_size() -> Int {
