@@ -3,11 +3,11 @@ import icons { Icon }
 import widgets/dialog
 
 import ./card { card_size }
+import ./notice { Notice }
 import ./points
 import ./seen
 import ./session
 import ./sheet { Sheet }
-import ./show
 import ./watching
 import ./words
 
@@ -73,24 +73,6 @@ view MirrorSwitch() {
     />
     "Mirror my marks"
   </label>
-}
-
-view Notice() {
-  <div class="notice">
-    <div role="status">
-      <p>
-        if show.is_in_suspense { "…" } else { {session.notice} }
-      </p>
-      if seen.final_score is some(final_score) {
-        <div class="final-score">{final_score}</div>
-      }
-    </div>
-    if not session.spotlit.is_empty() and not show.is_in_suspense and seen.ending is none {
-      <button class="small ghost" on.click={session.toggle_spotlight([])}>
-        "Back to rack {seen.rack}"
-      </button>
-    }
-  </div>
 }
 
 // The second half of a double click would spend another hint, or cut a free roll short.

@@ -7,12 +7,12 @@ import ./game { Game, Refusal }
 import ./lane { Lane }
 import ./layout { Arrow, arrow_for }
 import ./marks { Mark }
+import ./notice
 import ./pictures { Puzzle }
 import ./pointer
-import ./pointing
 import ./progress { Progress }
-import ./seen
 import ./show
+import ./spotlight
 import ./watching
 import ./words
 
@@ -30,33 +30,11 @@ pub live can_guess = @game.marks.has(:pin)
 // The page goes on showing this while a move is acted out.
 pub var before_last_move = Progress()
 
-var remark: Text? = none
-
-pub live notice = if pointing.offered is some(arrow) {
-  words.tap_again(arrow.line, @side)
-} else {
-  @remark else seen.caption
-}
-
-// The positions of the rolls that have been picked out, and of one that's only being pointed at.
-pub var spotlit: List<Int> = []
-var previewed: Int? = none
-
-pub live featured: List<Int> = if @previewed is some(index) { [index] } else { @spotlit }
-
-pub fn toggle_spotlight(rolls: [Int]) {
-  @spotlit = if @spotlit == rolls { [] } else { rolls }
-}
-
-pub fn preview(roll: Int?) { @previewed = roll }
-
 // Tells the player what a move came to.
 fn present(take remark: Text?, cues: List<Cue> = [], spotlit: List<Int> = []) {
   show.perform(cues)
-  @remark = remark
-  pointing.withdraw_offer()
-  @spotlit = spotlit
-  @previewed = none
+  notice.say(remark)
+  spotlight.move_to(spotlit)
 }
 
 // Goes back to the player's own game, as it stands. That may not be the one that an aim or a drag

@@ -6,6 +6,7 @@ import ./layout { center_of }
 import ./marks { Tally, tally }
 import ./seen
 import ./session
+import ./spotlight
 import ./stage
 import ./watching
 import ./words
@@ -31,8 +32,8 @@ view Rack(number: Int) {
         <button
           class="plain"
           aria-label="Show all of rack {number}"
-          aria-pressed={session.spotlit == @indexes}
-          on.click={session.toggle_spotlight(@indexes)}
+          aria-pressed={spotlight.rolls == @indexes}
+          on.click={spotlight.toggle(@indexes)}
         >
           "Show all"
         </button>
@@ -73,10 +74,10 @@ view CountBox(index: Int, roll: Roll) {
     class.free={roll.is_free}
     class.touched={stage.cursor is some(square) and roll.squares.has(square)}
     aria-label={@summary}
-    aria-pressed={session.spotlit.has(index)}
-    on.click={session.toggle_spotlight([index])}
-    on.pointerenter={if not event.touch { session.preview(index) }}
-    on.pointerleave={session.preview(none)}
+    aria-pressed={spotlight.rolls.has(index)}
+    on.click={spotlight.toggle([index])}
+    on.pointerenter={if not event.touch { spotlight.preview(index) }}
+    on.pointerleave={spotlight.preview(none)}
   >
     <small>
       if roll.is_free { "{index + 1} free" } else { "{index + 1}" }

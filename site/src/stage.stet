@@ -9,6 +9,7 @@ import ./pointing
 import ./seen
 import ./session
 import ./show
+import ./spotlight
 import ./watching
 
 // The style sheet never makes the stage wider than this.
@@ -25,7 +26,7 @@ live scene = Scene {
   side: session.side,
   rack: seen.rack,
   rolls: seen.rolls,
-  featured: session.featured.filter_map(index => copy seen.rolls.get(index)),
+  featured: spotlight.featured.filter_map(index => copy seen.rolls.get(index)),
   marks: seen.marks,
   hinted: seen.game.hinted,
   aim: pointing.aim,
