@@ -5,12 +5,12 @@ limits site
   may connect to self
 
   // The player sees only the counts. So the page can't read the pins or an unfinished picture, and
-  // only the session can make the moves that tell something about them.
+  // only moves.stet can make the moves that tell something about them.
   only site/src/game, site/src/tiebreak, site/src/pictures, site/src/progress may use site/src/lane.Lane.original_pins
   only site/src/game, site/src/tiebreak may use site/src/lane.Lane.roll
   only site/src/game may use site/src/tiebreak.stet
   only site/src/progress may use site/src/pictures.Puzzle.picture
-  only site/src/session, site/src/house/house may use site/src/game.Game.roll
-  only site/src/session may use site/src/game.Game.guess, site/src/game.Game.concede
+  only site/src/moves, site/src/house/house may use site/src/game.Game.roll
+  only site/src/moves may use site/src/game.Game.guess, site/src/game.Game.concede
 
 ui site/

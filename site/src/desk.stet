@@ -3,6 +3,7 @@ import icons { Icon }
 import widgets/dialog
 
 import ./card { card_size }
+import ./moves
 import ./notice { Notice }
 import ./points
 import ./seen
@@ -69,7 +70,7 @@ view MirrorSwitch() {
       type="checkbox"
       role="switch"
       checked={session.progress.is_mirroring}
-      on.change={session.set_mirroring(checked)}
+      on.change={moves.set_mirroring(checked)}
     />
     "Mirror my marks"
   </label>
@@ -86,14 +87,14 @@ view Moves() {
     <button
       data-tip="Stands every pin up again. Your counts and marks are kept."
       disabled={not @can_reset}
-      on.click={session.reset()}
+      on.click={moves.reset()}
     >
       <Icon name={icons.rotate_ccw}/>
       "Reset pins"
     </button>
     <button
       data-tip="Marks a square that your counts force.{@hint_cost}"
-      on.click={if is_first(event) { session.take_hint() }}
+      on.click={if is_first(event) { moves.take_hint() }}
     >
       <Icon name={icons.lightbulb}/>"Hint"
     </button>
@@ -102,7 +103,7 @@ view Moves() {
       class="primary"
       data-tip="Offers your marks as the answer. A blank counts as empty."
       disabled={not session.can_guess}
-      on.click={if is_first(event) { session.guess() }}
+      on.click={if is_first(event) { moves.guess() }}
     >
       <Icon name={icons.theater}/>"Guess"
     </button>
@@ -111,20 +112,20 @@ view Moves() {
 
 view Encore() {
   <div class="moves">
-    <button on.click={session.start_over()}>
+    <button on.click={moves.start_over()}>
       <Icon name={icons.repeat}/>"Play it again"
     </button>
-    <button on.click={session.watch(0)}><Icon name={icons.eye}/>"Watch the house"</button>
+    <button on.click={moves.watch(0)}><Icon name={icons.eye}/>"Watch the house"</button>
     if session.puzzle is :frame(_) and session.progress.next_frame() is some(next) {
-      <button class="primary" on.click={session.open(next)}>
+      <button class="primary" on.click={moves.open(next)}>
         "Next frame"<Icon name={icons.arrow_right}/>
       </button>
     } else if session.progress.unfinished_creature() is not none {
-      <button class="primary" on.click={session.open_lane()}>
+      <button class="primary" on.click={moves.open_lane()}>
         <Icon name={icons.ghost}/>"Back to your creature"
       </button>
     } else {
-      <button class="primary" on.click={session.open_new_creature()}>
+      <button class="primary" on.click={moves.open_new_creature()}>
         <Icon name={icons.ghost}/>"New creature"
       </button>
     }
@@ -133,11 +134,11 @@ view Encore() {
 
 view Watching(step: Int, is_at_the_end: Bool) {
   <div class="moves">
-    <button on.click={session.clear_stage()}>"Back to my game"</button>
-    <button disabled={step == 0} on.click={session.watch(step - 1)}>
+    <button on.click={moves.clear_stage()}>"Back to my game"</button>
+    <button disabled={step == 0} on.click={moves.watch(step - 1)}>
       <Icon name={icons.step_back}/>"Previous"
     </button>
-    <button class="primary" autofocus disabled={is_at_the_end} on.click={session.watch(step + 1)}>
+    <button class="primary" autofocus disabled={is_at_the_end} on.click={moves.watch(step + 1)}>
       "Next"<Icon name={icons.step_forward}/>
     </button>
   </div>
@@ -157,5 +158,5 @@ action ask_to_give_up() {
     accept: "Raise the curtain",
     decline: "Keep playing",
   )
-  if is_sure { session.concede(puzzle) }
+  if is_sure { moves.concede(puzzle) }
 }

@@ -4,6 +4,7 @@ import icons { Icon }
 import ./board
 import ./game { Outcome }
 import ./layout { center_of }
+import ./moves
 import ./pictures { FrameNumber, Picture, Puzzle, frame_count }
 import ./seen
 import ./session
@@ -23,7 +24,7 @@ pub view Frames() {
       aria-label="Open lane"
       data-tip="Open lane: endless creatures"
       aria-current={session.puzzle is :creature(_)}
-      on.click={session.open_lane()}
+      on.click={moves.open_lane()}
     >
       <small>"∞"</small>
       <span class="face"><Icon name={icons.ghost}/></span>
@@ -46,7 +47,7 @@ view Frame(number: FrameNumber) {
     }
     aria-description={@points.map(words.in_points)}
     aria-current={@is_current}
-    on.click={session.open(@puzzle)}
+    on.click={moves.open(@puzzle)}
   >
     <small>{number}</small>
     if @score is some(score) { <b>{score_mark(score)}</b> }

@@ -4,6 +4,7 @@ import widgets/shortcuts { Command }
 import ./board { Direction, Line, Square, column_of, row_of, square_at, square_name }
 import ./layout { arrow_for }
 import ./marks { Mark, next_mark }
+import ./moves
 import ./session
 
 pub type Shortcut = step(down: Int, right: Int) | mark | roll(Direction) | reset | hint | guess
@@ -51,14 +52,14 @@ pub fn press(event: KeyEvent) {
   match shortcut {
     :step(down, right) => if shown_cursor() is some(square) { @cursor = moved(square, down, right) }
     :mark => if shown_cursor() is some(square) {
-      _ = session.mark(square, next_mark(session.game.marks[square]))
+      _ = moves.mark(square, next_mark(session.game.marks[square]))
     }
     :roll(direction) => if shown_cursor() is some(square) {
-      session.roll(arrow_for(Line.through(square, direction), session.side))
+      moves.roll(arrow_for(Line.through(square, direction), session.side))
     }
-    :reset => session.reset()
-    :hint => session.take_hint()
-    :guess => if session.can_guess { session.guess() }
+    :reset => moves.reset()
+    :hint => moves.take_hint()
+    :guess => if session.can_guess { moves.guess() }
   }
 }
 

@@ -5,6 +5,7 @@ import ./board { Square }
 import ./double_press
 import ./layout { Arrow, Point, arrow_under, point_on_stage, square_under, squares_passed }
 import ./marks { Mark, next_mark }
+import ./moves
 import ./pointing
 import ./session
 
@@ -80,7 +81,7 @@ fn gesture_begun_by(event: PointerEvent) -> Gesture {
 
 // No drag starts from a mark that was refused, or from a hint's.
 fn mark_first(square: Square, mark: Mark) {
-  if not (session.mark(square, mark) and session.game.can_mark(square)) { @gesture = :idle }
+  if not (moves.mark(square, mark) and session.game.can_mark(square)) { @gesture = :idle }
 }
 
 pub fn move(event: PointerEvent) {
@@ -108,7 +109,7 @@ fn extend(stroke: Stroke, point: Point) {
   }
 
   for square in passed {
-    if session.game.marks[square] == stroke.from and not session.mark(square, stroke.to) {
+    if session.game.marks[square] == stroke.from and not moves.mark(square, stroke.to) {
       @gesture = :idle
       return
     }
@@ -125,7 +126,7 @@ fn bowl(arrow: Arrow, event: PointerEvent) {
   // A finger's next tap only aims, so it needs no guarding.
   if not event.touch { double_press.note_first_half(event.client_x, event.client_y) }
   pointing.clear()
-  session.roll(arrow)
+  moves.roll(arrow)
 }
 
 // The browser has taken the press away, as it does for an incoming call.
@@ -168,7 +169,7 @@ fn add_finger(event: PointerEvent) {
 // A finger marks as it lands, before it's known to be half of a pinch, so its tap is taken back.
 fn start_pinch() {
   if @gesture is :tapping(square, stroke) and @fingers.has(stroke.pointer) {
-    _ = session.mark(square, stroke.from)
+    _ = moves.mark(square, stroke.from)
   }
 
   @gesture = :pinching
