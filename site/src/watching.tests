@@ -4,7 +4,7 @@ import test_tabs { BrowserTab, css, wait }
 import ./player {
   all_squares, boxes, cat, click, color, final_score, frame_points, give_up, heading, heart,
   mark_at, marks_in_row, name_at, notice, open_frame, open_moving, open_still, saved_progress,
-  saved_text, store, supplies, total, win,
+  saved_text, store, store_text, supplies, total, win,
 }
 
 with test_tabs
@@ -211,4 +211,15 @@ test "a tab that missed the start of a practice game shows no more of the house'
   tab.click(press)
   expect heading(tab) == "Frame 1, practice" and boxes(tab) == 0
   expect notice(tab).starts_with("Another tab has played since")
+}
+
+test "the watching doesn't come back in a tab that missed the erasing of its save" {
+  tab = open_still()
+  watch(tab)
+  store_text(tab, none, is_heard: false)
+  tab.click("Next")
+  expect notice(tab).starts_with("Another tab has played since")
+  wait(1s)
+  give_up(tab)
+  expect heading(tab) == "Frame 1" and tab.is_visible("Watch the house")
 }
