@@ -72,6 +72,10 @@ pub fn Game.new(take lane: Lane, balls: Count, resets: Count) -> Game {
   Game { lane, balls_left: balls, resets_left: resets }
 }
 
+pub spec fn differ_only_in_marks(a: Game, b: Game) -> Bool {
+  identical(a, Game { ..b, marks: a.marks })
+}
+
 pub fn Game.is_over(self) -> Bool { @outcome is not none }
 
 pub fn Game.balls_used(self) -> Int { @lane.rolls.count(roll => not roll.is_free) }

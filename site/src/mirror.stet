@@ -1,7 +1,7 @@
 // Copies the player's marks from each half of a creature to the other. A hint's mark is never
 // changed, and is copied only when the switch is turned on.
 import ./board { Square, column_of, max_side, row_of, square_at, square_count }
-import ./game { Game }
+import ./game { Game, differ_only_in_marks }
 import ./marks { Mark, Marks }
 
 // A creature fills the largest board.
@@ -13,12 +13,7 @@ pub fn image_of(square: Square) -> Square {
 
 // Mirroring is free, and leaves a hint's mark alone.
 pub spec fn is_only_remarked(before: Game, after: Game) -> Bool {
-  identical(after.lane, before.lane)
-    and after.balls_left == before.balls_left
-    and after.resets_left == before.resets_left
-    and after.hinted == before.hinted
-    and after.near_misses == before.near_misses
-    and after.outcome == before.outcome
+  differ_only_in_marks(after, before)
     and every square in before.hinted { after.marks[square] == before.marks[square] }
 }
 

@@ -1,6 +1,6 @@
 // The house's game of a puzzle. It's played on a Game like the player's, whose pins it can't read.
 import ../board { Pins }
-import ../game { Game }
+import ../game { Game, differ_only_in_marks }
 import ../marks { mark_for }
 import ../points { Points, worth }
 import ./knowledge { Knowledge }
@@ -102,15 +102,6 @@ fn make(edit game: Game, move: Move) {
     :roll(line) => game.roll(line)
     :reset => game.reset()
   }
-}
-
-spec fn differ_only_in_marks(a: Game, b: Game) -> Bool {
-  identical(a.lane, b.lane)
-    and a.balls_left == b.balls_left
-    and a.resets_left == b.resets_left
-    and a.hinted == b.hinted
-    and a.near_misses == b.near_misses
-    and a.outcome == b.outcome
 }
 
 fn mark_what_is_forced(edit game: Game, is_mirrored: Bool) {
