@@ -13,4 +13,7 @@ limits site
   only site/src/moves, site/src/house/house may use site/src/game.Game.roll
   only site/src/moves may use site/src/game.Game.guess, site/src/game.Game.concede
 
+  // A mark that went round Progress.mark wouldn't be mirrored.
+  only site/src/game, site/src/mirror, site/src/progress, site/src/house/house may use site/src/game.Game.mark
+
 ui site/

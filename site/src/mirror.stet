@@ -17,34 +17,24 @@ pub spec fn is_only_remarked(before: Game, after: Game) -> Bool {
     and every square in before.hinted { after.marks[square] == before.marks[square] }
 }
 
-spec fn mark_once_copied(game: Game, before: Marks, square: Square) -> Mark {
-  image = image_of(square)
-  is_copied = game.can_mark(square) and game.can_mark(image) and game.marks[image] != before[image]
-  game.marks[if is_copied { image } else { square }]
-}
-
-// Gives each mark that the player has changed to its mirror image.
-pub fn copy_changes(edit game: Game, before: Marks) {
-  claim is_only_remarked(old game, game)
-  claim every square: Square {
-    game.marks[square] == mark_once_copied(old game, before, square)
+// Marks a square, and if that changes it, its mirror image too.
+pub fn mark_pair(edit game: Game, square: Square, mark: Mark) {
+  spec before = old game
+  spec is_changed = before.can_mark(square) and before.marks[square] != mark
+  claim is_only_remarked(before, game)
+  claim every other: Square {
+    spec is_in_pair = other == square or other == image_of(square)
+    game.marks[other]
+      == if is_changed and is_in_pair and before.can_mark(other) {
+        mark
+      } else {
+        before.marks[other]
+      }
   }
 
-  after = game.marks
-  for square in 0..square_count {
-    invariant every other: Square {
-      game.marks[other]
-        == if image_of(other) < square {
-          mark_once_copied(old game, before, other)
-        } else {
-          after[other]
-        }
-    }
-
-    if after[square] != before[square] and not game.hinted.has(square) {
-      game.mark(image_of(square), after[square])
-    }
-  }
+  if not game.can_mark(square) or game.marks[square] == mark { return }
+  game.mark(square, mark)
+  game.mark(image_of(square), mark)
 }
 
 // The mark that a pair ends up with: a hint's, or else the left one's unless that's blank.

@@ -5,7 +5,7 @@ import ./progress { Progress }
 import ./points
 
 fn mark(edit progress: Progress, squares: Str, mark: Mark) {
-  for name in squares.words() { progress.play(creature, game => game.mark(at(name), mark)) }
+  for name in squares.words() { progress.mark(creature, at(name), mark) }
 }
 
 fn pins_and_gaps(progress: Progress) -> (Text, Text) {
@@ -104,7 +104,7 @@ test "clicks, hints and the switch, in any order, match a plain model" (steps: L
     match step {
       :click(square) => {
         next = next_mark(model.marks[square])
-        progress.play(creature, game => game.mark(square, next))
+        progress.mark(creature, square, next)
         model.change(square, next)
       }
       :hint => {

@@ -7,9 +7,10 @@ import ./lane { fits_all }
 import ./marks { Mark, mark_for }
 import ./mirror { image_of, is_only_remarked }
 
-// A move has taken a bare game from before to plain. With the switch on, in a creature's game, a
-// mark that it changed is on the mirror image too, unless a hint has that. Nothing else differs.
-spec fn is_mirrored(before: Game, plain: Game, played: Game, is_on: Bool) -> Bool {
+// A mark has taken a bare game from before to plain, and the saved one to played. With the switch
+// on, a mark that it changed is on the mirror image too, unless a hint has that. Nothing else
+// differs.
+spec fn adds_only_the_image(before: Game, plain: Game, played: Game, is_on: Bool) -> Bool {
   is_only_remarked(plain, played) and every square: Square {
     spec image = image_of(square)
     spec is_copied =
@@ -18,6 +19,7 @@ spec fn is_mirrored(before: Game, plain: Game, played: Game, is_on: Bool) -> Boo
   }
 }
 
+// The switch counts only in a creature's game. Otherwise a mark does just what Game.mark says.
 pub fn a_mark_is_mirrored(
   edit progress: Progress,
   puzzle: Puzzle,
@@ -30,10 +32,12 @@ pub fn a_mark_is_mirrored(
   before = progress.game(puzzle)
   var plain = copy before
   plain.mark(square, mark)
-  progress.play(puzzle, game => game.mark(square, mark))
-  proof_only(is_mirrored(before, plain, progress.game(puzzle), is_on))
+  progress.mark(puzzle, square, mark)
+  proof_only(adds_only_the_image(before, plain, progress.game(puzzle), is_on))
 }
 
+// This is the rule: whatever the switch says, a hint leaves the saved game just as Game.take_hint
+// leaves a bare one. So it's given, refused, recorded and paid for as that method says.
 pub fn a_hint_is_not_mirrored(edit progress: Progress, puzzle: Puzzle) -> ProofOnly<Bool>
     fails nothing {
   claim result
@@ -45,8 +49,9 @@ pub fn a_hint_is_not_mirrored(edit progress: Progress, puzzle: Puzzle) -> ProofO
   proof_only(is_only_remarked(plain, played) and played.marks == plain.marks)
 }
 
-// Whatever else happens on the way to the saved games, Hint changes the mark of just the square
-// that it names, and only as the counts force.
+// This is the harm, put without comparing to Game.take_hint, so that it would still be caught if
+// that method went wrong. Hint changes the mark of just the square that it names, and only as the
+// counts force.
 pub fn a_hint_marks_one_forced_square(edit progress: Progress, puzzle: Puzzle) -> ProofOnly<Bool>
     fails nothing {
   claim result

@@ -58,7 +58,8 @@ pub fn reset() {
 
 // Returns false if the tab was behind.
 pub fn mark(square: Square, mark: Mark) -> Bool {
-  attempt(() => session.play(session.puzzle, game => game.mark(square, mark)))
+  puzzle = session.puzzle
+  attempt(() => session.change(it => it.mark(puzzle, square, mark)))
 }
 
 pub fn set_mirroring(is_on: Bool) { attempt(() => session.change(it => it.set_mirroring(is_on))) }

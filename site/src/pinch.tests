@@ -66,8 +66,8 @@ fn some_marks(is_mirroring: Bool) -> Progress {
   var progress = in_the_lane(is_mirroring: is_mirroring)
   progress.play(creature, game => game.roll(line(:rising, "A1")))
   _ = progress.play(creature, game => game.take_hint())
-  progress.play(creature, game => game.mark(at("B1"), :pin))
-  progress.play(creature, game => game.mark(at("E1"), :gap))
+  progress.mark(creature, at("B1"), :pin)
+  progress.mark(creature, at("E1"), :gap)
   progress
 }
 

@@ -1,8 +1,10 @@
 // What's kept in the browser: a game for each puzzle that's been begun, and which one is in hand.
 import json { Json }
 
+import ./board { Square }
 import ./card { Card }
 import ./game { Game, Outcome }
+import ./marks { Mark }
 import ./mirror
 import ./pictures { FrameNumber, Picture, Puzzle, frame_count }
 import ./points { Points, for_a_win, scored }
@@ -21,9 +23,9 @@ pub type Progress {
   // Whether "Mirror my marks" is on.
   pub readonly is_mirroring: Bool = false,
 }
-  // A game that's still on is never thrown away. Only a move in it can change it, or the switch,
-  // which changes just its marks.
-  claim every method except [play, set_mirroring] {
+  // A game that's still on is never thrown away. Only a move in it can change it, or a mark or
+  // the switch, which change just its marks.
+  claim every method except [play, mark, set_mirroring] {
     every puzzle: Puzzle {
       (old self).game(puzzle).is_over() or @game(puzzle) == (old self).game(puzzle)
     }
@@ -140,12 +142,26 @@ pub fn Progress.play<R, E>(edit self, puzzle: Puzzle, move: fn(edit Game) -> R f
   }
 
   var game = @game(puzzle)
-  marks_before = game.marks
   result = move(edit game)
-  if @is_mirroring and puzzle is :creature(_) { mirror.copy_changes(edit game, marks_before) }
   if @is_for_the_card(puzzle) and scored(game) is some(points) { @creature_points.push(points) }
   @games[puzzle] = game
   result
+}
+
+// The player's own marks go through here, and this is the only move that's mirrored.
+pub fn Progress.mark(edit self, puzzle: Puzzle, square: Square, mark: Mark) {
+  claim identical(self, Progress { ..old self, games: @games })
+  claim every other: Puzzle {
+    other == puzzle or @games.get(other) == (old @games).get(other)
+  }
+
+  claim mirror.is_only_remarked((old self).game(puzzle), @game(puzzle))
+
+  if @is_mirroring and puzzle is :creature(_) {
+    @play(puzzle, game => mirror.mark_pair(edit game, square, mark))
+  } else {
+    @play(puzzle, game => game.mark(square, mark))
+  }
 }
 
 pub fn Progress.has_mirror_switch(self) -> Bool {
