@@ -4,20 +4,27 @@
 
 :root {
   --font-heading: "Iowan Old Style", "Palatino Linotype", Palatino, Georgia, "Liberation Serif", serif;
-  --brass: #e7b955;
-  --cream: #fff6e3;
+  --brass-rgb: 231 185 85;
+  --brass: rgb(var(--brass-rgb));
+  --brass-edge: rgb(var(--brass-rgb) / 0.35);
+  --cream-rgb: 255 246 227;
+  --cream: rgb(var(--cream-rgb));
   --ink: #24101a;
+  --mint: #9be88c;
+  --night: #150910;
+  --tan: #d9bfae;
   --velvet: #9c1730;
+  --wood: #5b3117;
   --stage-size: clamp(420px, min(100dvh - 124px, 54vw), 820px);
 }
 
 html {
-  background: #150910;
+  background: var(--night);
 }
 
 body {
   min-height: 100dvh;
-  background: radial-gradient(ellipse 90% 80% at 35% 45%, #3b1522, #150910) fixed;
+  background: radial-gradient(ellipse 90% 80% at 35% 45%, #3b1522, var(--night)) fixed;
   color: var(--cream);
 }
 
@@ -44,7 +51,7 @@ body {
   line-height: 1;
   letter-spacing: 0.12em;
   text-transform: uppercase;
-  text-shadow: 0 0 22px rgb(231 185 85 / 0.45);
+  text-shadow: 0 0 22px rgb(var(--brass-rgb) / 0.45);
 }
 
 .marquee h1 span {
@@ -71,7 +78,7 @@ body {
   height: auto;
   margin-inline: auto;
   border-radius: 18px;
-  box-shadow: 0 0 0 3px #5b3117, 0 18px 50px rgb(0 0 0 / 0.6);
+  box-shadow: 0 0 0 3px var(--wood), 0 18px 50px rgb(0 0 0 / 0.6);
   touch-action: none;
   user-select: none;
 }
@@ -93,7 +100,7 @@ body {
 }
 
 .desk hgroup p {
-  color: #d9bfae;
+  color: var(--tan);
   font-style: italic;
 }
 
@@ -115,14 +122,14 @@ body {
   flex-direction: column-reverse;
   min-width: 64px;
   padding: 5px 8px;
-  border: 1px solid rgb(231 185 85 / 0.35);
+  border: 1px solid var(--brass-edge);
   border-radius: 10px;
   background: rgb(0 0 0 / 0.3);
   text-align: center;
 }
 
 .supplies dt {
-  color: #d9bfae;
+  color: var(--tan);
   font-size: 0.72rem;
   letter-spacing: 0.08em;
   text-transform: uppercase;
@@ -143,7 +150,7 @@ body {
   justify-content: space-between;
   gap: 0 14px;
   padding: 5px 12px;
-  border: 1px solid rgb(231 185 85 / 0.35);
+  border: 1px solid var(--brass-edge);
   border-radius: 10px;
   list-style: none;
 }
@@ -155,7 +162,7 @@ body {
 .lane-card,
 .worth {
   margin: 0;
-  color: #d9bfae;
+  color: var(--tan);
 }
 
 :is(.lane-card, .worth) b {
@@ -188,7 +195,7 @@ body {
   min-height: 4.1rem;
   padding: 8px 14px;
   border-radius: 10px;
-  background: rgb(255 246 227 / 0.08);
+  background: rgb(var(--cream-rgb) / 0.08);
   font-size: 1.02rem;
   line-height: 1.35;
 }
@@ -287,7 +294,7 @@ dialog.help {
 }
 
 [role="tooltip"] {
-  border: 1px solid rgb(231 185 85 / 0.5);
+  border: 1px solid rgb(var(--brass-rgb) / 0.5);
   background: var(--ink);
   color: var(--cream);
 }
@@ -334,7 +341,7 @@ dialog.help {
     z-index: 1;
     max-width: var(--stage-size);
     /* This hides what scrolls behind and beside the stage, and has to stop short of the strip, 10px above. */
-    box-shadow: 0 0 0 3px #5b3117, var(--side) 0 0 8px #150910, calc(-1 * var(--side)) 0 0 8px #150910;
+    box-shadow: 0 0 0 3px var(--wood), var(--side) 0 0 8px var(--night), calc(-1 * var(--side)) 0 0 8px var(--night);
   }
 
   /* The focus is scrolled to below the stage, and not under it. */
@@ -365,7 +372,7 @@ dialog.help {
     top: calc((100svh - var(--stage-size)) / 2);
     left: 8px;
     width: var(--stage-size);
-    box-shadow: 0 0 0 3px #5b3117;
+    box-shadow: 0 0 0 3px var(--wood);
   }
 
   .marquee {

@@ -24,7 +24,7 @@
 
 .frames button[aria-current="true"] {
   background: var(--brass);
-  box-shadow: 0 0 0 1.5px var(--cream), 0 0 14px rgb(231 185 85 / 0.7);
+  box-shadow: 0 0 0 1.5px var(--cream), 0 0 14px rgb(var(--brass-rgb) / 0.7);
 }
 
 small {
@@ -50,7 +50,7 @@ b {
   aspect-ratio: 1;
   border-radius: 3px;
   background: #140c1c;
-  color: #9be88c;
+  color: var(--mint);
   shape-rendering: crispEdges;
 }
 
@@ -59,7 +59,9 @@ span.face {
 }
 
 .curtained {
-  background: repeating-linear-gradient(90deg, #6c0d20 0, #9c1730 12.5%, #6c0d20 25%);
+  --fold: #6c0d20;
+
+  background: repeating-linear-gradient(90deg, var(--fold) 0, var(--velvet) 12.5%, var(--fold) 25%);
 }
 
 .points {
@@ -74,7 +76,7 @@ span.face {
   justify-content: center;
   min-width: 52px;
   margin: 0;
-  color: #d9bfae;
+  color: var(--tan);
   font-size: 0.72rem;
   letter-spacing: 0.08em;
   line-height: 1.15;

@@ -1,4 +1,10 @@
 .sheet {
+  --box-paper: #fffcf3;
+  --box-edge: #5a4038;
+  --faded-ink: #6f5a50;
+  --met: #9db08c;
+  --broken: #c9142f;
+
   flex: 1;
   min-height: 110px;
   margin: 0;
@@ -40,7 +46,7 @@
 }
 
 .rack p {
-  color: #6f5a50;
+  color: var(--faded-ink);
 }
 
 ol {
@@ -64,15 +70,15 @@ li {
   width: 100%;
   padding: 0;
   overflow: hidden;
-  border: 1.5px solid #5a4038;
+  border: 1.5px solid var(--box-edge);
   border-radius: 5px;
-  background: #fffcf3;
+  background: var(--box-paper);
   color: var(--ink);
 }
 
 .count-box small {
   padding-left: 4px;
-  color: #6f5a50;
+  color: var(--faded-ink);
   font-size: 0.62rem;
   line-height: 1;
   text-align: left;
@@ -80,7 +86,7 @@ li {
 
 .count-box b {
   width: 24px;
-  border: solid #5a4038;
+  border: solid var(--box-edge);
   border-width: 0 0 1.5px 1.5px;
   background: var(--tint);
   font-size: 1.05rem;
@@ -97,26 +103,26 @@ li {
 
 .along-row { --tint: #ffd166 }
 .along-column { --tint: #7fd6ff }
-.along-falling { --tint: #9be88c }
+.along-falling { --tint: var(--mint) }
 .along-rising { --tint: #dcb0ff }
 
 .seams { fill: none; stroke: #ddd0b8; stroke-width: 0.07 }
 .way { fill: none; stroke: #8d7568; stroke-width: 0.09 }
 .is-blank { fill: var(--tint); stroke: var(--ink); stroke-width: 0.11 }
 .is-pin { fill: var(--ink); stroke: var(--ink); stroke-width: 0.11 }
-.is-gap { fill: #fffcf3; stroke: #a8968a; stroke-width: 0.09 }
+.is-gap { fill: var(--box-paper); stroke: #a8968a; stroke-width: 0.09 }
 
 .count-box.free {
   border-style: dashed;
 }
 
 .count-box.met {
-  border-color: #9db08c;
+  border-color: var(--met);
   background: #e4ecd2;
 }
 
 .count-box.met b {
-  border-color: #9db08c;
+  border-color: var(--met);
   background: none;
 }
 
@@ -126,19 +132,19 @@ li {
 }
 
 .count-box.broken {
-  border-color: #c9142f;
+  border-color: var(--broken);
   background: #ffdcdc;
 }
 
 .count-box.broken b {
-  border-color: #c9142f;
-  background: #c9142f;
+  border-color: var(--broken);
+  background: var(--broken);
   color: white;
 }
 
 .count-box.broken small::after {
   content: " ✗";
-  color: #c9142f;
+  color: var(--broken);
 }
 
 .count-box:is(.touched, :hover) {
