@@ -1,3 +1,12 @@
+/*
+ * A window gets one of four layouts. The plain rules make the column, and each of the others has one
+ * block at the end of this file. No window matches two of those blocks.
+ *
+ *   wide       over 860px wide and over 500px high     The desk is beside the stage.
+ *   upright    up to 500px wide, and no less high      The stage sticks to the top.
+ *   sideways   540px wide or more, up to 500px high    The stage is fixed at the left.
+ *   column     any other window                        It all scrolls together.
+ */
 @import "stet/look";
 
 @palette { color: #e7b955; gray: warm }
@@ -15,7 +24,6 @@
   --tan: #d9bfae;
   --velvet: #9c1730;
   --wood: #5b3117;
-  --stage-size: clamp(420px, min(100dvh - 124px, 54vw), 820px);
 }
 
 html {
@@ -30,24 +38,25 @@ body {
 
 .theater {
   display: grid;
-  gap: 16px;
-  max-width: calc(var(--stage-size) + 620px);
+  gap: 10px;
+  max-width: 640px;
   margin-inline: auto;
-  padding: 16px 24px;
+  padding: 10px;
   background: none;
 }
 
 .marquee {
   display: flex;
+  flex-wrap: wrap;
   align-items: center;
-  gap: 20px;
+  gap: 8px;
   min-height: 68px;
 }
 
 .marquee h1 {
   margin: 0 auto 0 0;
   color: var(--brass);
-  font-size: 2.1rem;
+  font-size: 1.5rem;
   line-height: 1;
   letter-spacing: 0.12em;
   text-transform: uppercase;
@@ -66,9 +75,9 @@ body {
 }
 
 .theater > main {
-  display: grid;
-  grid-template-columns: var(--stage-size) minmax(0, 1fr);
-  gap: 28px;
+  display: flex;
+  flex-direction: column;
+  gap: 14px;
 }
 
 /* A finger can't scroll the page by the stage, so all of it has to fit in the window. */
@@ -91,7 +100,6 @@ body {
   display: flex;
   flex-direction: column;
   gap: 12px;
-  height: var(--stage-size);
 }
 
 .desk h2 {
@@ -233,6 +241,26 @@ body {
   background: #632c42;
 }
 
+/* The buttons go by the room that they have, whatever the layout. A phone's are smaller. */
+@media (width <= 500px) or (height <= 500px) {
+  .moves {
+    gap: 5px;
+  }
+
+  .moves button {
+    gap: 4px;
+    padding-inline: 6px;
+    font-size: 0.85rem;
+  }
+}
+
+/* Without their icons, they fit one row of the narrowest phones. */
+@media (width <= 359px) {
+  .moves svg {
+    display: none;
+  }
+}
+
 .tools {
   display: flex;
 }
@@ -299,68 +327,84 @@ dialog.help {
   color: var(--cream);
 }
 
-@media (max-width: 860px), (max-height: 500px) {
+/* Wide. The desk is as tall as the stage, and its score sheet scrolls by itself. */
+@media (width > 860px) and (height > 500px) {
+  :root {
+    --wide-stage: clamp(420px, min(100dvh - 124px, 54vw), 820px);
+  }
+
   .theater {
-    gap: 10px;
-    max-width: 640px;
-    padding: 10px;
+    gap: 16px;
+    max-width: calc(var(--wide-stage) + 620px);
+    padding: 16px 24px;
   }
 
   .marquee {
-    flex-wrap: wrap;
-    gap: 8px;
+    flex-wrap: nowrap;
+    gap: 20px;
   }
 
   .marquee h1 {
-    font-size: 1.5rem;
+    font-size: 2.1rem;
   }
 
   .theater > main {
-    display: flex;
-    flex-direction: column;
-    gap: 14px;
+    display: grid;
+    grid-template-columns: var(--wide-stage) minmax(0, 1fr);
+    gap: 28px;
   }
 
   .desk {
-    height: auto;
+    height: var(--wide-stage);
   }
 }
 
-/* On a phone the stage stays in view, so that a box on the score sheet can be seen on the curtain. */
-@media (max-width: 500px) and (orientation: portrait) {
-  /* A short phone has a smaller stage, which leaves room for the switch, a long notice and Guess. */
+/* Upright. The stage stays in view, so that a box on the score sheet can be seen on the curtain. */
+@media (width <= 500px) and (orientation: portrait) {
   :root {
-    --stage-size: clamp(200px, 100svh - 260px, 100vw - 20px);
+    /* A short phone has a smaller stage, which leaves room for the switch, a long notice and Guess. */
+    --upright-stage: clamp(200px, 100svh - 260px, 100vw - 20px);
+
+    /* The focus is scrolled to below the stage, and not under it. */
+    scroll-padding-top: calc(var(--upright-stage) + 20px);
   }
 
   #stage {
-    --side: calc(50vw - var(--stage-size) / 2 + 18px);
+    --wing-width: calc(50vw - var(--upright-stage) / 2 + 18px);
 
     position: sticky;
     top: 4px;
     z-index: 1;
-    max-width: var(--stage-size);
-    /* This hides what scrolls behind and beside the stage, and has to stop short of the strip, 10px above. */
-    box-shadow: 0 0 0 3px var(--wood), var(--side) 0 0 8px var(--night), calc(-1 * var(--side)) 0 0 8px var(--night);
-  }
+    max-width: var(--upright-stage);
 
-  /* The focus is scrolled to below the stage, and not under it. */
-  html {
-    scroll-padding-top: calc(var(--stage-size) + 20px);
+    /* The wings hide what scrolls behind and beside the stage, and stop short of the strip, 10px above. */
+    box-shadow:
+      0 0 0 3px var(--wood),
+      var(--wing-width) 0 0 8px var(--night),
+      calc(-1 * var(--wing-width)) 0 0 8px var(--night);
   }
 }
 
-/* On a phone that's held sideways, the stage stays at the left, and all else scrolls beside it. */
-@media (min-width: 540px) and (max-height: 500px) {
+/* Sideways. The stage stays at the left, and all else scrolls beside it. */
+@media (width >= 540px) and (height <= 500px) {
   :root {
-    --stage-size: min(100svh - 16px, 100vw - 330px);
+    --sideways-stage: min(100svh - 16px, 100vw - 330px);
   }
 
   .theater {
     gap: 6px;
-    max-width: calc(var(--stage-size) + 600px);
+    max-width: calc(var(--sideways-stage) + 600px);
     margin-inline: 0;
-    padding: 4px 10px 8px calc(var(--stage-size) + 20px);
+    padding: 4px 10px 8px calc(var(--sideways-stage) + 20px);
+  }
+
+  .marquee {
+    gap: 0 8px;
+  }
+
+  .marquee h1,
+  .desk h2 {
+    font-size: 1.2rem;
   }
 
   .theater > main {
@@ -369,44 +413,13 @@ dialog.help {
 
   #stage {
     position: fixed;
-    top: calc((100svh - var(--stage-size)) / 2);
+    top: calc((100svh - var(--sideways-stage)) / 2);
     left: 8px;
-    width: var(--stage-size);
+    width: var(--sideways-stage);
     box-shadow: 0 0 0 3px var(--wood);
-  }
-
-  .marquee {
-    gap: 0 8px;
-  }
-
-  .marquee h1 {
-    font-size: 1.2rem;
   }
 
   .desk {
     gap: 8px;
-  }
-
-  .desk h2 {
-    font-size: 1.2rem;
-  }
-}
-
-@media (max-width: 500px), (max-height: 500px) {
-  .moves {
-    gap: 5px;
-  }
-
-  .moves button {
-    gap: 4px;
-    padding-inline: 6px;
-    font-size: 0.85rem;
-  }
-}
-
-/* Without their icons, the buttons fit one row of the narrowest phones. */
-@media (max-width: 359px) {
-  .moves svg {
-    display: none;
   }
 }

@@ -90,7 +90,8 @@ span.face {
   letter-spacing: 0;
 }
 
-@media (max-width: 860px), (max-height: 500px) {
+/* In every layout but style.css's wide one, the strip has a row of its own. */
+@media (width <= 860px) or (height <= 500px) {
   .frames {
     order: 1;
     grid-template-columns: repeat(11, minmax(0, 1fr));
