@@ -1,212 +1,141 @@
 # Bowling Behind the Curtain
 
-A faulty pinsetter has arranged its pins in a picture behind a curtain. Roll balls along rows, columns and diagonals, learn only how many pins fall each time, and work out the picture. There are ten frames, from 5×5 to 7×7, and then an open lane of endless creatures.
+This is a puzzle game for a web browser. A faulty pinsetter has arranged its pins in a picture behind a curtain. You roll balls along rows, columns and diagonals, learn only how many pins fall each time, and work out the picture. There are ten frames, from 5×5 to 7×7, and then an open lane of endless creatures.
 
-It's a web page that draws on a 2D canvas, written in Stet. Stet's pages are experimental, and this one has been tried only in Chromium.
+The page draws on a 2D canvas, and is written in Stet. Stet's pages are experimental, and this one has been tried only in Chromium.
 
-    stet run --watch    # serves it at http://127.0.0.1:8080, and needs Node 22.15 or later
-    stet test           # the page tests need Chromium
-    stet test --scripts # also runs test/, which needs Python 3
+## Getting started
+
+You need Stet, and Node 22.15 or later. Run this, and open http://127.0.0.1:8080.
+
+    stet run --watch
+
+The page opens on frame 1, with 26 balls and 3 resets. Columns have letters and rows have numbers, so A2 is the first square of the second row.
+
+1. Click an arrow marked 2. The page says "Row 2 knocked over 5 pins."
+2. That's a pin on every square, so drag from A2 to E2 to mark them. The count's box on the score sheet turns green.
+3. Click an arrow marked A. The page says "Column A knocked over 1 pin." A2 had already fallen, so it wasn't counted.
+4. Press "Reset pins", and click that arrow again. With A2 standing, the page says "Column A knocked over 2 pins."
+5. Roll row 3, which knocks over 4, and press "Hint". The page says "B3 must be a pin, because of roll 4."
+
+Go on until you've marked every pin, and then press "Guess". The ? button has the help, and lists the keys.
+
+## The rules
+
+### Rolls and resets
+
+- A ball counts the pins that are still standing on its line. They stay down until a reset stands the original arrangement up again.
+- Balls and resets are both limited. A line that's already swept from end to end counts 0 and costs no ball. A reset can't be spent on a fresh rack, which is one that no ball has been rolled at.
+- Each box on the score sheet shows the squares that one ball counted. It turns green when your marks meet the count, and red when they break it. Point at a box, or press it, to see it on the curtain.
+
+### Hints and guesses
+
+- A hint marks one square that the counts force, and names the rolls that force it. It goes by the counts alone, and never by a teaser, a creature's symmetry or the choice of a free roll's line. Its mark is gold, and can't be changed.
+- A guess takes a blank square as empty. A right guess is a strike, or a spare if it came after a hint or a free roll. Giving up is a miss.
+- A guess that breaks a count is turned back for free, and you're told the first count that it breaks.
+- A wrong guess that fits every count is a near miss, and earns a free roll that shows the mistake. Near misses have no limit, so a frame can be won as a spare without rolling a ball.
+- A free roll comes with a free reset only if every wrong square has already been swept. That's the only time that pins rise without one of your resets.
+- A free roll takes two balls if no single line would tell your guess from the truth. The first sweeps a row, which lets a column tell them apart.
+- A free ball takes the shortest line that shows the mistake, so its line may tell you more than its count. If one on a fresh rack isn't at a corner, all four corners are right.
+
+### Frames, practice and points
+
+- A frame's result is the strike, spare or miss of its first game. The strip at the top keeps each result with its points, and shows the frames' total. Points appear only once the curtain has risen.
+- Winning a first game scores 10, plus 1 for each ball left, less 2 for each hint and 3 for each near miss, but at least 1. Giving up scores 0, and resets cost nothing. While the game is on, the page says what a win would now score.
+- "Play it again" starts a practice game, in a frame or the open lane. It has the usual balls, resets and rules, but earns no points and doesn't say what it's worth. While it's on, the strip hides that frame's picture.
+- You can leave a game that's on, and come back to it. "Next frame" leads only to a frame with no result. Once all ten have one, the creature is offered in its place.
+
+### The open lane
+
+- The open lane keeps one creature, whose left mirrors its right. There's no new one until that game is over, even if it's practice.
+- Every ten creatures make a card. The page shows which of the ten you're on, the card's total and your best finished card. After the tenth, "New creature" starts a new card.
+
+### Mirror my marks
+
+- This switch is there while a creature's game is on, even in practice, and never in a frame. Click it, tap it, or tab to it and press Space.
+- While it's on, whenever you change a square's mark, its mirror image gets the same mark: a pin, empty or blank. Columns A and G are a pair, as are B and F, and C and E. Column D is its own mirror image.
+- Turning it on makes the halves match. A blank takes its mirror image's mark, and where two marks differ, the left one wins. Turning it off changes no mark.
+- A hint marks just its own square, and mirroring never changes a gold mark. When you turn the switch on, a gold mark wins from either side, and its copy isn't gold. You can still change a gold mark's mirror image, which changes alone, so only such a pair can differ while the switch is on.
+- Mirroring costs no ball, reset or point, and doesn't turn a strike into a spare. The score sheet and "Guess" go by all the marks on the curtain.
+- The switch starts off, and then stays as you left it: after a reload, in another tab, and from one creature to the next.
+
+### The house
+
+- The house bowls each puzzle blind, by your rules and with the same balls and resets. It knows the board's size, its own counts, and that a creature's left mirrors its right. It takes no hints or free rolls, and stops as soon as every square is forced. Its game of a puzzle is always the same.
+- It aims by up to 100 arrangements that fit its counts, all taken as equally likely. It picks the line that tells them apart best while sweeping the fewest squares. The ten frames take it 177 balls, and a creature 11.5 on average. If it ran out on a new picture, it would score 0.
+- A first game's ending gives your points, the house's balls and points, and who won.
+- Any ending offers "Watch the house". "Next" acts out one roll or reset, after which the house marks every square that's now forced. "Previous" goes back a step, and the curtain rises with the last roll.
+- While you watch, you can't roll or mark, the card is hidden, and nothing of yours changes. The watching ends with "Back to my game", a reload, opening another puzzle, or another tab's save, as when that tab plays the puzzle again. Pressing the puzzle that's in hand, in the strip, doesn't end it.
+
+### Mouse, pen, fingers and keys
+
+- Click an arrow on the wood to roll. Click a square once for a pin, twice if it's empty and a third time to clear it, or drag to mark several. A right click marks a square empty, or rubs that out. A mouse's other buttons mark nothing.
+- A pen works as a mouse does, so one tap rolls. Any other button of a pen, such as its side button or eraser, marks as a right click does.
+- A finger taps an arrow once to aim, and again to roll. After a roll, its next tap only aims.
+- A finger marks as it lands. Two fingers on the stage together mark and roll nothing, and don't zoom. The first one's mark is taken back when the second lands, unless it had dragged on to other squares, when its marks so far stay. Any aim is dropped, and nothing more happens until every finger is lifted.
+- A double click is two presses within half a second and 24 pixels. The stage ignores the second if the first rolled a ball, or was off the stage, as on a dialog. A key that rolls is dropped only while a ball is seen rolling along that line.
+- Your aim, the square that you last pointed at and the keys' cursor all go when your game ends.
+
+### Phones and windows
+
+- On a phone, the stage stays in view while the rest scrolls. It's smaller on a short one, so that the switch and "Guess" fit below it.
+- In a window under 360 pixels wide, the buttons for the moves lose their icons, so that they fit one row.
+- If the browser restarts its graphics, the stage comes back by itself.
+
+### Saves and tabs
+
+- Games are kept in the browser, all together, so a damaged save starts everything afresh.
+- All of a browser's tabs show the same game. Another tab's save drops this tab's aim and ends its drag.
+- In a tab that has missed another's moves, the next move or turn of the switch isn't made, and brings the tab up to date instead.
+- A "Give up" question that's left open ends that puzzle's game, even a practice game that has been begun since in another tab.
+- A save from before there were points gives a frame the points of its finished first game. If practice had replaced that game, a win gets 10 and a miss 0. The card starts empty, and takes in the saved creature only if its first game is still on. Otherwise that creature's ending still gives its points, and the card says that a new creature starts it.
+- A version from before points loses the cards, since it drops the recorded points whenever it saves, even from an old tab. The save is then read as one of that version's. A save by a version from before mirroring keeps the marks, and has the switch off.
+
+## What is proved
+
+`stet prove` proves these for every arrangement, every size of board and every order of moves. The files that hold the claims are in site/src.
+
+- **Counts are exact.** Each ball, paid or free, counts and fells just the pins still standing on its straight line, and a reset restores them all. No move rearranges the pins, changes a recorded count or changes a game that's over. A roll costs one ball and a reset one reset, and each is refused just when the rules say. (board, lane, game)
+- **You learn only the counts.** A roll tells you nothing else about the pins. A reset, a mark, a hint or a guess that breaks a count tells you nothing that the counts don't. The page is given a picture just when its game is over. (secrecy, progress)
+- **Marks and the score sheet are sound.** Mirroring aside, marking changes just its own square, unless that's gold or the game is over. No way of filling in the blanks can mend a broken count, and a fully marked roll is broken just when it holds the wrong number of pins. (game, marks)
+- **Hints never mislead.** A hint changes one square's mark, which is so in every arrangement that fits the counts, and stays. The rolls that it names are enough to force it, along with your settled squares if it names those. There's a hint whenever a game is on and a forced square isn't marked rightly. (deduce, hints, game)
+- **Guesses are judged by the rules.** Just the true arrangement wins, and it's a strike just when there was no help. A guess that breaks a count changes nothing. A near miss no longer fits after its free roll, costs no ball or reset, and gets a free reset or a second ball only when it needs one. (tiebreak, game)
+- **Mirroring follows the rules.** A changed mark is copied just when the switch is on in a creature's game, and a hint never is. Turning the switch on matches the halves as described. Mirroring changes only marks, and never a gold one. The switch can be turned just while a creature's game is on and in hand, and nothing else turns it. (mirror, mirrored_moves, progress)
+- **Games and results are kept.** Each puzzle is played with its own picture's pins, and playing one leaves the others alone. Opening or replaying never throws away a game that's on. Only replaying makes a frame practice, and nothing changes its result or points. The next frame has no result, and there's none just when all ten have one. (pictures, progress)
+- **Points add up.** A game scores by the formula above. The frames' total, a card's total and the best card are right for the recorded points, and a creature's recorded points are never changed or dropped. (points, progress, card)
+- **The house never peeks.** It chooses each move from just the board's size, the symmetry, its resets and its own rolls. Each step is one paid roll or one reset, after which it has marked just the squares forced by what it's given. (house/house, house/knowledge)
+- **Numbers on the stage are the ones given.** A badge or a burst shows the count that it's given, and a count that's sounded has that many knocks. (paint/tracks, paint/effects, sound)
+
+The proofs say nothing of a call that panics or never ends. Only the free roll is proved to end without a panic, short of the rack's number overflowing. The proof of secrecy leaves out a guess that fits every count, which is meant to tell you something. It also leaves out mirroring, which is proved to go by the marks and the hinted squares alone.
+
+Two more things are checked. The compiler keeps the page and the house from reading the pins or an unfinished picture, and the house from guessing, by the limits in package.stet. That stops a slip, but not code or a person that sets out to read the page's source or its save. And a saved game is checked against the claims on Lane and Game whenever it's read.
+
+## What is only tested
+
+- **The page is only tested.** Tests play it in Chromium by mouse, pen, fingers and keys, in several tabs and sizes of window, and read back its text and its canvas. That's how we know that a press makes the right move, that the move is saved, that old saves load, and that each count is shown for the right roll. Phones are only emulated, and no test hears a sound or sees a two-ball free roll acted out.
+- **That the page gives no pin away is only tested.** Different pictures with the same counts are played side by side, and their text and some of their pixels are compared, but not their sounds or timing.
+- **Some choices inside the rules are only tested.** They are telling whether a rack is fresh, which reason a refusal gives, which forced square a hint picks, and that a free ball takes the shortest line. A hint is tested to name no roll that it doesn't need, though in a hard game it may, since that search gives up after 2,000 steps.
+- **The card's bookkeeping is only tested.** That covers adding a creature's points once and never for practice, working the card out from them, and leading back to the kept creature. So are the points for a game that an earlier version replaced.
+- **The house's success is only tested.** Tests check what it's given, that it finds the picture and then stops, and what it scores, on every frame and 200 creatures. A slow check outside the tests has it bowl all 65,536 creatures, and none takes more than 15 balls.
+- **That the balls are enough is only tested.** A player who never guesses can finish every frame, and each creature that's tried.
+
+Speed is only measured. A hint usually takes a hundredth of a second, but its search has no limit, and the hardest game found held the page for 3 seconds. The house bowls its whole game when that's first needed. Frame 9 is the slowest, at a third of a second on a desktop, so a slow phone may take a few seconds.
+
+## Working on it
+
+    stet test              # needs Chromium, with DejaVu Sans Bold as its bold system font
+    stet test --scripts    # also runs test/, which needs Python 3
     stet prove
-    stet release        # writes the site to site/dist
+    stet release           # writes the site to site/dist
     stet build slow/every_creature.stet && tmp/every_creature    # after changing the house
 
-## How to play
+The code is in site/src, and the top of site/style.css says which window gets which layout.
 
-- **Roll** by clicking an arrow on the wood. With a finger, tap once to aim and again to roll. The second half of a double click on an arrow does nothing. Fallen pins stay down, so a ball counts only the squares that no ball has crossed since the last reset.
-- **Mark** a square by clicking it: once for a pin, and twice if it's empty. Drag to mark several. A right click marks it empty, or rubs that out. A mouse's other buttons mark nothing.
-- **A pen** works as a mouse does, so one tap rolls. Its side button and its eraser mark as a right click does.
-- **Two fingers** on the stage together mark and roll nothing, and don't zoom. The first one's mark is taken back when the second lands, unless it had dragged on to other squares, when its marks so far stay. Any aim is dropped, and nothing more happens until every finger is lifted.
-- **Read the score sheet.** Each box shows the squares that one ball counted, and turns green or red as your marks meet or break the count. Point at a box or press it to see it on the curtain.
-- **Guess** when every pin is marked. A blank square counts as empty. A right guess is a strike, or a spare if it came after a hint or a free roll.
-- **Play it again** for practice, in a frame or the open lane. A frame's result is the strike, spare or miss of its first game, and it stays in the strip. A practice game has the usual balls, resets and rules, and isn't scored. While it's on, the strip hides that frame's picture.
-- **Next frame** leads only to a frame with no result. Once all ten have one, the creature is offered in its place.
+- **The rules** know nothing of the page. They are in board, lane, marks, deduce, hints, tiebreak, game, mirror, pictures, points, card and progress. The parts secrecy and mirrored_moves hold only proofs.
+- **The house** is in house/. There, knowledge says what's forced, suspects and tactics choose a move, house plays the game, and replay steps through it.
+- **Input** comes through keyboard and pointer. The pointer's aim is in pointing, and double_press spots a doubled press.
+- **A move** is made by moves, in the saved games that session keeps. Then show acts out its cues, notice says what it came to, and spotlight picks out its rolls.
+- **What's shown** comes from seen, which holds back what hasn't been acted out, and gives the house's game while watching is on. The canvas is drawn by stage, with layout, placing and paint/. The rest is in desk, sheet, frames, help, words and sound.
+- **Tests** are named for a module, or for a subject such as tabs, touch or room. They share helpers.tests, which sets up games, and player.tests, which works the page. The scripts in test/ do what a page test can't.
 
-On a phone the stage stays in view while the rest scrolls, and it's smaller on a short one, so that the switch and Guess fit below it. In a window under 360 pixels wide, the buttons for the moves lose their icons, so that they fit one row. The ? button lists the keys. Games are kept in the browser.
-
-## Points
-
-- **Winning a first game** scores 10, plus 1 for each ball left, less 2 for each hint and 3 for each near miss, but at least 1. Giving up scores 0. Resets, and guesses that break a count, cost nothing. While the game is on, the page says what a win would now score.
-- **The strip** shows each frame's points under its result, and the frames' total. Points wait for the curtain.
-- **The open lane** has its own card of ten creatures. It shows which of the ten you're on, the card's total and your best finished card. After the tenth, "New creature" starts a new card.
-- **Practice** earns no points, and doesn't say what it's worth.
-- **In a save from before there were points,** a frame's finished first game gets its points. If practice had already replaced that game, a win gets 10 and a miss 0. The card starts empty, and takes in the saved creature only if its first game is still on.
-
-## Mirror my marks
-
-- **The switch** is there while a creature's game is on, first game or practice. The ten frames don't have it. Click it, tap it, or tab to it and press Space.
-- **While it's on,** whenever you change a square's mark, its mirror image gets the same mark: a pin, empty or blank. Columns A and G are a pair, as are B and F, and C and E. Column D is its own mirror image.
-- **Turning it on** makes the halves match. A blank takes its mirror image's mark, and where two marks differ, the right one takes the left one's. Turning it off leaves every mark as it is.
-- **It's free.** It costs no ball, reset or point, and doesn't turn a strike into a spare. The score sheet and Guess go by all the marks on the curtain.
-- **It starts off,** also in an earlier version's save, and then stays as you left it: after a reload, in another tab, and from one creature to the next.
-- **A hint isn't mirrored.** It marks just its own square, by the counts alone, and leaves the mirror image as it was.
-- **Mirroring never changes a hint's gold mark.** When you turn it on, a gold mark wins from either side, and its copy isn't gold. You can still change a gold mark's mirror image, which then changes alone, so only such a pair can differ while the switch is on.
-
-## The house
-
-- **It bowls each puzzle blind,** by your rules and with the same balls and resets. It knows the board's size, its own counts, and that a creature's left mirrors its right. It takes no hints or free rolls, and stops as soon as every square is forced. Its game of a puzzle is always the same.
-- **It aims** by up to 100 arrangements that fit its counts, all taken as equally likely, and picks the line that tells them apart best while sweeping the fewest squares. The ten frames take it 177 balls, and a creature 11.5 on average.
-- **A first game's ending** gives your points, the house's balls and points, and who won.
-- **Watch the house** from any ending. Next acts out one roll or reset, after which the house marks every square that's now forced. Previous goes back a step, and the curtain rises after the last.
-- **Nothing of your game is left on show.** Your aim, the square that you last pointed at and the keys' cursor all go when your game ends.
-- **While you watch,** you can't roll or mark, and nothing of yours changes. "Back to my game", a reload or opening another puzzle ends the watching, and so does playing that puzzle again in another tab.
-
-## Limits
-
-- **A gold mark's mirror image isn't locked.** It changes alone, even with the switch on. When you turn the switch on, a gold mark wins from either side.
-- **A damaged save starts everything afresh,** since all the games are saved together.
-- **Going back to a version from before points loses the cards.** It drops the recorded points when it saves, as does a tab that still runs it, and the save is then read as one of that version's. A version from before mirroring turns the switch off in the same way, and keeps the marks.
-- **A "Give up" question that's left open ends that puzzle's game,** even a practice game that has been begun since in another tab.
-- **On a slow phone, the house may take a few seconds.**
-
-## Where the brief was silent
-
-- **A free roll may come with a free reset.** If every wrong square has already been swept, no ball could tell the guess from the truth, so the house stands the pins up first. That's the only time that pins rise without one of the player's resets.
-- **A free roll may take two balls.** Some pairs of arrangements give the same count along every line, with the pins as they stand. Then the house sweeps a row, which lets a column tell them apart.
-- **A free roll's line may tell more than its count.** The house picks the shortest line that shows the mistake, and resets only when it has to. So if a free ball on a fresh rack isn't at a corner, all four corners are right. Hints don't use that.
-- **Near misses have no limit,** so a frame can be won as a spare without rolling a ball.
-- Balls are limited as well as resets. A line that's swept from end to end counts 0 and doesn't cost a ball, and a reset can't be spent on a fresh rack.
-- A double click is two presses within half a second and 24 pixels. A finger's tap after a roll aims again, and a key that's pressed twice is dropped only while its ball is seen rolling.
-- A guess that breaks a recorded count is turned back, and costs nothing.
-- The open lane keeps one creature, and there's no new one until that game is over, even if it's practice.
-- All of a browser's tabs show the same game. Another tab's save drops this tab's aim and ends its drag. In a tab that has missed another's moves, the next move or turn of the switch isn't made, and brings the tab up to date. A drag ends there.
-- Pressing the puzzle that's in hand, in the strip, doesn't end the watching. The curtain rises with the house's last roll, and needs no press of its own. The card is hidden while you watch.
-- A saved creature that the card doesn't take in still gives its points in its ending. The card then says that a new creature starts it.
-- The house always finds this game's pictures, but might run out on a new one. It would then score 0, and a test fails for such a frame.
-- A hint's mark is gold, and can't be changed. Hints go by the counts alone, and never by a teaser or a creature's symmetry.
-
-## The rules that it keeps
-
-### Proved
-
-These hold for every arrangement, every size of board and every order of moves. The next section says which parts are only tested.
-
-**Rolls and resets**
-
-| Rule | Claims in site/src |
-|-|-|
-| A line crosses just the squares that a ball reaches by going straight along it, each once. | board.stet |
-| Each count, paid or free, is exactly the pins still standing on that line. Those pins fall, and no others do. | lane.stet, game.stet |
-| A pin stands unless a ball has crossed it since the last reset, and a reset restores the original arrangement. | lane.stet, game.stet |
-| The true arrangement fits every recorded count. No move rearranges the pins or changes a recorded count, and none changes a game that's over. | lane.stet, game.stet |
-| Your roll costs one ball. It's refused just when the game is over, no ball is left, or its whole line is already swept. | game.stet |
-| Your reset costs one reset. It's refused just when the game is over, no reset is left, or the rack is fresh. | game.stet |
-| A roll tells you nothing about the hidden pins but its count. A reset, a mark, a hint or a guess that breaks a count tells you nothing that the counts don't. | secrecy.stet |
-| The page is given a picture just when that puzzle's game is over. | progress.stet |
-
-**Marks and hints**
-
-| Rule | Claims in site/src |
-|-|-|
-| Marking a square gives it that mark and, mirroring aside, changes nothing else. It does nothing if the game is over or a hint has marked that square. | game.stet |
-| If your marks break a count, no way of filling in the blanks can mend it. Once all of a roll's squares are marked, its count is broken just when they hold the wrong number of pins. | marks.stet |
-| A hint marks one square, and is recorded. Its mark is so in every arrangement that fits the recorded counts, and stays. | deduce.stet, hints.stet, game.stet |
-| The rolls that a hint names are enough to force its square. If it also names the squares that you've settled, they're enough together. | hints.stet |
-| While a game is on and a forced square isn't marked rightly, there's a hint. | deduce.stet, hints.stet, game.stet |
-
-**Mirroring**
-
-| Rule | Claims in site/src |
-|-|-|
-| With the switch on, in a creature's game, a mark that you change goes on its mirror image too, unless a hint has marked that. No other mark changes. With it off, or in a frame, marking does just what the rules above say. | mirrored_moves.stet, mirror.stet |
-| Whether the switch is on or off, a hint changes just one square's mark, and only as the recorded counts force. A hint that's refused changes none. | mirrored_moves.stet |
-| Turning the switch on makes each pair match. A hint's mark wins, then the left mark, then the right, so no marked square goes blank. Turning it off changes no mark. | mirror.stet, progress.stet |
-| Mirroring changes only marks, and never a hint's. So it costs no ball, reset or point, and isn't counted as help. | mirror.stet, mirrored_moves.stet, progress.stet |
-| The switch can be turned just while the puzzle in hand is a creature whose game is on. No move, opening or replaying turns it. | progress.stet |
-
-**Guesses**
-
-| Rule | Claims in site/src |
-|-|-|
-| A wrong guess that fits every count is recorded as a near miss, and gets free balls, after which it no longer fits. It costs no ball and no reset. | tiebreak.stet, game.stet |
-| A near miss gets a free reset just when every wrong square has been swept. It gets one free ball, or two only if no single ball would tell the guess from the truth. | tiebreak.stet, game.stet |
-| A guess wins just when it's the true arrangement. The win is a strike just when there was no hint and no free roll. | game.stet |
-| A guess that breaks a count changes nothing, and is told the first count that it breaks. | game.stet |
-
-**Results and points**
-
-| Rule | Claims in site/src |
-|-|-|
-| Each puzzle is played with its own picture's pins. Playing or restarting one leaves the others alone, and opening one loses no frame's game. | pictures.stet, progress.stet |
-| Opening a puzzle or playing one again never throws away a game that's still on. | progress.stet |
-| Once a frame has a result, no move, and no opening or replaying of a puzzle, changes it. Until the frame is played again, its result is its game's outcome. | progress.stet |
-| Playing a finished puzzle again starts the same game afresh, as practice. Nothing else makes a frame's game practice. | progress.stet |
-| The next frame has no result, and there's none just when all ten have one. | progress.stet |
-| A win scores 10, plus the balls left, less 2 for each hint and 3 for each near miss, but at least 1. Giving up scores 0, and a game that's on has no points. | points.stet |
-| A frame has points just when it has a result. They're those of its first game, and no move, opening or replaying changes them. The frames' total is their sum. | progress.stet |
-| Once a creature's points are recorded, no move, opening or replaying changes or drops them. | progress.stet |
-| A card's total is the sum of its creatures' points, and the best is the highest of the finished cards. | card.stet |
-
-**The house**
-
-| Rule | Claims in site/src |
-|-|-|
-| The house never peeks. It chooses each move from just the board's size, whether the picture is mirrored, its resets and its own rolls. | house/house.stet |
-| Each of the house's steps is one paid roll or one reset, with no hint or free roll. | house/house.stet |
-| After each move, the house has marked just the squares that are forced by the counts that it's given, and by a creature's symmetry. | house/house.stet, house/knowledge.stet |
-
-**Numbers on the stage**
-
-| Rule | Claims in site/src |
-|-|-|
-| The badge on a ball's track, and the number that bursts out after the ball, each show just the count that they're given. A count that's sounded has that many knocks. | paint/tracks.stet, paint/effects.stet, sound.stet |
-
-### Where the proofs stop
-
-- Apart from the numbers on the stage, the proofs are about the rules, and not the page. That a click makes the right move, and that the page shows its result, is only tested.
-- That a badge is given the right roll, and a burst and its knocks the right count, is only tested.
-- A rack is fresh until a ball has been rolled at it. Telling whether it is, and so whether you may reset, is only tested.
-- The proofs say nothing of a call that panics or never ends. Only the free roll is proved to end without a panic, short of the rack's number overflowing.
-- They don't say how long a hint takes, and its search has no limit. In Chromium it usually takes about a hundredth of a second. The worst game that a search for hard ones found held the page for 3 seconds.
-- That a move is kept in the saved games, and that the open lane leads back to the kept creature, is only tested.
-- It's only tested that the house finds the picture and then stops, how many balls it takes, and what it scores. So is what it's given: all of its own counts, the puzzle's balls and resets, and symmetry just for a creature.
-- A creature's points go on the card once, when its first game ends, and never for practice. That's only tested. So is that the card is worked out from those points, and which of the ten creatures is in hand.
-- The 10 or 0 for a frame's game that an earlier version replaced is only tested.
-- The proof of secrecy leaves out mirroring, which is proved to go by the marks and the hinted squares alone.
-- A guess that fits every count is meant to tell the player something, so the proof of secrecy leaves it out.
-- The pins are hidden from a player, but not from someone who reads the page's code or the browser's storage.
-
-### Checked by the compiler
-
-The page's code can't read the hidden pins or an unfinished picture. The lane's pins are private, and package.stet lists the few modules that may ask for them, or for a picture. That stops a slip, but not code that sets out to peek, as by reading the saved game's JSON. The house is held to the same limits, and can't guess. Its game is made from the picture, which the page isn't given until the player's game is over.
-
-### Checked as it runs
-
-A saved game is checked against the claims on Lane and Game whenever it's read. If one fails, every game starts afresh.
-
-### Only tested
-
-- **That the page gives no pin away.** The pointer is put on every square of five 7×7 pictures, and two creatures that give the same counts are played side by side. The tests compare the page's text, the stage's attributes and some of the canvas's pixels, but not sounds or timing.
-- **That the page shows each roll's count.** Badges and bursts are read off the canvas for every count from 0 to 7, and compared with the notice and the score sheet. So are the bursts of two free balls, and every badge of three random games. The tests know the digits of DejaVu Sans Bold, so that has to be the browser's system font.
-- **Practice on the page.** The strip keeps its result through a reload and in a second tab, the ending and the buttons name no score, and a practice game looks just like a first game of another picture with the same counts, but for the line that says what a win scores. Two saves from before practice still load, and a new creature isn't practice.
-- **That the house never runs out, and is worth studying.** The tests have it bowl the ten frames and 200 creatures. slow/every_creature.stet, which the gate doesn't run, has it bowl all 65,536 creatures, and none takes more than 15 balls.
-- **Points and watching on the page.** What a win is worth, the strip, the card and the ending are read back, through reloads, second tabs and a save from before points. The house's game of frame 9 is checked count by count against the cat. Watching leaves the save as it was, and ends when it should, even in a tab that's behind.
-- **That nothing pointed at outlasts a game.** After an aim, a tap, a resting mouse, the keys' cursor or a pressed box, the ending, the house's first steps and practice are compared with how they look after a reload.
-- **Mirroring on the page.** The marks are read off the canvas after clicks, right clicks, drags, Space and a hint, and the switch is worked by mouse, finger and keys. It's read back through a reload, a second tab, a tab that's behind and a save from before it. Random clicks, hints and turns of the switch are compared with a plain model.
-- **Room on a phone.** The strip is measured in five windows, and the stage, the notice and Next in four. The stage, the switch and Guess are measured once the page is scrolled to Guess, and so are the score sheet's boxes, on upright phones from 320×520 to 500×800 and on sideways ones. Phones are only emulated. No test sees the stage's shadow, so they only leave it 8 pixels.
-- **That a hint's search ends soon.** It's run on 40 random games of each frame, on random games of creatures and on five games that were picked for being hard, and compared with a plain search.
-- Which forced square a hint picks, and that a free ball takes the shortest line.
-- That a hint names no roll that it doesn't need, in 40 random games. In a hard game it may name more, since that search gives up after 2,000 steps.
-- That each of the ten frames has enough balls and resets for a player who only deduces and never guesses. So have the creatures that are tried, for a player who uses their symmetry.
-- That every count of a rack or a hint can be read on the curtain, in random games.
-- **The pointer and the keys.** On a board of each size, every square is given every mark by clicks and by keys, and is dragged across, and every arrow is rolled. Touch is tried on the 5×5 board and in one corner of a 7×7, and a mouse's five buttons on the 5×5, by test/mouse_buttons.py.
-- **Several fingers.** Random gestures of two and three are tried on every kind of mark, with the switch on and off.
-- **That the stage comes back by itself** after the browser restarts its graphics. test/lost_canvas.py ends Chromium's GPU process, and compares the canvas before and after.
-- That a tab that's behind makes no move, that a double press on a dialog doesn't reach the stage, that a double click on an arrow ends just as one click does, and that the stage fits seven sizes of window.
-- What's said of a near miss that takes two balls, but not how it's acted out. No frame can have one, and nor can any of 30,000 creatures that were tried.
-- All else that the page draws and says, which reason it gives for a refusal, and its saving. Sounds are played in the tests, but nothing checks how they sound.
-
-### Only measured
-
-The house bowls a whole game at once, when it's first needed. Frame 9 is the slowest, at a third of a second in Chromium on a desktop processor. The slowest of 3,000 creatures took 0.06 seconds in Node. With the processor slowed six times, frame 9 took 1.4 seconds. It hasn't been timed on a real phone.
-
-## The code
-
-All of it is in site/src.
-
-- **The rules,** which know nothing of the page: board, lane, marks, deduce, hints, tiebreak, game with its part secrecy, mirror, pictures, points, card, and progress with its part mirrored_moves.
-- **The house,** in house/: knowledge is what it knows and what that forces, suspects and tactics choose its move, house plays its game, and replay steps through that for the page.
-- **The page's state:** session makes the moves, show and cues act them out, and pointer and keyboard take the input.
-- **What's shown:** layout, placing and paint/ draw the canvas in stage. desk, sheet, frames, help, words and sound are the rest.
-
-It uses Stet's look, icons, dialogs, shortcuts and tooltips. It leaves out toasts, since a count has to stay on screen until the next move; extra/data_table, since the score sheet is a set of diagrams with no columns to sort; and tabs, whose arrow keys would change the game in hand as the focus passed along the frames.
+The page uses Stet's look, icons, dialogs, shortcuts and tooltips. It leaves out toasts, since a count has to stay on screen until the next move. It leaves out extra/data_table, since the score sheet is a set of diagrams with no columns to sort. It leaves out tabs, whose arrow keys would change the game in hand as the focus passed along the frames.
