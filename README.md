@@ -65,7 +65,7 @@ Go on until you've marked every pin, and then press "Guess". The ? button has th
 - It aims by up to 100 arrangements that fit its counts, all taken as equally likely. It picks the line that tells them apart best while sweeping the fewest squares. The ten frames take it 177 balls, and a creature 11.5 on average. If it ran out on a new picture, it would score 0.
 - A first game's ending gives your points, the house's balls and points, and who won.
 - Any ending offers "Watch the house". "Next" acts out one roll or reset, after which the house marks every square that's now forced. "Previous" goes back a step, and the curtain rises with the last roll.
-- While you watch, you can't roll or mark, the card is hidden, and nothing of yours changes. The watching ends with "Back to my game", a reload, opening another puzzle, or another tab's save, as when that tab plays the puzzle again. Pressing the puzzle that's in hand, in the strip, doesn't end it.
+- While you watch, you can't roll or mark, the card is hidden, and nothing of yours changes. The watching ends with "Back to my game", a reload, opening another puzzle, or a change in another tab, such as playing the puzzle again. Pressing the puzzle that's in hand, in the strip, doesn't end it.
 
 ### Mouse, pen, fingers and keys
 
@@ -73,7 +73,7 @@ Go on until you've marked every pin, and then press "Guess". The ? button has th
 - A pen works as a mouse does, so one tap rolls. Any other button of a pen, such as its side button or eraser, marks as a right click does.
 - A finger taps an arrow once to aim, and again to roll. After a roll, its next tap only aims.
 - A finger marks as it lands. Two fingers on the stage together mark and roll nothing, and don't zoom. The first one's mark is taken back when the second lands, unless it had dragged on to other squares, when its marks so far stay. Any aim is dropped, and nothing more happens until every finger is lifted.
-- A double click is two presses within half a second and 24 pixels. The stage ignores the second if the first rolled a ball, or was off the stage, as on a dialog. A key that rolls is dropped only while a ball is seen rolling along that line.
+- A double click is two presses within half a second and 24 pixels. The stage ignores the second if the first was a click on an arrow, or was off the stage, as on a dialog. A key that rolls is dropped only while a ball is seen rolling along that line.
 - Your aim, the square that you last pointed at and the keys' cursor all go when your game ends.
 
 ### Phones and windows
